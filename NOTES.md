@@ -1,0 +1,20 @@
+# Notes
+
+## Open questions
+SPEC.md is a brief, so these were decided here. The owner may want them otherwise.
+
+- **Does the producer know a tray's thickest envelope before it sends the tray?** Assumed so. It declares that and the tray's one stock first, so that a single printer can start on the tray while the rest is still arriving.
+- **Is a page a sheet?** Assumed so. A page's data holds both sides, and an envelope's thickness is its number of sheets.
+- **May a tray be split after a jam?** It has to be, since what's sealed can't be printed again. The rest moves on together, and the manifest says which printer has each envelope.
+- **Does "elsewhere" rule out the printer that jammed?** Only until it's cleared and dials in again. Otherwise a run with one capable printer could never end.
+- **Does a held statement need a person if its printer comes back and confirms it?** No, as its fate is then known. Only a person can have it printed again.
+- **Is the network trusted?** Assumed so. Every caller needs a token, but nothing is encrypted, on the wire or on disk.
+
+## Rules that must always hold
+1. An envelope's pages all go to one printer, in order, with nobody else's pages among them.
+2. A statement only goes to a printer that has its stock and can fill an envelope that thick.
+3. A statement that's confirmed as sealed is never sent again.
+4. A statement whose fate is unknown is held, and isn't sent again unless a person says so.
+5. A tray is at one printer at a time.
+6. After a jam, every sheet that may have been printed for a statement that's sent again is named for destruction.
+7. No accepted statement is lost: it stays on the books through any crash, and is on its tray's manifest exactly once.

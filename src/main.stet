@@ -1,0 +1,38 @@
+// Reads the settings, opens the store and starts the listener.
+import cli
+import net
+import system
+import tasks
+import server/config
+import server/listener
+import server/saved_state
+import ./state { database }
+import ./talk
+
+// Deals a stream of bank statements among printers.
+data Options is cli.Cli {
+  listen: net.Address,  // where callers dial in
+  data: cli.File?,      // the folder that holds the relay's records (data by default)
+}
+
+fn run_listener(address: net.Address, access: talk.Access) {
+  has_listened = listener.serve(
+    address.host,
+    address.port,
+    talk.options,
+    port => Console.line("listening on {address.line_with_port(port)}"),
+    connection => talk.handle_connection(edit connection, access),
+    talk.send_goodbye,
+  )
+  if not has_listened { tasks.quit(1) }
+}
+
+fn main() {
+  system.private_file_modes()  // so that this machine's other users can't read the statements
+  options = cli.read<Options>("relay")
+  access = talk.Access { producer: config.token_from_env("PRODUCER_TOKEN", "producer") }
+  data: Path = options.data?.path() else "data"
+  with saved_state.Store = database.open_in(data) {
+    database.upkeep().run(() => run_listener(options.listen, access))
+  }
+}

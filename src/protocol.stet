@@ -1,0 +1,42 @@
+// Parses the lines that callers send.
+import ./rejection { Rejection }
+import ./terms { Format, Name, Sheets, TrayName }
+
+pub const max_line_size = 1_024
+
+// The first line on every connection.
+pub type Greeting = | producer(token: Text)
+
+pub type ProducerLine = tray(name: TrayName, needs: Format) | ping
+
+pub fn parse_greeting(line: [u8]) -> Greeting {
+  match words(line)[..] {
+    ["PRODUCER", token] => :producer(token)
+    else => fail Rejection.syntax
+  }
+}
+
+pub fn parse_producer_line(line: [u8]) -> ProducerLine {
+  match words(line)[..] {
+    ["TRAY", name, stock, sheets] => :tray(parse_name(name), parse_format(stock, sheets))
+    ["PING"] => :ping
+    else => fail Rejection.syntax
+  }
+}
+
+fn words(line: [u8]) -> List<Str> {
+  text = line.utf8() else fail Rejection.syntax
+  text.words().list()
+}
+
+fn parse_name(word: Str) -> Name { Name.of(word) else fail Rejection.bad }
+
+fn parse_number(word: Str) -> Size {
+  Size.of(word.parse_digits(10) else fail Rejection.bad) else fail Rejection.bad
+}
+
+fn parse_sheets(word: Str) -> Sheets { Sheets.of(parse_number(word)) else fail Rejection.bad }
+
+fn parse_format(stock: Str, sheets: Str) -> Format {
+  Format { stock: parse_name(stock), sheets: parse_sheets(sheets) }
+}

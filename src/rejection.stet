@@ -1,0 +1,8 @@
+// Why a line was rejected. The caller gets "ERR" and the case's name.
+pub type Rejection =
+  | syntax     // It isn't one of this caller's commands, or has the wrong number of words.
+  | bad        // A name or a number is malformed or out of range.
+  | denied     // The token is wrong.
+  | throttled  // This address has tried too many wrong tokens.
+  | conflict   // That name was used before for something different.
+  | tray_open  // Another tray has yet to be ended.

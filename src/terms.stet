@@ -1,0 +1,19 @@
+// The names and numbers that the protocol uses. Each one's range is part of its type, so it's
+// checked once, where it's read.
+
+pub const max_sheets = 1_000
+
+// The thickness of an envelope, or the number of one of its sheets.
+pub type Sheets = Int where 1 <= it <= max_sheets
+
+pub type Name = Text where is_name(it)
+pub type TrayName = Name
+pub type Stock = Name
+
+fn is_name(text: Str) -> Bool {
+  1 <= text.size <= 64
+    and text.bytes.all(c => c is 'a'..='z' | 'A'..='Z' | '0'..='9' | '-' | '_' | '.')
+}
+
+// A paper stock and a thickness: what a printer can do at most, or what a piece of work needs.
+pub data Format { stock: Stock, sheets: Sheets }

@@ -6,3 +6,5 @@ pub type Rejection =
   | throttled  // This address has tried too many wrong tokens.
   | conflict   // That name was used before for something different.
   | tray_open  // Another tray has yet to be ended.
+  | order      // A page is missing, repeated, out of order or among another statement's.
+  | too_large  // The statement has too many bytes.

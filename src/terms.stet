@@ -2,12 +2,14 @@
 // checked once, where it's read.
 
 pub const max_sheets = 1_000
+pub const max_statement_bytes = 16 << 20
 
 // The thickness of an envelope, or the number of one of its sheets.
 pub type Sheets = Int where 1 <= it <= max_sheets
 
 pub type Name = Text where is_name(it)
 pub type TrayName = Name
+pub type StatementId = Name
 pub type Stock = Name
 
 fn is_name(text: Str) -> Bool {

@@ -8,3 +8,4 @@ pub type Rejection =
   | tray_open  // Another tray has yet to be ended.
   | order      // A page is missing, repeated, out of order or among another statement's.
   | too_large  // The statement has too many bytes.
+  | not_held   // The statement isn't waiting for that decision.

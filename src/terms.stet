@@ -7,10 +7,15 @@ pub const max_statement_bytes = 16 << 20
 // The thickness of an envelope, or the number of one of its sheets.
 pub type Sheets = Int where 1 <= it <= max_sheets
 
+// Each sending of a statement is a job, with a number of its own. Jobs count from 1.
+pub type JobId = Size
+
 pub type Name = Text where is_name(it)
 pub type TrayName = Name
 pub type StatementId = Name
 pub type Stock = Name
+pub type PrinterName = Name
+pub type Person = Name
 
 fn is_name(text: Str) -> Bool {
   1 <= text.size <= 64
@@ -19,3 +24,7 @@ fn is_name(text: Str) -> Bool {
 
 // A paper stock and a thickness: what a printer can do at most, or what a piece of work needs.
 pub data Format { stock: Stock, sheets: Sheets }
+
+pub fn Format.covers(self, needs: Format) -> Bool {
+  @stock == needs.stock and @sheets >= needs.sheets
+}

@@ -1,6 +1,7 @@
 // Cuts the producer's stream of pages into statements.
 must not panic
 
+import server/store
 import ./rejection { Rejection }
 import ./terms { max_statement_bytes, Sheets, StatementId }
 
@@ -24,6 +25,8 @@ pub type Envelope {
   pub readonly pages: List<Page>,
 }
   claim @pages.size == @sheets and begins_statement(@pages, @id, @sheets)
+
+pub Envelope is store.Row
 
 // Keeps the pages of the statement that's arriving.
 pub type Cutter { pub readonly pages: List<Page> = [], bytes: Size = 0 }

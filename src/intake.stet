@@ -1,8 +1,11 @@
 // What the producer does to the state. Each step is safe to repeat, so a producer that has lost its
 // place can send any part of its run again.
+import sha256
+import ./cutter { Envelope }
 import ./rejection { Rejection }
 import ./state { State }
-import ./terms { Format, TrayName }
+import ./statements { Statement, Submission }
+import ./terms { Format, max_tray_size, TrayName }
 import ./trays { Tray }
 
 // Only one tray is open at a time. A printer stays with an open tray, so with two, the producer
@@ -16,4 +19,45 @@ pub fn open_tray(edit state: State, name: TrayName, needs: Format) {
   if state.open_tray is not none { fail Rejection.tray_open }
   state.trays.insert(name, Tray { number: state.trays.size() + 1, needs })
   state.open_tray = name
+}
+
+pub type Receipt = accepted | duplicate
+
+pub fn submit(edit state: State, name: TrayName, envelope: Envelope) -> Receipt {
+  tray = state.tray(name)
+  submission = Submission {
+    tray: name,
+    needs: Format { stock: tray.needs.stock, sheets: envelope.sheets },
+    bytes: envelope.pages.sum(page => page.content.size),
+    digest: digest(envelope),
+  }
+
+  if state.statements.get(envelope.id) is some(earlier) {
+    if earlier.submission != submission { fail Rejection.conflict }
+    return :duplicate
+  }
+
+  if tray.stage is not :open { fail Rejection.ended }
+  if not tray.needs.covers(submission.needs) { fail Rejection.too_thick }
+  if tray.tally.total() >= max_tray_size { fail Rejection.tray_full }
+  state.add_statement(Statement(submission, tray.tally.total() + 1), envelope)
+  :accepted
+}
+
+fn digest(envelope: Envelope) -> [u8; 32] {
+  var hash = sha256.Sha256()
+  for page in envelope.pages {
+    hash.add(u64(page.content.size).be_bytes())
+    hash.add(page.content)
+  }
+
+  hash.digest()
+}
+
+// The count catches a producer that reconnected and carried on from the wrong place.
+pub fn end_tray(edit state: State, name: TrayName, count: Size) {
+  if state.tray(name).tally.total() != count { fail Rejection.count }
+  if state.open_tray != name { return }
+  state.edit_tray(name, tray => { tray.stage = :ended })
+  state.open_tray = none
 }

@@ -6,6 +6,7 @@ import tasks
 import server/config
 import server/listener
 import server/saved_state
+import server/saved_state_disk
 import ./state { database }
 import ./talk
 
@@ -32,7 +33,7 @@ fn main() {
   options = cli.read<Options>("relay")
   access = talk.Access { producer: config.token_from_env("PRODUCER_TOKEN", "producer") }
   data: Path = options.data?.path() else "data"
-  with saved_state.Store = database.open_in(data) {
+  with saved_state.Store = saved_state_disk.open_in(database, data) {
     database.upkeep().run(() => run_listener(options.listen, access))
   }
 }

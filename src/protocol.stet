@@ -1,4 +1,5 @@
 // Parses the lines that callers send.
+import ./cutter { Label }
 import ./rejection { Rejection }
 import ./terms { Format, Name, Sheets, TrayName }
 
@@ -7,7 +8,11 @@ pub const max_line_size = 1_024
 // The first line on every connection.
 pub type Greeting = | producer(token: Text)
 
-pub type ProducerLine = tray(name: TrayName, needs: Format) | ping
+pub type ProducerLine =
+  | tray(name: TrayName, needs: Format)
+  | page(label: Label, bytes: Size)  // The page's bytes and a newline follow the line.
+  | end(count: Size)
+  | ping
 
 pub fn parse_greeting(line: [u8]) -> Greeting {
   match words(line)[..] {
@@ -19,6 +24,11 @@ pub fn parse_greeting(line: [u8]) -> Greeting {
 pub fn parse_producer_line(line: [u8]) -> ProducerLine {
   match words(line)[..] {
     ["TRAY", name, stock, sheets] => :tray(parse_name(name), parse_format(stock, sheets))
+    ["PAGE", id, number, total, bytes] => :page(
+      Label { statement: parse_name(id), number: parse_sheets(number), total: parse_sheets(total) },
+      parse_number(bytes),
+    )
+    ["END", count] => :end(parse_number(count))
     ["PING"] => :ping
     else => fail Rejection.syntax
   }

@@ -9,3 +9,8 @@ pub type Rejection =
   | order      // A page is missing, repeated, out of order or among another statement's.
   | too_large  // The statement has too many bytes.
   | not_held   // The statement isn't waiting for that decision.
+  | no_tray    // This connection hasn't named a tray.
+  | ended      // The tray has been ended, and this statement wasn't in it.
+  | tray_full  // The tray has too many statements.
+  | count      // The tray doesn't have the number of statements that the producer says.
+  | too_thick  // The statement has more sheets than its tray declared.

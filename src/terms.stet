@@ -3,6 +3,7 @@
 
 pub const max_sheets = 1_000
 pub const max_statement_bytes = 16 << 20
+pub const max_tray_size = 10_000
 
 // The thickness of an envelope, or the number of one of its sheets.
 pub type Sheets = Int where 1 <= it <= max_sheets

@@ -1,7 +1,33 @@
 // One postal tray.
+import ./statements { Fate }
 import ./terms { Format }
+
+pub type Stage = open | ended
+
+// How many of a tray's statements have each fate.
+pub data Tally {
+  waiting: Size = 0,
+  printing: Size = 0,
+  held: Size = 0,
+  sealed: Size = 0,
+  withdrawn: Size = 0,
+}
+
+pub fn Tally.add(edit self, fate: Fate, change: Int) {
+  match fate {
+    :waiting => @waiting += change
+    :printing(_) => @printing += change
+    :held(_) | :disputed(_) => @held += change
+    :sealed(_) => @sealed += change
+    :withdrawn => @withdrawn += change
+  }
+}
+
+pub fn Tally.total(self) -> Size { @waiting + @printing + @held + @sealed + @withdrawn }
 
 pub data Tray {
   number: Int,    // Trays are numbered from 1, in the order that they were opened.
   needs: Format,  // Its stock, and the thickest envelope that it may hold.
+  stage: Stage = :open,
+  tally: Tally = Tally {},
 }

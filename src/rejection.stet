@@ -14,3 +14,5 @@ pub type Rejection =
   | tray_full  // The tray has too many statements.
   | count      // The tray doesn't have the number of statements that the producer says.
   | too_thick  // The statement has more sheets than its tray declared.
+  | replaced   // This printer has signed in again on another connection.
+  | no_job     // There's no such job, or it's another printer's.

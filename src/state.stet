@@ -2,16 +2,67 @@
 import server/saved_state
 import server/store
 import ./cutter { Envelope }
-import ./statements { Statement }
-import ./terms { StatementId, TrayName }
+import ./statements { Job, Statement }
+import ./terms { Format, JobId, PrinterName, Sheets, StatementId, Stock, TrayName }
 import ./trays { Tray }
 
+// One connection of one printer.
+pub data Session { printer: PrinterName, id: Text }
+
+pub data Printer {
+  session: Session,
+  capability: Format,
+  last_tray: TrayName? = none,  // The tray of its latest job.
+}
+
+pub data JobRecord { statement: StatementId, printer: PrinterName }
+
+pub data TrayIndexes {
+  printer: store.Index<PrinterName>,
+  unclaimed: store.Index<(Stock, Sheets, Int)>,  // Those that need a printer, by number.
+}
+
+pub TrayIndexes is store.Indexes<TrayName, Tray> {
+  fn add_keys(edit self, _name: TrayName, tray: Tray) {
+    if tray.printer is some(printer) {
+      @printer.add(printer)
+    } else if tray.tally.waiting > 0 {
+      @unclaimed.add((tray.needs.stock, tray.needs.sheets, tray.number))
+    }
+  }
+}
+
+pub data StatementIndexes {
+  waiting: store.Index<(TrayName, Size)>,
+  printing: store.Index<(PrinterName, JobId)>,
+  unconfirmed: store.Index<PrinterName>,
+}
+
+pub StatementIndexes is store.Indexes<StatementId, Statement> {
+  fn add_keys(edit self, _id: StatementId, statement: Statement) {
+    match statement.fate {
+      :waiting => @waiting.add((statement.submission.tray, statement.position))
+      :printing(job) => {
+        @printing.add((job.printer, job.id))
+        @unconfirmed.add(job.printer)
+      }
+      :held(job) | :disputed(job) => @unconfirmed.add(job.printer)
+      :sealed(_) | :withdrawn => {}
+    }
+  }
+}
+
 pub type State {
-  pub trays: store.Table<TrayName, Tray> = store.Table(),
+  pub printers: store.Table<PrinterName, Printer> = store.Table(),  // Those that are signed in.
+  pub trays: store.Table<TrayName, Tray, store.InMemory, TrayIndexes> = store.Table(),
   pub open_tray: TrayName? = none,  // The one that the producer is filling.
 
   // These are kept for good, so that a statement that's sent in again is recognized.
-  pub readonly statements: store.Table<StatementId, Statement, store.OnDisk> = store.Table(),
+  pub readonly statements: store.Table<StatementId, Statement, store.OnDisk, StatementIndexes> =
+    store.Table(),
+  pub jobs: store.Table<JobId, JobRecord, store.OnDisk> = store.Table(),
+
+  // A statement's pages are kept only while it may have to be printed.
   pub readonly envelopes: store.Table<StatementId, Envelope, store.OnDisk> = store.Table(),
 }
 
@@ -29,17 +80,60 @@ pub State is saved_state.Stored {
     })
 
     tx.guard_rule("an accepted statement is never removed or replaced", none_is_lost)
+
+    sealed_for_good = after.statements.all_changes(before.statements, (_, was, now) => {
+      was?.fate is not some(:sealed(_)) or now?.fate == was?.fate
+    })
+
+    tx.guard_rule("a sealed statement stays sealed", sealed_for_good)
+
+    jobs_are_sound = after.jobs.all_changes(before.jobs, (id, was, now) => {
+      was is none and now is some(record) and is_sound_job(before, after, id, record)
+    })
+
+    tx.guard_rule(
+      "a job sends a waiting statement to its tray's printer, which can do it",
+      jobs_are_sound,
+    )
+
+    trays_stay = after.trays.all_changes(before.trays, (_, was, now) => {
+      was?.printer is none or now?.printer == was?.printer or now?.tally.printing == 0
+    })
+
+    tx.guard_rule("a tray doesn't leave a printer that's still printing it", trays_stay)
   }
 }
+
+fn is_sound_job(before: State, after: State, id: JobId, record: JobRecord) -> Bool {
+  was = before.statements.get(record.statement) else return false
+  now = after.statements.get(record.statement) else return false
+  printer = after.printers.get(record.printer) else return false
+  tray = after.trays.get(was.submission.tray) else return false
+  was.fate is :waiting
+    and now.fate == :printing(Job { id, printer: record.printer })
+    and printer.capability.stock == was.submission.needs.stock
+    and printer.capability.sheets >= was.submission.needs.sheets
+    and tray.printer == record.printer
+}
+
+// ## Trays
 
 pub fn State.tray(self, name: TrayName) -> Tray {
   @trays.get(name) else panic("a tray is never removed")
 }
 
+// Edits a tray, and lets go of its printer if that has nothing more to do for it.
 pub fn State.edit_tray(edit self, name: TrayName, make_edit: fn(edit Tray)) {
   var tray = @tray(name)
   make_edit(edit tray)
+  if not tray.has_more_to_come() and tray.tally.printing == 0 { tray.printer = none }
   @trays.put(name, tray)
+}
+
+// ## Statements
+
+pub fn State.statement(self, id: StatementId) -> Statement {
+  @statements.get(id) else panic("a statement is never removed")
 }
 
 pub fn State.add_statement(edit self, take statement: Statement, take envelope: Envelope) {
@@ -47,4 +141,23 @@ pub fn State.add_statement(edit self, take statement: Statement, take envelope: 
   id = copy envelope.id
   @statements.insert(id, statement)
   @envelopes.insert(id, envelope)
+}
+
+// Edits a statement, keeps its tray's tally in step, and returns it as it is afterward.
+pub fn State.edit_statement<E>(
+  edit self,
+  id: StatementId,
+  make_edit: fn(edit Statement) fails E,
+) -> Statement fails E {
+  var statement = @statement(id)
+  earlier_fate = statement.fate
+  make_edit(edit statement)
+  @statements.put(id, statement)
+  if statement.fate.is_final() { @envelopes.remove(id) }
+  @edit_tray(statement.submission.tray, tray => {
+    tray.tally.add(earlier_fate, -1)
+    tray.tally.add(statement.fate, 1)
+  })
+
+  statement
 }

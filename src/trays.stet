@@ -1,6 +1,6 @@
 // One postal tray.
 import ./statements { Fate }
-import ./terms { Format }
+import ./terms { Format, PrinterName }
 
 pub type Stage = open | ended
 
@@ -30,4 +30,8 @@ pub data Tray {
   needs: Format,  // Its stock, and the thickest envelope that it may hold.
   stage: Stage = :open,
   tally: Tally = Tally {},
+  printer: PrinterName? = none,  // No other printer is sent any of it.
 }
+
+// Whether its printer should stay with it, so that no other tray's envelopes land among its own.
+pub fn Tray.has_more_to_come(self) -> Bool { @stage is :open or @tally.waiting > 0 }

@@ -1,0 +1,77 @@
+// Decides which statement a printer gets next. A printer takes a whole tray at a time, and gets its
+// statements in order.
+import ./cutter { Envelope }
+import ./rejection { Rejection }
+import ./state { JobRecord, Printer, Session, State }
+import ./statements { Job }
+import ./terms { Format, JobId, Sheets, TrayName }
+
+// The most statements that one printer may have printing or held. Without a limit, a printer that
+// keeps losing its connection could leave a whole run to be checked by hand.
+const max_unconfirmed = 256
+
+// What a printer is sent for one job.
+pub data Dispatch { job: JobId, tray: TrayName, position: Size, envelope: Envelope }
+
+pub fn is_signed_in(state: State, session: Session) -> Bool {
+  state.printers.get(session.printer)?.session == session
+}
+
+pub fn printer_for(state: State, session: Session) -> Printer {
+  printer = state.printers.get(session.printer) else fail Rejection.replaced
+  if printer.session != session { fail Rejection.replaced }
+  printer
+}
+
+// The tray that a printer works on next. If that's open, it may have nothing waiting yet.
+fn next_tray(state: State, printer: Printer) -> TrayName? {
+  own = state.trays.all_with_key(it => it.printer, printer.session.printer).keys()
+  unfinished = own.filter(name => state.tray(name).has_more_to_come())
+  if printer.last_tray is some(name) and unfinished.has(name) { return name }
+  if unfinished.first() is some(name) { return name }
+  oldest_unclaimed(state, printer.capability)
+}
+
+// This reads only the oldest tray of each thickness, so a long backlog doesn't slow it down.
+fn oldest_unclaimed(state: State, capability: Format) -> TrayName? {
+  var candidates = List<TrayName>()
+  var thinnest = 1
+  while Sheets.of(thinnest) is some(sheets) {
+    found = state.trays
+      .all_by(it => it.unclaimed)
+      .from((capability.stock, sheets))
+      .through((capability.stock, capability.sheets))
+      .limit(1)
+      .keys()
+    name = found.first() else break
+    candidates.push(name)
+    thinnest = state.tray(name).needs.sheets + 1
+  }
+
+  candidates.min_by(name => state.tray(name).number)
+}
+
+// The tray that has a statement for this printer now, if any.
+pub fn ready_tray(state: State, printer: Printer) -> TrayName? {
+  name = try next_tray(state, printer)
+  if state.tray(name).tally.waiting == 0 { return none }
+  unconfirmed = state.statements.count_by(it => it.unconfirmed, printer.session.printer)
+  if unconfirmed < max_unconfirmed { name } else { none }
+}
+
+// Gives the printer its next job. Save this change before sending any of it.
+pub fn deal(edit state: State, session: Session) -> Dispatch? {
+  printer = printer_for(state, session)
+  tray = try ready_tray(state, printer)
+  [id] = state.statements.all_by(it => it.waiting).under(tray).limit(1).keys()
+    else panic("the tray's tally says that a statement is waiting")
+
+  job = Job { id: state.jobs.size() + 1, printer: session.printer }
+  state.jobs.insert(job.id, JobRecord { statement: id, printer: job.printer })
+  statement = state.edit_statement(id, it => it.deal(job, printer.capability))
+  state.edit_tray(tray, it => { it.printer = job.printer })
+  state.printers.put(job.printer, Printer { ..printer, last_tray: tray })
+
+  envelope = state.envelopes.get(id) else panic("a waiting statement has its pages")
+  Dispatch { job: job.id, tray, position: statement.position, envelope }
+}

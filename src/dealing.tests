@@ -1,0 +1,56 @@
+import ./fixtures { add_printer, add_tray, fill, take_jobs }
+import ./recovery
+
+test "a printer gets the oldest trays that it has the stock and the thickness for" {
+  var state = State()
+  add_tray(edit state, "blue", ["ann"], stock: "blue")
+  add_tray(edit state, "thick", ["bob"], sheets: 4)
+  add_tray(edit state, "exact", ["cy"], sheets: 3)
+  add_tray(edit state, "thin", ["di"], sheets: 1)
+  add_tray(edit state, "last", ["ed"], sheets: 2)
+  north = add_printer(edit state, "north", sheets: 3)
+  south = add_printer(edit state, "south", sheets: 1_000)
+  expect take_jobs(edit state, north) == ["cy", "di", "ed"]
+  expect take_jobs(edit state, south) == ["bob"]
+}
+
+test "a tray stays with one printer, in the producer's order, even if another is idle" {
+  var state = State()
+  add_tray(edit state, "t1", ["zoe", "ann", "max"])
+  add_tray(edit state, "t2", ["bob"])
+  north = add_printer(edit state, "north")
+  south = add_printer(edit state, "south")
+  expect take_jobs(edit state, north, most: 1) == ["zoe"]
+  expect take_jobs(edit state, south) == ["bob"]
+  expect take_jobs(edit state, north) == ["ann", "max"]
+}
+
+test "a printer waits for the rest of an open tray before it starts another" {
+  var state = State()
+  add_tray(edit state, "t1", ["ann", "bob"])
+  fill(edit state, "t2", ["cy"])
+  north = add_printer(edit state, "north")
+  south = add_printer(edit state, "south")
+  expect take_jobs(edit state, north, most: 1) == ["ann"]
+  expect take_jobs(edit state, south) == ["cy"]
+  expect recovery.record_report(edit state, south, 2, :sealed) is :sealed
+
+  recovery.sign_out(edit state, north)
+  expect take_jobs(edit state, south) == []
+  add_tray(edit state, "t2", ["di"])
+  expect take_jobs(edit state, south) == ["di", "bob"]
+}
+
+test "a printer with too many unconfirmed statements gets no more, even by dialing in again" {
+  var state = State()
+  ids = List.filled_by(300, i => "s{i}")
+  add_tray(edit state, "t1", ids.map(id => id[..]), sheets: 1)
+  first = add_printer(edit state, "north")
+  expect take_jobs(edit state, first).size == 256
+
+  second = add_printer(edit state, "north", session_id: "second")
+  expect take_jobs(edit state, second) == []
+  expect recovery.record_report(edit state, second, 1, :sealed) is :sealed
+  expect deal(edit state, first) fails :replaced
+  expect take_jobs(edit state, second) == ["s256"]
+}

@@ -1,0 +1,57 @@
+// Helpers for the tests that work on a plain State.
+import ./cutter { Cutter, Envelope, Label, Page }
+import ./dealing
+import ./intake
+import ./recovery
+import ./state { Session, State }
+import ./terms { Format, Name, Sheets, StatementId, TrayName }
+
+// Each page is ten bytes.
+pub fn envelope(id: StatementId, sheets: Sheets = 1) -> Envelope {
+  var stream = Cutter()
+  for number in 1..=sheets {
+    label = Label { statement: id, number, total: sheets }
+    if stream.add(Page { label, content: List.filled(10, u8(0)) }) is some(whole) { return whole }
+  }
+
+  panic("the last page completes it")
+}
+
+// Opens a tray, or returns to it, and adds statements that are all as thick as it allows.
+pub fn fill(edit state: State, tray: TrayName, ids: [Str], sheets: Sheets = 3, stock: Name = "a4") {
+  intake.open_tray(edit state, tray, Format { stock, sheets })
+  for id in ids { _ = intake.submit(edit state, tray, envelope(id, sheets)) }
+}
+
+pub fn add_tray(
+  edit state: State,
+  tray: TrayName,
+  ids: [Str],
+  sheets: Sheets = 3,
+  stock: Name = "a4",
+) {
+  fill(edit state, tray, ids, sheets, stock)
+  intake.end_tray(edit state, tray, state.tray(tray).tally.total())
+}
+
+pub fn add_printer(
+  edit state: State,
+  name: Name,
+  sheets: Sheets = 3,
+  stock: Name = "a4",
+  session_id: Str = "first",
+) -> Session {
+  session = Session { printer: name, id: session_id }
+  recovery.sign_in(edit state, session, Format { stock, sheets })
+  session
+}
+
+// Deals up to `most` statements to a printer, and returns their ids.
+pub fn take_jobs(edit state: State, session: Session, most: Int = 1_000) -> List<Text> {
+  var ids = List<Text>()
+  while ids.size < most and dealing.deal(edit state, session) is some(dispatch) {
+    ids.push(dispatch.envelope.id)
+  }
+
+  ids
+}

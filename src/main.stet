@@ -3,10 +3,10 @@ import cli
 import net
 import system
 import tasks
-import server/config
 import server/listener
 import server/saved_state
 import server/saved_state_disk
+import ./presence { Presence }
 import ./state { database }
 import ./talk
 
@@ -24,6 +24,7 @@ fn run_listener(address: net.Address, access: talk.Access) {
     port => Console.line("listening on {address.line_with_port(port)}"),
     connection => talk.handle_connection(edit connection, access),
     talk.send_goodbye,
+    background: presence.sign_out_lost_printers,
   )
   if not has_listened { tasks.quit(1) }
 }
@@ -31,9 +32,10 @@ fn run_listener(address: net.Address, access: talk.Access) {
 fn main() {
   system.private_file_modes()  // so that this machine's other users can't read the statements
   options = cli.read<Options>("relay")
-  access = talk.Access { producer: config.token_from_env("PRODUCER_TOKEN", "producer") }
+  access = talk.read_access()
   data: Path = options.data?.path() else "data"
-  with saved_state.Store = saved_state_disk.open_in(database, data) {
+  with saved_state.Store = saved_state_disk.open_in(database, data),
+      Presence = presence.OpenSessions() {
     database.upkeep().run(() => run_listener(options.listen, access))
   }
 }

@@ -1,12 +1,11 @@
 // These tests run the real main on a simulated network, disk and clock.
-import server/scenarios { power_loss, start, write_bytes }
+import server/scenarios { power_loss, send_sigterm, set_disk_fault, start, wait, write_bytes }
 
 with scenarios
 
 const relay_settings: List<Str> = [
-  "--listen",
-  "127.0.0.1:8090",
-  "PRODUCER_TOKEN=secret-token-of-producer",
+  "--listen", "127.0.0.1:8090", "PRODUCER_TOKEN=secret-token-of-producer",
+  "PRINTER_TOKENS=north:secret-token-of-north,south:secret-token-of-south,west:secret-token-of-west",
 ]
 
 fn with_relay(scenario: fn()) { scenarios.run(main, settings: relay_settings, scenario) }
@@ -16,6 +15,8 @@ fn send(connection: Str, text: Str) -> Text {
   write_bytes(connection, text, 1s).bytes().utf8_lossy()
 }
 
+fn receive(connection: Str) -> Text { send(connection, "") }
+
 fn connect_producer(connection: Str = "producer") {
   expect send(connection, "PRODUCER secret-token-of-producer\n") == "OK\n"
 }
@@ -23,6 +24,11 @@ fn connect_producer(connection: Str = "producer") {
 fn reconnect_producer() {
   scenarios.close("producer")
   connect_producer()
+}
+
+// The connection has the printer's name.
+fn connect_printer(name: Str, capability: Str = "a4 3") {
+  expect send(name, "PRINTER secret-token-of-{name} {capability}\n") == "OK\n"
 }
 
 // A statement's pages, as the producer sends them and as a printer gets them.
@@ -36,6 +42,19 @@ fn pages(id: Str, sheets: Int) -> Text {
   text
 }
 
+fn job(number: Int, tray: Str, position: Int, id: Str, sheets: Int) -> Text {
+  "JOB {number} {tray} {position} {id} {sheets}\n{pages(id, sheets)}"
+}
+
+// Sends in tray t1. North gets ann as job 1 and bob as job 2, and cy is left waiting.
+fn start_printing() {
+  connect_producer()
+  run = "TRAY t1 a4 3\n{pages("ann", 2)}{pages("bob", 3)}{pages("cy", 1)}END 3\n"
+  expect send("producer", run).ends_with("OK END t1\n")
+  connect_printer("north")
+  expect send("north", "NEXT\nNEXT\n") == job(1, "t1", 1, "ann", 2) + job(2, "t1", 2, "bob", 3)
+}
+
 // ## Signing in
 
 test "a wrong token closes the connection, and the lines after it aren't run" {
@@ -43,6 +62,7 @@ test "a wrong token closes the connection, and the lines after it aren't run" {
     reply = write_bytes("stranger", "PRODUCER guess\nTRAY t1 blue 1\n", 1s)
     expect reply.bytes() == "ERR denied\n" and reply.is_closed()
     expect send("other", "TRAY t1 blue 1\n") == "ERR syntax\n"
+    expect send("wrong-role", "PRINTER secret-token-of-producer a4 3\n") == "ERR denied\n"
 
     connect_producer()
     expect send("producer", "TRAY t1 a4 3\n") == "OK TRAY t1\n"
@@ -110,5 +130,68 @@ test "a fault in the stream is named, and nothing after it is taken" {
 
     reconnect_producer()
     expect send("producer", "{open}END 0\n") == "OK TRAY t2\nOK END t2\n"
+  })
+}
+
+// ## Printing
+
+test "a statement goes to a waiting printer as soon as its last page arrives" {
+  with_relay(() => {
+    for (name, capability) in [("west", "blue 9"), ("south", "a4 1"), ("north", "a4 2")] {
+      connect_printer(name, capability)
+      expect send(name, "NEXT\n") == ""
+    }
+
+    // A page's content may look like commands.
+    (first, second) = ("PAGE ann 1 2 6\nEND 0\n\n", "PAGE ann 2 2 0\n\n")
+    connect_producer()
+    expect send("producer", "TRAY t1 a4 2\n{first}") == "OK TRAY t1\n"
+    expect receive("north") == ""
+    expect send("producer", second) == "OK STATEMENT ann\n"
+    expect receive("north") == "JOB 1 t1 1 ann 2\n{first}{second}"
+    expect receive("south") == "" and receive("west") == ""
+    expect send("north", "SEALED 1\nSEALED 1\nUNSURE 1\n") == "OK SEALED 1\n".repeat(3)
+  })
+}
+
+type Loss = hang_up | silence | bad_line | disk_failure | power_failure | shutdown
+
+test "however a printer is lost, its jobs are held and the rest of its tray goes elsewhere" {
+  loss = each(Loss.all)
+  with_relay(() => {
+    start_printing()
+    match loss {
+      :hang_up => scenarios.close("north")
+      :silence => {
+        wait(61s)
+        expect receive("north") == "BYE idle\n"
+      }
+      :bad_line => expect send("north", "SEALED 3\n") == "ERR no_job\n"
+      :disk_failure => {
+        set_disk_fault(:full)
+        expect send("north", "SEALED 1\n") == "ERR down\n"
+        set_disk_fault(:ok)
+        wait(5s)
+      }
+      :power_failure => power_loss()
+      :shutdown => send_sigterm()
+    }
+
+    if loss is :power_failure | :shutdown { start([]) }
+    connect_printer("south")
+    expect send("south", "NEXT\nNEXT\nNEXT\n") == job(3, "t1", 3, "cy", 1)
+
+    // The printer can come back, and say what it knows.
+    expect send("north-again", "PRINTER secret-token-of-north a4 3\nSEALED 1\nUNSURE 2\nNEXT\n")
+      == "OK\nOK SEALED 1\nOK HELD 2\n"
+  })
+}
+
+test "a printer that signs in again ends its old connection" {
+  with_relay(() => {
+    start_printing()
+    expect send("north-again", "PRINTER secret-token-of-north a4 3\n") == "OK\n"
+    expect receive("north") == "ERR replaced\n"
+    expect send("north-again", "NEXT\nNEXT\n") == job(3, "t1", 3, "cy", 1)
   })
 }

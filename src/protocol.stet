@@ -1,12 +1,13 @@
 // Parses the lines that callers send.
 import ./cutter { Label }
 import ./rejection { Rejection }
-import ./terms { Format, Name, Sheets, TrayName }
+import ./statements { Report }
+import ./terms { Format, JobId, Name, Sheets, TrayName }
 
 pub const max_line_size = 1_024
 
 // The first line on every connection.
-pub type Greeting = | producer(token: Text)
+pub type Greeting = producer(token: Text) | printer(token: Text, capability: Format)
 
 pub type ProducerLine =
   | tray(name: TrayName, needs: Format)
@@ -14,9 +15,12 @@ pub type ProducerLine =
   | end(count: Size)
   | ping
 
+pub type PrinterLine = next | report(JobId, Report) | ping
+
 pub fn parse_greeting(line: [u8]) -> Greeting {
   match words(line)[..] {
     ["PRODUCER", token] => :producer(token)
+    ["PRINTER", token, stock, sheets] => :printer(token, parse_format(stock, sheets))
     else => fail Rejection.syntax
   }
 }
@@ -29,6 +33,16 @@ pub fn parse_producer_line(line: [u8]) -> ProducerLine {
       parse_number(bytes),
     )
     ["END", count] => :end(parse_number(count))
+    ["PING"] => :ping
+    else => fail Rejection.syntax
+  }
+}
+
+pub fn parse_printer_line(line: [u8]) -> PrinterLine {
+  match words(line)[..] {
+    ["NEXT"] => :next
+    ["SEALED", job] => :report(parse_number(job), :sealed)
+    ["UNSURE", job] => :report(parse_number(job), :unsure)
     ["PING"] => :ping
     else => fail Rejection.syntax
   }

@@ -4,9 +4,11 @@ import net
 import server/auth_throttle
 import server/config
 import server/listener
+import ./printer_session
 import ./producer_session
 import ./protocol
 import ./rejection { Rejection }
+import ./terms { Name }
 
 pub const options: listener.Options = listener.Options {
   idle_timeout: 60s,
@@ -15,7 +17,19 @@ pub const options: listener.Options = listener.Options {
 }
 
 // Who may sign in. A token is only good for its own role.
-pub data Access { producer: config.Tokens }
+pub data Access { producer: config.Tokens, printers: config.Tokens }
+
+pub fn read_access() -> Access {
+  producer = config.token_from_env("PRODUCER_TOKEN", "producer")
+  printers = config.tokens_from_env("PRINTER_TOKENS")
+  if printers.names().any(name => Name.of(name) is none) {
+    fail config.exit_error(2, "a token's name has to be 1 to 64 letters, digits, dots, - or _")
+  }
+
+  if producer.overlaps(printers) { fail config.exit_error(2, "a token can't be for two roles") }
+
+  Access { producer, printers }
+}
 
 pub fn handle_connection(edit connection: listener.Connection, access: Access) {
   // A failure ends the session, since the lines that follow were sent on the assumption that this
@@ -39,13 +53,17 @@ fn serve(edit connection: listener.Connection, access: Access) {
       _ = sign_in(connection, token, access.producer)
       producer_session.serve(edit connection)
     }
+    :printer(token, capability) => {
+      name = sign_in(connection, token, access.printers)
+      printer_session.serve(edit connection, name, capability)
+    }
   }
 }
 
 // Returns the name of the token's owner.
-fn sign_in(connection: listener.Connection, token: Str, tokens: config.Tokens) -> Text {
+fn sign_in(connection: listener.Connection, token: Str, tokens: config.Tokens) -> Name {
   match auth_throttle.verify_token_text(connection.socket, token, tokens) {
-    :valid(name) => name
+    :valid(name) => Name.of(name) else panic("read_access checked the names")
     :invalid => fail Rejection.denied
     :try_later => fail Rejection.throttled
   }

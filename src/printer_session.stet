@@ -1,0 +1,82 @@
+// A printer's connection. The printer asks for jobs, and reports on them while it waits for more.
+import server/listener
+import server/rules
+import ./dealing { Dispatch }
+import ./presence
+import ./protocol { max_line_size }
+import ./recovery
+import ./state { database, Session, State }
+import ./statements { Report }
+import ./terms { Format, JobId, PrinterName }
+
+pub fn serve(edit connection: listener.Connection, name: PrinterName, capability: Format) {
+  attendance = presence.arrive(name)
+  session = attendance.session
+  database.change(rules.no_caller(), (state, tx) => {
+    tx.allow_when_full()
+    recovery.sign_in(edit state, session, capability)
+  })
+
+  connection.send("OK\n")
+
+  var jobs_wanted = 0
+  loop {
+    connection.mark_idle()
+    news = database.watch(state => has_news(state, session, jobs_wanted))
+    line = connection.read_line_or(max_line_size, news.key, () => news.is_due()) else {
+      _ = dealing.printer_for(database.state(), session)  // This fails if it's been replaced.
+      if jobs_wanted > 0 and send_next_job(edit connection, session) { jobs_wanted -= 1 }
+      continue
+    }
+
+    match protocol.parse_printer_line(line) {
+      :next => jobs_wanted += 1
+      :report(job, report) => connection.send(save_report(session, job, report))
+      :ping => connection.send("PONG\n")
+    }
+  }
+}
+
+fn has_news(state: State, session: Session, jobs_wanted: Int) -> Bool {
+  printer = dealing.printer_for(state, session) catch _ { return true }
+  jobs_wanted > 0 and dealing.ready_tray(state, printer) is not none
+}
+
+// Returns false if there's none to send.
+fn send_next_job(edit connection: listener.Connection, session: Session) -> Bool {
+  dispatch = save_next_job(session) else return false
+  send_job(edit connection, dispatch)
+  true
+}
+
+fn save_next_job(session: Session) -> Dispatch? {
+  database.change(rules.no_caller(), (state, tx) => {
+    tx.allow_when_full()  // Printing is what makes room.
+    dealing.deal(edit state, session)
+  })
+}
+
+fn send_job(edit connection: listener.Connection, dispatch: Dispatch) {
+  Dispatch { job, tray, position, envelope } = dispatch
+  var message = concat(["JOB {job} {tray} {position} {envelope.id} {envelope.sheets}\n"])
+  for page in envelope.pages {
+    label = page.label
+    message.extend("PAGE {label.statement} {label.number} {label.total} {page.content.size}\n")
+    message.extend(page.content)
+    message.push('\n')
+  }
+
+  connection.send(message)
+}
+
+// Returns the reply.
+fn save_report(session: Session, job: JobId, report: Report) -> Text {
+  database.change(rules.no_caller(), (state, tx) => {
+    tx.allow_when_full()
+    match recovery.record_report(edit state, session, job, report) {
+      :sealed => "OK SEALED {job}\n"
+      :held => "OK HELD {job}\n"
+      :written_off => "OK VOID {job}\n"
+    }
+  })
+}

@@ -195,3 +195,57 @@ test "a printer that signs in again ends its old connection" {
     expect send("north-again", "NEXT\nNEXT\n") == job(3, "t1", 3, "cy", 1)
   })
 }
+
+// ## Jams
+
+test "a jam names the sheets to destroy, and the unfinished statements go elsewhere" {
+  with_relay(() => {
+    start_printing()
+    connect_printer("south")
+    expect send("south", "NEXT\nNEXT\nNEXT\n") == ""
+
+    reply = write_bytes("north", "SEALED 1\nJAM 2 2\n", 1s)
+    expect reply.bytes() == "OK SEALED 1\nOK JAM 1\nDESTROY 2 north bob 1-2\n" and reply.is_closed()
+    expect receive("south") == job(3, "t1", 2, "bob", 3) + job(4, "t1", 3, "cy", 1)
+  })
+}
+
+test "a job that the printer is unsure of isn't sent again after the jam" {
+  with_relay(() => {
+    start_printing()
+    expect send("north", "UNSURE 1\nJAM\n") == "OK HELD 1\nOK JAM 1\nDESTROY 2 north bob 1-3\n"
+
+    scenarios.close("north")
+    connect_printer("north")
+    expect send("north", "NEXT\nNEXT\nNEXT\n")
+      == job(3, "t1", 2, "bob", 3) + job(4, "t1", 3, "cy", 1)
+  })
+}
+
+// This runs many times, with a crash, a power loss or a disk failure at each step in turn.
+test "whatever fails around a jam, the sealed statement isn't sent again" {
+  with_relay(() => {
+    start_printing()
+    reply = simulate(() => send("north", "SEALED 1\nJAM 2 2\n"))
+
+    power_loss()
+    start([])
+    connect_printer("south")
+    jobs = send("south", "NEXT\nNEXT\nNEXT\n")
+    jam_was_saved = jobs == job(3, "t1", 2, "bob", 3) + job(4, "t1", 3, "cy", 1)
+    expect jam_was_saved or (jobs == job(3, "t1", 3, "cy", 1) and not reply.contains("OK JAM"))
+  })
+}
+
+test "whatever fails as a statement is dealt, it doesn't reach two printers" {
+  with_relay(() => {
+    start_printing()
+    at_north = simulate(() => send("north", "NEXT\n"))
+
+    power_loss()
+    start([])
+    connect_printer("south")
+    at_south = send("south", "NEXT\nNEXT\n")
+    expect at_south == "" or (at_south == job(3, "t1", 3, "cy", 1) and not at_north.contains("JOB"))
+  })
+}

@@ -2,9 +2,10 @@
 import server/listener
 import server/rules
 import ./dealing { Dispatch }
+import ./listings { listing, scrap_line }
 import ./presence
 import ./protocol { max_line_size }
-import ./recovery
+import ./recovery { LastSheet }
 import ./state { database, Session, State }
 import ./statements { Report }
 import ./terms { Format, JobId, PrinterName }
@@ -32,6 +33,7 @@ pub fn serve(edit connection: listener.Connection, name: PrinterName, capability
     match protocol.parse_printer_line(line) {
       :next => jobs_wanted += 1
       :report(job, report) => connection.send(save_report(session, job, report))
+      :jam(last) => return connection.send(save_jam(session, last))
       :ping => connection.send("PONG\n")
     }
   }
@@ -76,7 +78,18 @@ fn save_report(session: Session, job: JobId, report: Report) -> Text {
     match recovery.record_report(edit state, session, job, report) {
       :sealed => "OK SEALED {job}\n"
       :held => "OK HELD {job}\n"
-      :written_off => "OK VOID {job}\n"
+      :written_off(scrap) => listing("OK VOID {job}", [scrap_line(scrap)])
     }
   })
+}
+
+// Returns the reply.
+fn save_jam(session: Session, last: LastSheet?) -> Text {
+  spoiled = database.change(rules.no_caller(), (state, tx) => {
+    tx.allow_when_full()
+    tx.log_after_commit("printer {session.printer} has jammed")
+    recovery.record_jam(edit state, session, last)
+  })
+
+  listing("OK JAM", spoiled.map(scrap_line))
 }

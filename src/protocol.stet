@@ -1,5 +1,6 @@
 // Parses the lines that callers send.
 import ./cutter { Label }
+import ./recovery { LastSheet }
 import ./rejection { Rejection }
 import ./statements { Report }
 import ./terms { Format, JobId, Name, Sheets, TrayName }
@@ -15,7 +16,7 @@ pub type ProducerLine =
   | end(count: Size)
   | ping
 
-pub type PrinterLine = next | report(JobId, Report) | ping
+pub type PrinterLine = next | report(JobId, Report) | jam(LastSheet?) | ping
 
 pub fn parse_greeting(line: [u8]) -> Greeting {
   match words(line)[..] {
@@ -43,6 +44,8 @@ pub fn parse_printer_line(line: [u8]) -> PrinterLine {
     ["NEXT"] => :next
     ["SEALED", job] => :report(parse_number(job), :sealed)
     ["UNSURE", job] => :report(parse_number(job), :unsure)
+    ["JAM"] => :jam(none)
+    ["JAM", job, sheet] => :jam(LastSheet { job: parse_number(job), sheet: parse_number(sheet) })
     ["PING"] => :ping
     else => fail Rejection.syntax
   }

@@ -1,9 +1,9 @@
 // Accounts for the jobs that a printer was given, as it reports on them or goes away.
 import ./dealing
 import ./rejection { Rejection }
-import ./state { Printer, Session, State }
+import ./state { Printer, Scrap, Session, State }
 import ./statements { Fate, Job, Report }
-import ./terms { Format, JobId, PrinterName, StatementId }
+import ./terms { Format, JobId, PrinterName, Sheets, StatementId }
 
 // A printer that restarts may dial in before its old connection is seen to be dead, so a new
 // session replaces the old one.
@@ -39,7 +39,7 @@ fn statement_of_own_job(state: State, session: Session, job: JobId) -> Statement
 }
 
 // What a reported job counts as. It's `written_off` if its envelope mustn't be mailed.
-pub type Verdict = sealed | held | written_off
+pub type Verdict = sealed | held | written_off(Scrap)
 
 pub fn record_report(
   edit state: State,
@@ -59,9 +59,59 @@ pub fn record_report(
     _ = state.edit_statement(skipped, it => it.lose_track())
   }
 
-  match state.edit_statement(id, it => it.record(job, report)).fate {
+  statement = state.edit_statement(id, it => it.record(job, report))
+  match statement.fate {
     :sealed(latest) if latest == job => :sealed
-    :held(latest) | :disputed(latest) if latest == job => :held
-    else => :written_off
+    :held(latest) | :disputed(latest) if latest == job => {
+      state.scrap.remove(job.id)  // A person may yet decide to mail it.
+      :held
+    }
+    else => :written_off(write_off(edit state, job, id, statement.submission.needs.sheets))
   }
+}
+
+pub fn write_off(edit state: State, job: Job, statement: StatementId, sheets: Sheets) -> Scrap {
+  scrap = Scrap { job, statement, sheets }
+  state.scrap.put(job.id, scrap)
+  scrap
+}
+
+// ## Jams
+
+// The last sheet that a printer began. Sheet 0 means that it stopped just before that job.
+pub data LastSheet { job: JobId, sheet: Size }
+
+// How many of a job's sheets may exist. If the printer can't say how far it got, they all may.
+fn sheets_begun(job: JobId, sheets: Sheets, last: LastSheet?) -> Size {
+  require if last is some(point) and point.job == job { point.sheet <= sheets }
+  claim result <= sheets
+  claim every sheet in 1..=sheets {
+    (sheet <= result)
+      == if last is some(point) { (job, sheet) <= (point.job, point.sheet) } else { true }
+  }
+
+  point = last else return sheets
+  if job < point.job { sheets } else if job == point.job { point.sheet } else { 0 }
+}
+
+// Takes back every job that the printer hasn't reported on, signs it out, and returns the sheets
+// to destroy.
+pub fn record_jam(edit state: State, session: Session, last: LastSheet?) -> List<Scrap> {
+  if not dealing.is_signed_in(state, session) { fail Rejection.replaced }
+  if last is some(point) {
+    statement = state.statement(statement_of_own_job(state, session, point.job))
+    if point.sheet > statement.submission.needs.sheets { fail Rejection.bad }
+  }
+
+  var spoiled = List<Scrap>()
+  for id in printing_at(state, session.printer) {
+    :printing(job) =
+      state.statement(id).fate else panic("the index has only those that are printing")
+    statement = state.edit_statement(id, it => it.take_back())
+    begun = sheets_begun(job.id, statement.submission.needs.sheets, last)
+    if begun > 0 { spoiled.push(write_off(edit state, job, id, begun)) }
+  }
+
+  sign_out(edit state, session)
+  spoiled
 }

@@ -25,3 +25,50 @@ test "a job that the printer passes over is held, and only a sealed one loses it
   expect state.statement("cy").fate is :printing(_)
   expect state.envelopes.all().keys() == ["ann", "cy", "di", "ed"]
 }
+
+test "a jam spoils the sheets of the unsealed jobs, as far as the printer got" {
+  cases: List<(LastSheet?, Str)> = [
+    (none, "bob 3, cy 3, di 3"),
+    (LastSheet { job: 1, sheet: 3 }, ""),
+    (LastSheet { job: 2, sheet: 0 }, ""),
+    (LastSheet { job: 3, sheet: 1 }, "bob 3, cy 1"),
+    (LastSheet { job: 4, sheet: 3 }, "bob 3, cy 3, di 3"),
+  ]
+  for (last, expected) in cases {
+    var (state, north) = busy_printer()
+    _ = record_report(edit state, north, 1, :sealed)
+    spoiled = record_jam(edit state, north, last)
+    expect spoiled.map(scrap => "{scrap.statement} {scrap.sheets}").join(", ") == expected
+    expect state.scrap.all().values() == spoiled
+
+    south = add_printer(edit state, "south")
+    expect take_jobs(edit state, south) == ["bob", "cy", "di", "ed"]
+  }
+}
+
+test "a jam at a sheet that the printer was never sent is rejected" {
+  var (state, north) = busy_printer()
+  expect record_jam(edit state, north, LastSheet { job: 2, sheet: 4 }) fails :bad
+  expect record_jam(edit state, north, LastSheet { job: 5, sheet: 1 }) fails :no_job
+}
+
+test "a jam takes back only the jobs of its own session" {
+  var (state, north) = busy_printer()
+  north_again = add_printer(edit state, "north", session_id: "second")
+  expect take_jobs(edit state, north_again) == ["ed"]
+  expect record_jam(edit state, north, none) fails :replaced
+  expect record_jam(edit state, north_again, none).map(scrap => scrap.statement) == ["ed"]
+  expect state.tray("t1").tally.held == 4
+}
+
+test "a confirmation after a jam stops the reprint, or is void if it comes too late for that" {
+  var (state, north) = busy_printer()
+  _ = record_jam(edit state, north, LastSheet { job: 2, sheet: 1 })
+  south = add_printer(edit state, "south")
+  expect take_jobs(edit state, south, most: 1) == ["ann"]
+
+  expect record_report(edit state, north, 1, :sealed) is :written_off(Scrap { sheets: 3, .. })
+  expect record_report(edit state, north, 2, :sealed) is :held
+  expect state.scrap.all().keys() == [1]
+  expect take_jobs(edit state, south) == ["cy", "di", "ed"]
+}

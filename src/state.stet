@@ -17,6 +17,9 @@ pub data Printer {
 
 pub data JobRecord { statement: StatementId, printer: PrinterName }
 
+// The first `sheets` sheets of a job that was written off have to be destroyed.
+pub data Scrap { job: Job, statement: StatementId, sheets: Sheets }
+
 pub data TrayIndexes {
   printer: store.Index<PrinterName>,
   unclaimed: store.Index<(Stock, Sheets, Int)>,  // Those that need a printer, by number.
@@ -55,7 +58,8 @@ pub StatementIndexes is store.Indexes<StatementId, Statement> {
 pub type State {
   pub printers: store.Table<PrinterName, Printer> = store.Table(),  // Those that are signed in.
   pub trays: store.Table<TrayName, Tray, store.InMemory, TrayIndexes> = store.Table(),
-  pub open_tray: TrayName? = none,  // The one that the producer is filling.
+  pub open_tray: TrayName? = none,                       // The one that the producer is filling.
+  pub scrap: store.Table<JobId, Scrap> = store.Table(),  // Until a person has destroyed it.
 
   // These are kept for good, so that a statement that's sent in again is recognized.
   pub readonly statements: store.Table<StatementId, Statement, store.OnDisk, StatementIndexes> =

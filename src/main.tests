@@ -129,7 +129,7 @@ test "a fault in the stream is named, and nothing after it is taken" {
     }
 
     reconnect_producer()
-    expect send("producer", "{open}END 0\n") == "OK TRAY t2\nOK END t2\n"
+    expect send("producer", "{open}END 0\n") == "OK TRAY t2\nOK END t2\nMANIFEST t2 0\n"
   })
 }
 
@@ -247,5 +247,51 @@ test "whatever fails as a statement is dealt, it doesn't reach two printers" {
     connect_printer("south")
     at_south = send("south", "NEXT\nNEXT\n")
     expect at_south == "" or (at_south == job(3, "t1", 3, "cy", 1) and not at_north.contains("JOB"))
+  })
+}
+
+// ## Manifests
+
+test "a finished tray's manifest says where each envelope is, and is repeated until acknowledged" {
+  with_relay(() => {
+    start_printing()
+    _ = send("north", "SEALED 1\nJAM\n")
+    connect_printer("south")
+    _ = send("south", "NEXT\nNEXT\n")
+    _ = send("south", "SEALED 3\n")
+    expect send("producer", "ACK t1\n") == "ERR unfinished\n"
+
+    reconnect_producer()
+    _ = send("south", "SEALED 4\n")
+    manifest = """
+      MANIFEST t1 3
+      t1 1 ann 2 sealed 1 north
+      t1 2 bob 3 sealed 3 south
+      t1 3 cy 1 sealed 4 south
+
+      """
+    expect receive("producer") == manifest
+
+    power_loss()
+    start([])
+    expect send("second", "PRODUCER secret-token-of-producer\n") == "OK\n{manifest}"
+    expect send("second", "ACK t1\nACK t1\n") == "OK ACK t1\nOK ACK t1\n"
+    connect_producer("third")
+
+    // Nothing is printed again if the producer repeats its run.
+    expect send("third", "TRAY t1 a4 3\n{pages("ann", 2)}") == "OK TRAY t1\nOK DUPLICATE ann\n"
+    connect_printer("west")
+    expect send("west", "NEXT\n") == ""
+  })
+}
+
+test "a tray whose statements are all sealed gets its manifest once it's ended" {
+  with_relay(() => {
+    connect_producer()
+    connect_printer("north")
+    _ = send("producer", "TRAY t1 a4 3\n{pages("ann", 1)}")
+    _ = send("north", "NEXT\n")
+    _ = send("north", "SEALED 1\n")
+    expect send("producer", "END 1\n") == "OK END t1\nMANIFEST t1 1\nt1 1 ann 1 sealed 1 north\n"
   })
 }

@@ -1,39 +1,57 @@
 // The producer's connection. Each step is confirmed only once it's on disk.
 import server/listener
 import server/rules
+import server/store
 import ./cutter { Cutter, Envelope, Page }
 import ./intake
-import ./protocol { max_line_size }
+import ./manifests
+import ./protocol { max_line_size, ProducerLine }
 import ./rejection { Rejection }
-import ./state { database }
+import ./state { database, State }
 import ./terms { TrayName }
 
+type Producer {
+  stream: Cutter = Cutter(),
+  tray: TrayName? = none,  // The one that its pages are for.
+  last_manifest: Int = 0,  // The serial number of the latest that this connection was sent.
+}
+
 pub fn serve(edit connection: listener.Connection) {
-  var stream = Cutter()
-  var current_tray: TrayName? = none
+  var producer = Producer {}
   connection.send("OK\n")
   loop {
+    producer.send_manifests(edit connection)
     connection.mark_idle()
-    match protocol.parse_producer_line(connection.read_line(max_line_size)) {
-      :tray(_, _) | :end(_) if not stream.is_between_statements() => fail Rejection.order
-      :tray(name, needs) => {
-        database.change(rules.no_caller(), (state, _) => intake.open_tray(edit state, name, needs))
-        current_tray = name
-        connection.send("OK TRAY {name}\n")
-      }
-      :page(label, bytes) => {
-        tray = current_tray else fail Rejection.no_tray
-        if not stream.has_room_for(bytes) { fail Rejection.too_large }
-        page = Page { label, content: read_content(edit connection, bytes) }
-        if stream.add(page) is some(envelope) { submit(edit connection, tray, envelope) }
-      }
-      :end(count) => {
-        tray = current_tray.take() else fail Rejection.no_tray
-        database.change(rules.no_caller(), (state, _) => intake.end_tray(edit state, tray, count))
-        connection.send("OK END {tray}\n")
-      }
-      :ping => connection.send("PONG\n")
+    news = database.watch(state => producer.is_owed_manifest(state))
+    line = connection.read_line_or(max_line_size, news.key, () => news.is_due()) else continue
+    producer.handle(edit connection, protocol.parse_producer_line(line))
+  }
+}
+
+fn Producer.handle(edit self, edit connection: listener.Connection, line: ProducerLine) {
+  match line {
+    :tray(_, _) | :end(_) if not @stream.is_between_statements() => fail Rejection.order
+    :tray(name, needs) => {
+      database.change(rules.no_caller(), (state, _) => intake.open_tray(edit state, name, needs))
+      @tray = name
+      connection.send("OK TRAY {name}\n")
     }
+    :page(label, bytes) => {
+      tray = @tray else fail Rejection.no_tray
+      if not @stream.has_room_for(bytes) { fail Rejection.too_large }
+      page = Page { label, content: read_content(edit connection, bytes) }
+      if @stream.add(page) is some(envelope) { submit(edit connection, tray, envelope) }
+    }
+    :end(count) => {
+      tray = @tray.take() else fail Rejection.no_tray
+      database.change(rules.no_caller(), (state, _) => intake.end_tray(edit state, tray, count))
+      connection.send("OK END {tray}\n")
+    }
+    :acknowledge(tray) => {
+      database.change(rules.no_caller(), (state, _) => manifests.acknowledge(edit state, tray))
+      connection.send("OK ACK {tray}\n")
+    }
+    :ping => connection.send("PONG\n")
   }
 }
 
@@ -52,5 +70,20 @@ fn submit(edit connection: listener.Connection, tray: TrayName, envelope: Envelo
   ) {
     :accepted => connection.send("OK STATEMENT {envelope.id}\n")
     :duplicate => connection.send("OK DUPLICATE {envelope.id}\n")
+  }
+}
+
+fn Producer.is_owed_manifest(self, state: State) -> Bool {
+  manifests.next_finished(state, @last_manifest) is not none
+}
+
+fn Producer.send_manifests(edit self, edit connection: listener.Connection) {
+  loop {
+    manifest = store.read_state(
+      database.state(),
+      state => manifests.next_manifest(state, @last_manifest),
+    ) else return
+    connection.send(manifest.text)
+    @last_manifest = manifest.serial
   }
 }

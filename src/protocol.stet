@@ -14,6 +14,7 @@ pub type ProducerLine =
   | tray(name: TrayName, needs: Format)
   | page(label: Label, bytes: Size)  // The page's bytes and a newline follow the line.
   | end(count: Size)
+  | acknowledge(TrayName)
   | ping
 
 pub type PrinterLine = next | report(JobId, Report) | jam(LastSheet?) | ping
@@ -34,6 +35,7 @@ pub fn parse_producer_line(line: [u8]) -> ProducerLine {
       parse_number(bytes),
     )
     ["END", count] => :end(parse_number(count))
+    ["ACK", tray] => :acknowledge(parse_name(tray))
     ["PING"] => :ping
     else => fail Rejection.syntax
   }

@@ -23,10 +23,12 @@ pub data Scrap { job: Job, statement: StatementId, sheets: Sheets }
 pub data TrayIndexes {
   printer: store.Index<PrinterName>,
   unclaimed: store.Index<(Stock, Sheets, Int)>,  // Those that need a printer, by number.
+  finished: store.Index<Int>,
 }
 
 pub TrayIndexes is store.Indexes<TrayName, Tray> {
   fn add_keys(edit self, _name: TrayName, tray: Tray) {
+    if tray.stage is :finished(serial) { @finished.add(serial) }
     if tray.printer is some(printer) {
       @printer.add(printer)
     } else if tray.tally.waiting > 0 {
@@ -36,6 +38,7 @@ pub TrayIndexes is store.Indexes<TrayName, Tray> {
 }
 
 pub data StatementIndexes {
+  tray: store.Index<(TrayName, Size)>,
   waiting: store.Index<(TrayName, Size)>,
   printing: store.Index<(PrinterName, JobId)>,
   unconfirmed: store.Index<PrinterName>,
@@ -43,8 +46,10 @@ pub data StatementIndexes {
 
 pub StatementIndexes is store.Indexes<StatementId, Statement> {
   fn add_keys(edit self, _id: StatementId, statement: Statement) {
+    place = (statement.submission.tray, statement.position)
+    @tray.add(place)
     match statement.fate {
-      :waiting => @waiting.add((statement.submission.tray, statement.position))
+      :waiting => @waiting.add(place)
       :printing(job) => {
         @printing.add((job.printer, job.id))
         @unconfirmed.add(job.printer)
@@ -58,7 +63,8 @@ pub StatementIndexes is store.Indexes<StatementId, Statement> {
 pub type State {
   pub printers: store.Table<PrinterName, Printer> = store.Table(),  // Those that are signed in.
   pub trays: store.Table<TrayName, Tray, store.InMemory, TrayIndexes> = store.Table(),
-  pub open_tray: TrayName? = none,                       // The one that the producer is filling.
+  pub open_tray: TrayName? = none,  // The one that the producer is filling.
+  trays_finished: Int = 0,
   pub scrap: store.Table<JobId, Scrap> = store.Table(),  // Until a person has destroyed it.
 
   // These are kept for good, so that a statement that's sent in again is recognized.
@@ -126,11 +132,16 @@ pub fn State.tray(self, name: TrayName) -> Tray {
   @trays.get(name) else panic("a tray is never removed")
 }
 
-// Edits a tray, and lets go of its printer if that has nothing more to do for it.
+// Edits a tray. It then lets go of a printer that has no more to do for it, and finishes if it can.
 pub fn State.edit_tray(edit self, name: TrayName, make_edit: fn(edit Tray)) {
   var tray = @tray(name)
   make_edit(edit tray)
   if not tray.has_more_to_come() and tray.tally.printing == 0 { tray.printer = none }
+  if tray.stage is :ended and tray.is_complete() {
+    @trays_finished += 1
+    tray.stage = :finished(@trays_finished)
+  }
+
   @trays.put(name, tray)
 }
 

@@ -2,7 +2,11 @@
 import ./statements { Fate }
 import ./terms { Format, PrinterName }
 
-pub type Stage = open | ended
+pub type Stage =
+  | open
+  | ended          // The producer has sent all of its statements.
+  | finished(Int)  // They're all sealed or withdrawn. Trays count from 1 as they finish.
+  | acknowledged   // The producer has its manifest.
 
 // How many of a tray's statements have each fate.
 pub data Tally {
@@ -35,3 +39,7 @@ pub data Tray {
 
 // Whether its printer should stay with it, so that no other tray's envelopes land among its own.
 pub fn Tray.has_more_to_come(self) -> Bool { @stage is :open or @tally.waiting > 0 }
+
+pub fn Tray.is_complete(self) -> Bool {
+  @stage is not :open and @tally.sealed + @tally.withdrawn == @tally.total()
+}

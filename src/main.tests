@@ -1,4 +1,5 @@
 // These tests run the real main on a simulated network, disk and clock.
+import tasks
 import server/scenarios { power_loss, send_sigterm, set_disk_fault, start, wait, write_bytes }
 
 with scenarios
@@ -6,6 +7,7 @@ with scenarios
 const relay_settings: List<Str> = [
   "--listen", "127.0.0.1:8090", "PRODUCER_TOKEN=secret-token-of-producer",
   "PRINTER_TOKENS=north:secret-token-of-north,south:secret-token-of-south,west:secret-token-of-west",
+  "OPERATOR_TOKENS=olga:secret-token-of-olga,omar:secret-token-of-omar",
 ]
 
 fn with_relay(scenario: fn()) { scenarios.run(main, settings: relay_settings, scenario) }
@@ -29,6 +31,10 @@ fn reconnect_producer() {
 // The connection has the printer's name.
 fn connect_printer(name: Str, capability: Str = "a4 3") {
   expect send(name, "PRINTER secret-token-of-{name} {capability}\n") == "OK\n"
+}
+
+fn connect_operator(name: Str) {
+  expect send(name, "OPERATOR secret-token-of-{name}\n") == "OK\n"
 }
 
 // A statement's pages, as the producer sends them and as a printer gets them.
@@ -293,5 +299,82 @@ test "a tray whose statements are all sealed gets its manifest once it's ended" 
     _ = send("north", "NEXT\n")
     _ = send("north", "SEALED 1\n")
     expect send("producer", "END 1\n") == "OK END t1\nMANIFEST t1 1\nt1 1 ann 1 sealed 1 north\n"
+  })
+}
+
+// ## People
+
+test "a person checks what was held, and the manifest says who decided" {
+  with_relay(() => {
+    start_printing()
+    connect_operator("olga")
+    expect send("olga", "PRINTERS\n") == "OK 1\nnorth a4 3\n"
+    expect send("olga", "REPRINT 1\n") == "ERR not_held\n"
+    expect send("north", "REPRINT 1\n") == "ERR syntax\n"
+
+    expect send("olga", "HELD\n") == "OK 2\nt1 1 ann 2 held 1 north\nt1 2 bob 3 held 2 north\n"
+    expect send("olga", "HELD 1\n") == "OK 1\nt1 2 bob 3 held 2 north\n"
+    expect send("olga", "TRAYS\n")
+      == "OK 1\nt1 a4 3 ended - waiting=1 printing=0 held=2 sealed=0 withdrawn=0\n"
+    expect send("olga", "TRAYS t1\n") == "OK 0\n"
+    expect send("olga", "FOUND 1\n") == "OK 0\n"
+    expect send("olga", "REPRINT 2\n") == "OK 1\nDESTROY 2 north bob 1-3\n"
+    expect send("olga", "WITHDRAW cy\n") == "OK 0\n"
+
+    connect_printer("south")
+    expect send("south", "NEXT\nNEXT\n") == job(3, "t1", 2, "bob", 3)
+    expect receive("producer") == ""
+    _ = send("south", "SEALED 3\n")
+    lines = """
+      t1 1 ann 2 sealed 1 north olga
+      t1 2 bob 3 sealed 3 south olga
+      t1 3 cy 1 withdrawn - - olga
+
+      """
+    expect receive("producer") == "MANIFEST t1 3\n{lines}"
+    expect send("olga", "TRAY t1\nTRAYS\n") == "OK 3\n{lines}OK 0\n"
+  })
+}
+
+test "sheets stay on the scrap list, through a restart, until a person has destroyed them" {
+  with_relay(() => {
+    start_printing()
+    _ = send("north", "JAM 2 1\n")
+    power_loss()
+    start([])
+    connect_operator("olga")
+    expect send("olga", "SCRAP\n") == "OK 2\nDESTROY 1 north ann 1-2\nDESTROY 2 north bob 1-1\n"
+    expect send("olga", "SCRAP 1\n") == "OK 1\nDESTROY 2 north bob 1-1\n"
+    expect send("olga", "DESTROYED 2\nSCRAP\n") == "OK 0\nOK 1\nDESTROY 1 north ann 1-2\n"
+    expect send("olga", "DESTROYED 3\nFOUND 3\n") == "ERR no_job\n".repeat(2)
+    expect send("olga", "TRAY t2\nSTATEMENT zoe\nWITHDRAW zoe\n") == "ERR missing\n".repeat(3)
+  })
+}
+
+test "when a reprint races with a late confirmation, only one envelope can be mailed" {
+  with_relay(() => {
+    start_printing()
+    _ = send("north", "UNSURE 2\nJAM\n")
+    scenarios.close("north")
+    for name in ["north", "south"] { connect_printer(name) }
+    for name in ["olga", "omar"] { connect_operator(name) }
+    expect send("south", "NEXT\nNEXT\nNEXT\n") == job(3, "t1", 3, "cy", 1)
+
+    calls = [("olga", "REPRINT 1\n"), ("omar", "REPRINT 1\n"), ("north", "SEALED 1\n")]
+    replies = simulate(only: [], () => tasks.map(calls, ((name, line)) => send(name, line)))
+    reprints = replies[..2].count(reply => reply.starts_with("OK"))
+    at_south = receive("south")
+    match replies[2] {
+      "OK SEALED 1\n" => expect reprints == 0 and at_south == ""
+      "OK HELD 1\n" => {
+        // It's held again, unless the second person's decision came after that.
+        expect (reprints == 1 and at_south == "")
+          or (reprints == 2 and at_south == job(4, "t1", 1, "ann", 2))
+      }
+      else => {
+        expect replies[2] == "OK VOID 1 1\nDESTROY 1 north ann 1-2\n"
+        expect reprints == 1 and at_south == job(4, "t1", 1, "ann", 2)
+      }
+    }
   })
 }

@@ -1,5 +1,6 @@
 // Parses the lines that callers send.
 import ./cutter { Label }
+import ./operations { Command, Query }
 import ./recovery { LastSheet }
 import ./rejection { Rejection }
 import ./statements { Report }
@@ -8,7 +9,10 @@ import ./terms { Format, JobId, Name, Sheets, TrayName }
 pub const max_line_size = 1_024
 
 // The first line on every connection.
-pub type Greeting = producer(token: Text) | printer(token: Text, capability: Format)
+pub type Greeting =
+  | producer(token: Text)
+  | printer(token: Text, capability: Format)
+  | operator(token: Text)
 
 pub type ProducerLine =
   | tray(name: TrayName, needs: Format)
@@ -19,10 +23,13 @@ pub type ProducerLine =
 
 pub type PrinterLine = next | report(JobId, Report) | jam(LastSheet?) | ping
 
+pub type OperatorLine = query(Query) | command(Command) | ping
+
 pub fn parse_greeting(line: [u8]) -> Greeting {
   match words(line)[..] {
     ["PRODUCER", token] => :producer(token)
     ["PRINTER", token, stock, sheets] => :printer(token, parse_format(stock, sheets))
+    ["OPERATOR", token] => :operator(token)
     else => fail Rejection.syntax
   }
 }
@@ -48,6 +55,26 @@ pub fn parse_printer_line(line: [u8]) -> PrinterLine {
     ["UNSURE", job] => :report(parse_number(job), :unsure)
     ["JAM"] => :jam(none)
     ["JAM", job, sheet] => :jam(LastSheet { job: parse_number(job), sheet: parse_number(sheet) })
+    ["PING"] => :ping
+    else => fail Rejection.syntax
+  }
+}
+
+pub fn parse_operator_line(line: [u8]) -> OperatorLine {
+  match words(line)[..] {
+    ["PRINTERS"] => :query(:printers)
+    ["TRAYS"] => :query(:trays(none))
+    ["TRAYS", after] => :query(:trays(parse_name(after)))
+    ["HELD"] => :query(:held(none))
+    ["HELD", after] => :query(:held(parse_number(after)))
+    ["SCRAP"] => :query(:scrap(none))
+    ["SCRAP", after] => :query(:scrap(parse_number(after)))
+    ["TRAY", name] => :query(:tray(parse_name(name)))
+    ["STATEMENT", id] => :query(:statement(parse_name(id)))
+    ["FOUND", job] => :command(:found(parse_number(job)))
+    ["REPRINT", job] => :command(:reprint(parse_number(job)))
+    ["WITHDRAW", id] => :command(:withdraw(parse_name(id)))
+    ["DESTROYED", job] => :command(:destroyed(parse_number(job)))
     ["PING"] => :ping
     else => fail Rejection.syntax
   }

@@ -23,11 +23,13 @@ pub data Scrap { job: Job, statement: StatementId, sheets: Sheets }
 pub data TrayIndexes {
   printer: store.Index<PrinterName>,
   unclaimed: store.Index<(Stock, Sheets, Int)>,  // Those that need a printer, by number.
+  unfinished: store.Index<TrayName>,
   finished: store.Index<Int>,
 }
 
 pub TrayIndexes is store.Indexes<TrayName, Tray> {
-  fn add_keys(edit self, _name: TrayName, tray: Tray) {
+  fn add_keys(edit self, name: TrayName, tray: Tray) {
+    if tray.stage is :open | :ended { @unfinished.add(name) }
     if tray.stage is :finished(serial) { @finished.add(serial) }
     if tray.printer is some(printer) {
       @printer.add(printer)
@@ -41,7 +43,8 @@ pub data StatementIndexes {
   tray: store.Index<(TrayName, Size)>,
   waiting: store.Index<(TrayName, Size)>,
   printing: store.Index<(PrinterName, JobId)>,
-  unconfirmed: store.Index<PrinterName>,
+  held: store.Index<JobId>,
+  unconfirmed: store.Index<PrinterName>,  // Those that are printing or held.
 }
 
 pub StatementIndexes is store.Indexes<StatementId, Statement> {
@@ -54,7 +57,10 @@ pub StatementIndexes is store.Indexes<StatementId, Statement> {
         @printing.add((job.printer, job.id))
         @unconfirmed.add(job.printer)
       }
-      :held(job) | :disputed(job) => @unconfirmed.add(job.printer)
+      :held(job) | :disputed(job) => {
+        @held.add(job.id)
+        @unconfirmed.add(job.printer)
+      }
       :sealed(_) | :withdrawn => {}
     }
   }

@@ -4,6 +4,7 @@ import net
 import server/auth_throttle
 import server/config
 import server/listener
+import ./operator_session
 import ./printer_session
 import ./producer_session
 import ./protocol
@@ -17,18 +18,21 @@ pub const options: listener.Options = listener.Options {
 }
 
 // Who may sign in. A token is only good for its own role.
-pub data Access { producer: config.Tokens, printers: config.Tokens }
+pub data Access { producer: config.Tokens, printers: config.Tokens, operators: config.Tokens }
 
 pub fn read_access() -> Access {
   producer = config.token_from_env("PRODUCER_TOKEN", "producer")
   printers = config.tokens_from_env("PRINTER_TOKENS")
-  if printers.names().any(name => Name.of(name) is none) {
+  operators = config.tokens_from_env("OPERATOR_TOKENS")
+  if (printers.names() + operators.names()).any(name => Name.of(name) is none) {
     fail config.exit_error(2, "a token's name has to be 1 to 64 letters, digits, dots, - or _")
   }
 
-  if producer.overlaps(printers) { fail config.exit_error(2, "a token can't be for two roles") }
+  if producer.overlaps(printers) or producer.overlaps(operators) or printers.overlaps(operators) {
+    fail config.exit_error(2, "a token can't be for two roles")
+  }
 
-  Access { producer, printers }
+  Access { producer, printers, operators }
 }
 
 pub fn handle_connection(edit connection: listener.Connection, access: Access) {
@@ -56,6 +60,10 @@ fn serve(edit connection: listener.Connection, access: Access) {
     :printer(token, capability) => {
       name = sign_in(connection, token, access.printers)
       printer_session.serve(edit connection, name, capability)
+    }
+    :operator(token) => {
+      person = sign_in(connection, token, access.operators)
+      operator_session.serve(edit connection, person)
     }
   }
 }

@@ -1,0 +1,82 @@
+// What a person on the floor can ask and decide.
+import ./listings { listing, scrap_line, statement_line, tray_contents }
+import ./recovery
+import ./rejection { Rejection }
+import ./state { Printer, Scrap, State }
+import ./statements { Decision }
+import ./terms { JobId, Person, StatementId, TrayName }
+import ./trays { Tray }
+
+const page_size = 1_000
+
+pub type Query =
+  | printers
+  | trays(after: TrayName?)
+  | held(after: JobId?)
+  | scrap(after: JobId?)
+  | tray(TrayName)
+  | statement(StatementId)
+
+pub type Command = found(JobId) | reprint(JobId) | withdraw(StatementId) | destroyed(JobId)
+
+pub fn answer(state: State, query: Query) -> Text {
+  lines: List<Text> = match query {
+    :printers => state.printers.all().values().map(printer_line)
+    :trays(after) => {
+      rows = state.trays.all_by(it => it.unfinished).after(after).limit(page_size)
+      rows.map(row => tray_line(row.key(), row.value()))
+    }
+    :held(after) => {
+      rows = state.statements.all_by(it => it.held).after(after).limit(page_size)
+      rows.map(row => statement_line(row.key(), row.value()))
+    }
+    :scrap(after) => state.scrap.all().after(after).limit(page_size).values().map(scrap_line)
+    :tray(name) => if state.trays.has(name) {
+      tray_contents(state, name)
+    } else {
+      fail Rejection.missing
+    }
+    :statement(id) => [statement_line(id, state.statements.get(id) else fail Rejection.missing)]
+  }
+
+  listing("OK", lines)
+}
+
+fn printer_line(printer: Printer) -> Text {
+  "{printer.session.printer} {printer.capability.stock} {printer.capability.sheets}"
+}
+
+fn tray_line(name: TrayName, tray: Tray) -> Text {
+  stage = if tray.stage is :open { "open" } else { "ended" }
+  tally = tray.tally
+  "{name} {tray.needs.stock} {tray.needs.sheets} {stage} {tray.printer else "-"}"
+    + " waiting={tally.waiting} printing={tally.printing} held={tally.held}"
+    + " sealed={tally.sealed} withdrawn={tally.withdrawn}"
+}
+
+// Returns the sheets that now have to be destroyed.
+pub fn run(edit state: State, command: Command, person: Person) -> List<Scrap> {
+  match command {
+    :found(job) => decide(edit state, statement_of(state, job), :found(job), person)
+    :reprint(job) => decide(edit state, statement_of(state, job), :reprint(job), person)
+    :withdraw(id) => decide(edit state, id, :withdraw, person)
+    :destroyed(job) => {
+      if not state.jobs.has(job) { fail Rejection.no_job }
+      state.scrap.remove(job)
+      []
+    }
+  }
+}
+
+fn statement_of(state: State, job: JobId) -> StatementId {
+  record = state.jobs.get(job) else fail Rejection.no_job
+  record.statement
+}
+
+fn decide(edit state: State, id: StatementId, decision: Decision, person: Person) -> List<Scrap> {
+  statement = state.statements.get(id) else fail Rejection.missing
+  _ = state.edit_statement(id, it => it.decide(decision, person))
+  if decision is :found(_) { return [] }
+  job = statement.fate.job_to_check() else return []
+  [recovery.write_off(edit state, job, id, statement.submission.needs.sheets)]
+}

@@ -22,6 +22,7 @@ spec fn begins_statement(pages: [Page], id: StatementId, total: Int) -> Bool {
 pub type Envelope {
   pub readonly id: StatementId,
   pub readonly sheets: Sheets,
+  pub readonly bytes: Size,
   pub readonly pages: List<Page>,
 }
   claim @pages.size == @sheets and begins_statement(@pages, @id, @sheets)
@@ -69,6 +70,10 @@ pub fn Cutter.add(edit self, take page: Page) -> Envelope? {
   @pages.push(page)
   if label.number < label.total { return none }
 
-  @bytes = 0
-  Envelope { id: label.statement, sheets: label.total, pages: replace(edit @pages, []) }
+  Envelope {
+    id: label.statement,
+    sheets: label.total,
+    bytes: replace(edit @bytes, 0),
+    pages: replace(edit @pages, []),
+  }
 }

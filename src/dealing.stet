@@ -59,6 +59,15 @@ pub fn ready_tray(state: State, printer: Printer) -> TrayName? {
   if unconfirmed < max_unconfirmed { name } else { none }
 }
 
+// Whether a printer would stand idle for want of this open tray's next statement.
+pub fn is_awaited(state: State, name: TrayName) -> Bool {
+  tray = state.tray(name)
+  if tray.tally.waiting > 0 { return false }
+  tray.printer is not none or state.printers.all().values().any(printer => {
+    printer.capability.covers(tray.needs) and next_tray(state, printer) is none
+  })
+}
+
 // Gives the printer its next job. Save this change before sending any of it.
 pub fn deal(edit state: State, session: Session) -> Dispatch? {
   printer = printer_for(state, session)

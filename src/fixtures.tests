@@ -20,7 +20,9 @@ pub fn envelope(id: StatementId, sheets: Sheets = 1) -> Envelope {
 // Opens a tray, or returns to it, and adds statements that are all as thick as it allows.
 pub fn fill(edit state: State, tray: TrayName, ids: [Str], sheets: Sheets = 3, stock: Name = "a4") {
   intake.open_tray(edit state, tray, Format { stock, sheets })
-  for id in ids { _ = intake.submit(edit state, tray, envelope(id, sheets)) }
+  for id in ids {
+    _ = intake.submit(edit state, tray, envelope(id, sheets), buffer_bytes: 1 << 30)
+  }
 }
 
 pub fn add_tray(

@@ -2,6 +2,7 @@
 // place can send any part of its run again.
 import sha256
 import ./cutter { Envelope }
+import ./dealing
 import ./rejection { Rejection }
 import ./state { State }
 import ./statements { Statement, Submission }
@@ -21,14 +22,25 @@ pub fn open_tray(edit state: State, name: TrayName, needs: Format) {
   state.open_tray = name
 }
 
-pub type Receipt = accepted | duplicate
+// A statement that a printer is waiting for always has room. Otherwise a buffer that's full of work
+// for another printer, or for after this tray, would stop the run.
+pub fn has_room(state: State, tray: TrayName, bytes: Size, buffer_bytes: Size) -> Bool {
+  state.buffered_bytes() + bytes <= buffer_bytes or dealing.is_awaited(state, tray)
+}
 
-pub fn submit(edit state: State, name: TrayName, envelope: Envelope) -> Receipt {
+pub type Receipt = accepted | duplicate | no_room
+
+pub fn submit(
+  edit state: State,
+  name: TrayName,
+  envelope: Envelope,
+  buffer_bytes: Size,
+) -> Receipt {
   tray = state.tray(name)
   submission = Submission {
     tray: name,
     needs: Format { stock: tray.needs.stock, sheets: envelope.sheets },
-    bytes: envelope.pages.sum(page => page.content.size),
+    bytes: envelope.bytes,
     digest: digest(envelope),
   }
 
@@ -40,6 +52,7 @@ pub fn submit(edit state: State, name: TrayName, envelope: Envelope) -> Receipt 
   if tray.stage is not :open { fail Rejection.ended }
   if not tray.needs.covers(submission.needs) { fail Rejection.too_thick }
   if tray.tally.total() >= max_tray_size { fail Rejection.tray_full }
+  if not has_room(state, name, envelope.bytes, buffer_bytes) { return :no_room }
   state.add_statement(Statement(submission, tray.tally.total() + 1), envelope)
   :accepted
 }

@@ -12,17 +12,18 @@ import ./talk
 
 // Deals a stream of bank statements among printers.
 data Options is cli.Cli {
-  listen: net.Address,  // where callers dial in
-  data: cli.File?,      // the folder that holds the relay's records (data by default)
+  listen: net.Address,             // where callers dial in
+  data: cli.File?,                 // the folder that holds the relay's records (data by default)
+  buffer_bytes: Size = 256 << 20,  // the most page data to keep before slowing the producer
 }
 
-fn run_listener(address: net.Address, access: talk.Access) {
+fn run_listener(address: net.Address, access: talk.Access, buffer_bytes: Size) {
   has_listened = listener.serve(
     address.host,
     address.port,
     talk.options,
     port => Console.line("listening on {address.line_with_port(port)}"),
-    connection => talk.handle_connection(edit connection, access),
+    connection => talk.handle_connection(edit connection, access, buffer_bytes),
     talk.send_goodbye,
     background: presence.sign_out_lost_printers,
   )
@@ -36,6 +37,6 @@ fn main() {
   data: Path = options.data?.path() else "data"
   with saved_state.Store = saved_state_disk.open_in(database, data),
       Presence = presence.OpenSessions() {
-    database.upkeep().run(() => run_listener(options.listen, access))
+    database.upkeep().run(() => run_listener(options.listen, access, options.buffer_bytes))
   }
 }

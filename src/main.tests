@@ -378,3 +378,42 @@ test "when a reprint races with a late confirmation, only one envelope can be ma
     }
   })
 }
+
+// ## Slowing the producer
+
+// The buffer has room for two statements, and the producer is kept waiting with its third.
+fn with_full_buffer(scenario: fn()) {
+  scenarios.run(main, settings: relay_settings + ["--buffer-bytes", "22"], () => {
+    connect_producer()
+    _ = send("producer", "TRAY t1 a4 1\n{pages("ann", 1)}END 1\nTRAY t2 a4 1\n{pages("bob", 1)}")
+    expect send("producer", "{pages("cyd", 1)}{pages("dee", 1)}END 3\n") == "WAIT cyd\n"
+    scenario()
+  })
+}
+
+test "the producer goes at the printers' pace, and gets its manifests while it waits" {
+  with_full_buffer(() => {
+    wait(2m)
+    expect receive("producer") == "WAIT cyd\n".repeat(8)
+
+    connect_printer("north")
+    _ = send("north", "NEXT\n")
+    expect receive("producer") == ""
+    _ = send("north", "SEALED 1\n")
+    expect receive("producer")
+      == "OK STATEMENT cyd\nMANIFEST t1 1\nt1 1 ann 1 sealed 1 north\nWAIT dee\n"
+    _ = send("north", "NEXT\n")
+    _ = send("north", "SEALED 2\n")
+    expect receive("producer") == "OK STATEMENT dee\nOK END t2\n"
+  })
+}
+
+test "a shutdown doesn't wait for a producer that has been slowed" {
+  with_full_buffer(() => {
+    since = scenarios.checkpoint()
+    send_sigterm()
+    expect since.exit_codes() == [0]
+    expect scenarios.checkpoint().at - since.at < 1_000
+    expect receive("producer") == "BYE shutdown\n"
+  })
+}

@@ -10,14 +10,18 @@ import ./rejection { Rejection }
 import ./state { database, State }
 import ./terms { TrayName }
 
+const wait_reminder = 15s
+const shutdown_check = 500ms
+
 type Producer {
+  buffer_bytes: Size,
   stream: Cutter = Cutter(),
   tray: TrayName? = none,  // The one that its pages are for.
   last_manifest: Int = 0,  // The serial number of the latest that this connection was sent.
 }
 
-pub fn serve(edit connection: listener.Connection) {
-  var producer = Producer {}
+pub fn serve(edit connection: listener.Connection, buffer_bytes: Size) {
+  var producer = Producer { buffer_bytes }
   connection.send("OK\n")
   loop {
     producer.send_manifests(edit connection)
@@ -40,7 +44,7 @@ fn Producer.handle(edit self, edit connection: listener.Connection, line: Produc
       tray = @tray else fail Rejection.no_tray
       if not @stream.has_room_for(bytes) { fail Rejection.too_large }
       page = Page { label, content: read_content(edit connection, bytes) }
-      if @stream.add(page) is some(envelope) { submit(edit connection, tray, envelope) }
+      if @stream.add(page) is some(envelope) { @submit(edit connection, tray, envelope) }
     }
     :end(count) => {
       tray = @tray.take() else fail Rejection.no_tray
@@ -63,14 +67,51 @@ fn read_content(edit connection: listener.Connection, bytes: Size) -> List<u8> {
   content
 }
 
-fn submit(edit connection: listener.Connection, tray: TrayName, envelope: Envelope) {
-  match database.change(
-    rules.no_caller(),
-    (state, _) => intake.submit(edit state, tray, envelope),
-  ) {
-    :accepted => connection.send("OK STATEMENT {envelope.id}\n")
-    :duplicate => connection.send("OK DUPLICATE {envelope.id}\n")
+fn Producer.submit(
+  edit self,
+  edit connection: listener.Connection,
+  tray: TrayName,
+  envelope: Envelope,
+) {
+  loop {
+    receipt = database.change(rules.no_caller(), (state, _) => {
+      intake.submit(edit state, tray, envelope, @buffer_bytes)
+    })
+
+    match receipt {
+      :accepted => return connection.send("OK STATEMENT {envelope.id}\n")
+      :duplicate => return connection.send("OK DUPLICATE {envelope.id}\n")
+      :no_room => @wait_for_room(edit connection, tray, envelope)
+    }
   }
+}
+
+// No more of the stream is taken meanwhile, so TCP slows even a producer that ignores WAIT.
+// Repeating it tells the producer that the relay is alive, and fails if the producer isn't.
+fn Producer.wait_for_room(
+  edit self,
+  edit connection: listener.Connection,
+  tray: TrayName,
+  envelope: Envelope,
+) {
+  var next_reminder = Clock.monotonic()
+  while not store.read_state(database.state(), state => @has_room(state, tray, envelope)) {
+    if Clock.monotonic() >= next_reminder {
+      connection.send("WAIT {envelope.id}\n")
+      next_reminder = Clock.monotonic() + wait_reminder
+    }
+
+    @send_manifests(edit connection)
+    connection.flush()
+    connection.mark_idle()
+    if listener.is_draining() { fail listener.EndReason.draining }
+    news = database.watch(state => @has_room(state, tray, envelope) or @is_owed_manifest(state))
+    _ = connection.wait_for(news.key, shutdown_check, () => news.is_due())
+  }
+}
+
+fn Producer.has_room(self, state: State, tray: TrayName, envelope: Envelope) -> Bool {
+  intake.has_room(state, tray, envelope.bytes, @buffer_bytes)
 }
 
 fn Producer.is_owed_manifest(self, state: State) -> Bool {

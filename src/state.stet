@@ -44,6 +44,7 @@ pub data StatementIndexes {
   waiting: store.Index<(TrayName, Size)>,
   printing: store.Index<(PrinterName, JobId)>,
   held: store.Index<JobId>,
+  buffered: store.Index<Int>,  // Adds up the bytes of the pages that are kept, all under the key 0.
   unconfirmed: store.Index<PrinterName>,  // Those that are printing or held.
 }
 
@@ -51,6 +52,7 @@ pub StatementIndexes is store.Indexes<StatementId, Statement> {
   fn add_keys(edit self, _id: StatementId, statement: Statement) {
     place = (statement.submission.tray, statement.position)
     @tray.add(place)
+    if not statement.fate.is_final() { @buffered.add_amount(0, statement.submission.bytes) }
     match statement.fate {
       :waiting => @waiting.add(place)
       :printing(job) => {
@@ -156,6 +158,8 @@ pub fn State.edit_tray(edit self, name: TrayName, make_edit: fn(edit Tray)) {
 pub fn State.statement(self, id: StatementId) -> Statement {
   @statements.get(id) else panic("a statement is never removed")
 }
+
+pub fn State.buffered_bytes(self) -> Size { @statements.sum_by(it => it.buffered, 0) }
 
 pub fn State.add_statement(edit self, take statement: Statement, take envelope: Envelope) {
   @edit_tray(statement.submission.tray, tray => tray.tally.add(statement.fate, 1))

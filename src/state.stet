@@ -105,6 +105,12 @@ pub State is saved_state.Stored {
 
     tx.guard_rule("a sealed statement stays sealed", sealed_for_good)
 
+    holds_last = after.statements.all_changes(before.statements, (_, was, now) => {
+      if was is some(earlier) and now is some(later) { respects_hold(earlier, later) } else { true }
+    })
+
+    tx.guard_rule("only a person can release a held statement", holds_last)
+
     jobs_are_sound = after.jobs.all_changes(before.jobs, (id, was, now) => {
       was is none and now is some(record) and is_sound_job(before, after, id, record)
     })
@@ -120,6 +126,12 @@ pub State is saved_state.Stored {
 
     tx.guard_rule("a tray doesn't leave a printer that's still printing it", trays_stay)
   }
+}
+
+fn respects_hold(was: Statement, now: Statement) -> Bool {
+  was.fate is not :held(_) | :disputed(_)
+    or now.fate is :held(_) | :disputed(_) | :sealed(_)
+    or now.decided_by.size > was.decided_by.size
 }
 
 fn is_sound_job(before: State, after: State, id: JobId, record: JobRecord) -> Bool {

@@ -1,0 +1,231 @@
+#!/usr/bin/env python3
+"""Drives the built relay over real sockets: the largest inputs that it allows, and then a whole run
+with jams and a kill. The test runner sets PROGRAM and PORT. Set TRAYS for a longer run."""
+import collections, concurrent.futures, os, random, socket, subprocess, threading, time
+
+PORT = int(os.environ["PORT"])
+TRAYS = int(os.environ.get("TRAYS", 8))
+TRAY_SIZE = 250
+PRINTERS = {"north": "a4 6", "south": "a4 6", "east": "a4 2", "west": "blue 6"}
+
+
+def token(name):
+    return f"secret-token-of-{name}"
+
+
+class Relay:
+    def __init__(self, *flags):
+        self.command = [os.environ["PROGRAM"], "--listen", f"127.0.0.1:{PORT}", *flags]
+        self.start()
+
+    def start(self):
+        env = dict(
+            os.environ,
+            PRODUCER_TOKEN=token("producer"),
+            PRINTER_TOKENS=",".join(f"{name}:{token(name)}" for name in PRINTERS),
+            OPERATOR_TOKENS=f"olga:{token('olga')}",
+        )
+        self.process = subprocess.Popen(self.command, env=env, stdout=subprocess.PIPE)
+        assert self.process.stdout.readline().startswith(b"listening")
+
+    def crash(self):
+        self.process.kill()
+        self.process.wait()
+        self.start()
+
+    def __enter__(self):
+        return self
+
+    def __exit__(self, *_):
+        self.process.terminate()
+        assert self.process.wait(30) == 0
+
+
+class Client:
+    def __init__(self, role, name, capability=""):
+        self.socket = socket.create_connection(("127.0.0.1", PORT), timeout=120)
+        self.socket.setsockopt(socket.IPPROTO_TCP, socket.TCP_NODELAY, 1)
+        self.input = self.socket.makefile("rb")
+        self.send(f"{role} {token(name)} {capability}")
+        assert self.words() == ["OK"]
+
+    def send(self, line):
+        self.socket.sendall(line.encode() + b"\n")
+
+    def read(self, size):
+        data = self.input.read(size)
+        if len(data) < size:
+            raise ConnectionError
+        return data
+
+    def words(self):
+        line = self.input.readline()
+        if not line.endswith(b"\n") or line.startswith(b"BYE"):
+            raise ConnectionError
+        assert not line.startswith(b"ERR"), line
+        return line.decode().split()
+
+    def listing(self, heading):
+        return [self.words() for _ in range(int(heading[-1]))]
+
+
+def pages(statement, sheets, size):
+    return b"".join(
+        f"PAGE {statement} {number} {sheets} {size}\n".encode()
+        + random.Random(f"{statement} {number}").randbytes(size)
+        + b"\n"
+        for number in range(1, sheets + 1)
+    )
+
+
+def print_one_tray(tray, count, sheets, page_size):
+    producer = Client("PRODUCER", "producer")
+    producer.send(f"TRAY {tray} a4 {sheets}")
+    assert producer.words() == ["OK", "TRAY", tray]
+    statements = [f"{tray}-{i}".ljust(64, "x") for i in range(count)]
+    for statement in statements:
+        producer.socket.sendall(pages(statement, sheets, page_size))
+        assert producer.words() == ["OK", "STATEMENT", statement]
+
+    if count == 10_000:
+        extra = Client("PRODUCER", "producer")
+        extra.send(f"TRAY {tray} a4 {sheets}\nPAGE one-more 1 1 0\n")
+        assert extra.input.read().endswith(b"ERR tray_full\n")
+
+    producer.send(f"END {count}")
+    assert producer.words() == ["OK", "END", tray]
+
+    printer = Client("PRINTER", "north", f"a4 {sheets}")
+    for statement in statements:
+        printer.send("NEXT")
+        job = printer.words()[1]
+        expected = pages(statement, sheets, page_size)
+        assert printer.read(len(expected)) == expected
+        printer.send(f"SEALED {job}")
+        assert printer.words() == ["OK", "SEALED", job]
+
+    producer = Client("PRODUCER", "producer")
+    assert [line[2] for line in producer.listing(producer.words())] == statements
+    producer.send(f"ACK {tray}")
+    assert producer.words() == ["OK", "ACK", tray]
+
+
+class Run:
+    """A producer, four printers and an operator, each on a thread of its own."""
+
+    PAGE_SIZE = 4096
+
+    def __init__(self):
+        self.sealed = {}  # The statement and the printer of each envelope that exists, by job.
+        self.manifests = {}
+        self.counts = collections.Counter()
+        self.is_over = False
+
+    def redial(self, session, *args):
+        while not self.is_over:
+            try:
+                session(*args)
+            except ConnectionError:
+                time.sleep(0.05)
+
+    def send_stream(self, client):
+        """Always starts from the top, as a producer that has lost its place would."""
+        try:
+            for tray in range(TRAYS):
+                stock, thickest = [("a4", 6), ("a4", 2), ("a4", 4), ("blue", 3)][tray % 4]
+                client.send(f"TRAY t{tray} {stock} {thickest}")
+                for i in range(TRAY_SIZE):
+                    client.socket.sendall(pages(f"t{tray}-{i}", 1 + i % thickest, self.PAGE_SIZE))
+                client.send(f"END {TRAY_SIZE}")
+        except ConnectionError:
+            pass  # The reader sees this too, and dials again.
+
+    def producer(self):
+        client = Client("PRODUCER", "producer")
+        threading.Thread(target=self.send_stream, args=[client], daemon=True).start()
+        while len(self.manifests) < TRAYS:
+            words = client.words()
+            self.counts[words[0]] += 1
+            if words[0] == "MANIFEST":
+                self.manifests[words[1]] = client.listing(words)
+        self.is_over = True
+
+    def printer(self, name):
+        client = Client("PRINTER", name, PRINTERS[name])
+        client.send("NEXT\nNEXT\nNEXT")
+        is_jammed = False
+        while True:
+            words = client.words()
+            if words[:2] == ["OK", "JAM"]:
+                assert client.listing(words) == [spoiled]
+                self.counts["JAM"] += 1
+                return
+            if words[0] != "JOB":
+                continue
+
+            _, job, _, _, statement, sheets = words
+            expected = pages(statement, int(sheets), self.PAGE_SIZE)
+            assert client.read(len(expected)) == expected
+            if is_jammed:
+                continue
+            if int(job) % 97 == 0:
+                is_jammed, spoiled = True, ["DESTROY", job, name, statement, "1-1"]
+                client.send(f"JAM {job} 1")
+            else:
+                self.sealed[job] = (statement, name)
+                client.send(f"SEALED {job}\nNEXT")
+
+    def operator(self):
+        client = Client("OPERATOR", "olga")
+        while True:
+            client.send("HELD")
+            for line in client.listing(client.words()):
+                job = line[5]
+                client.send(f"{'FOUND' if job in self.sealed else 'REPRINT'} {job}")
+                client.listing(client.words())
+                self.counts["HELD"] += 1
+            time.sleep(0.1)
+
+
+def whole_run():
+    run = Run()
+    with concurrent.futures.ThreadPoolExecutor(8) as pool:
+        with Relay("--data", "run", "--buffer-bytes", str(2 << 20)) as relay:
+            def wait_until(condition):
+                while not condition():
+                    for task in concurrent.futures.wait(tasks, 0.02).done:
+                        task.result()
+
+            try:
+                tasks = [pool.submit(run.redial, run.producer)]
+                wait_until(lambda: run.counts["WAIT"] > 0)
+                tasks += [pool.submit(run.redial, run.printer, name) for name in PRINTERS]
+                wait_until(lambda: len(run.sealed) > TRAYS * TRAY_SIZE // 3)
+                relay.crash()
+                time.sleep(1)  # The person lets the printers stop before looking.
+                tasks.append(pool.submit(run.redial, run.operator))
+                wait_until(lambda: run.is_over)
+            finally:
+                run.is_over = True
+
+    listed = {}
+    for tray, lines in run.manifests.items():
+        assert [line[2] for line in lines] == [f"{tray}-{i}" for i in range(TRAY_SIZE)]
+        listed.update({line[5]: (line[2], line[6]) for line in lines})
+
+    assert listed == run.sealed and len(listed) == TRAYS * TRAY_SIZE
+    assert run.counts["JAM"] > 0
+    print(f"{len(listed)} statements, {run.counts['JAM']} jams, {run.counts['HELD']} held")
+
+
+def timed(name, work, *args):
+    start = time.monotonic()
+    work(*args)
+    print(f"{name}: {time.monotonic() - start:.1f} s", flush=True)
+
+
+with Relay("--data", "largest"):
+    timed("the largest pages", print_one_tray, "heavy", 3, 1, 16 << 20)
+    timed("the thickest envelopes", print_one_tray, "thick", 3, 1_000, (16 << 20) // 1_000)
+    timed("the fullest tray", print_one_tray, "full", 10_000, 1, 100)
+timed("a whole run", whole_run)

@@ -27,7 +27,7 @@ pub type Envelope {
 }
   claim @pages.size == @sheets and begins_statement(@pages, @id, @sheets)
 
-pub Envelope is store.Row
+pub Envelope is store.Row, Equal
 
 // Keeps the pages of the statement that's arriving.
 pub type Cutter { pub readonly pages: List<Page> = [], bytes: Size = 0 }

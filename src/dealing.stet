@@ -70,6 +70,15 @@ pub fn is_awaited(state: State, name: TrayName) -> Bool {
 
 // Gives the printer its next job. Save this change before sending any of it.
 pub fn deal(edit state: State, session: Session) -> Dispatch? {
+  // What's sent is a new job of this printer's, with the pages that are kept for its statement.
+  claim if succeeds and result is some(dispatch) {
+    (old state).jobs.row(dispatch.job) is none
+      and state.jobs.row(dispatch.job) is some(record)
+      and record.printer == session.printer
+      and (old state).envelopes.row(record.statement) is some(kept)
+      and identical(kept, dispatch.envelope)
+  }
+
   printer = printer_for(state, session)
   tray = try ready_tray(state, printer)
   [id] = state.statements.all_by(it => it.waiting).under(tray).limit(1).keys()
@@ -78,7 +87,7 @@ pub fn deal(edit state: State, session: Session) -> Dispatch? {
   job = Job { id: state.jobs.size() + 1, printer: session.printer }
   state.jobs.insert(job.id, JobRecord { statement: id, printer: job.printer })
   statement = state.edit_statement(id, it => it.deal(job, printer.capability))
-  state.edit_tray(tray, it => { it.printer = job.printer })
+  state.edit_tray(statement.submission.tray, it => { it.printer = job.printer })
   state.printers.put(job.printer, Printer { ..printer, last_tray: tray })
 
   envelope = state.envelopes.get(id) else panic("a waiting statement has its pages")

@@ -7,8 +7,12 @@ import server/listener
 import server/saved_state
 import server/saved_state_disk
 import ./presence { Presence }
+import ./printer_session
 import ./state { database }
 import ./talk
+
+// There's only one way for pages to reach a printer.
+claim never uses printer_session.send_job except [printer_session.send_next_job]
 
 // Deals a stream of bank statements among printers.
 data Options is cli.Cli {

@@ -46,6 +46,10 @@ fn has_news(state: State, session: Session, jobs_wanted: Int) -> Bool {
 
 // Returns false if there's none to send.
 fn send_next_job(edit connection: listener.Connection, session: Session) -> Bool {
+  // A job is on disk before any of it is sent, so a crash can't hide that it may have been printed.
+  claim before send_job(_, sent) { save_next_job(_) returned some(sent) }
+  claim send_job.calls.size <= 1
+
   dispatch = save_next_job(session) else return false
   send_job(edit connection, dispatch)
   true

@@ -15,15 +15,35 @@ pub fn sign_in(edit state: State, session: Session, capability: Format) {
 // Holds the jobs that the printer hasn't reported on, and frees the rest of its trays for others.
 pub fn sign_out(edit state: State, session: Session) {
   if not dealing.is_signed_in(state, session) { return }
-  for id in printing_at(state, session.printer) {
-    _ = state.edit_statement(id, it => it.lose_track())
-  }
+  hold(edit state, printing_at(state, session.printer))
 
-  for name in state.trays.all_with_key(it => it.printer, session.printer).keys() {
+  remove_printer(edit state, session.printer)
+}
+
+fn remove_printer(edit state: State, printer: PrinterName) {
+  for name in state.trays.all_with_key(it => it.printer, printer).keys() {
     state.edit_tray(name, tray => { tray.printer = none })
   }
 
-  state.printers.remove(session.printer)
+  state.printers.remove(printer)
+}
+
+fn hold(edit state: State, ids: [StatementId]) {
+  for id in ids {
+    invariant only_printing_changed(old state, state)
+
+    _ = state.edit_statement(id, it => it.lose_track())
+  }
+}
+
+spec fn only_printing_changed(before: State, after: State) -> Bool {
+  every id: StatementId {
+    if before.statements.row(id) is some(was) {
+      after.statements.row(id) is some(now)
+        and now.submission == was.submission
+        and (was.fate is :printing(_) or now == was)
+    }
+  }
 }
 
 // In the order that they were sent.
@@ -51,13 +71,9 @@ pub fn record_report(
   job = Job { id: number, printer: session.printer }
 
   // Jobs go through a printer in order, so any earlier one has left it without a report.
-  for skipped in state.statements
-      .all_by(it => it.printing)
-      .under(job.printer)
-      .before((job.printer, job.id))
-      .keys() {
-    _ = state.edit_statement(skipped, it => it.lose_track())
-  }
+  printing = state.statements.all_by(it => it.printing).under(job.printer)
+  skipped = printing.before((job.printer, job.id)).keys()
+  hold(edit state, skipped)
 
   statement = state.edit_statement(id, it => it.record(job, report))
   match statement.fate {
@@ -97,6 +113,9 @@ fn sheets_begun(job: JobId, sheets: Sheets, last: LastSheet?) -> Size {
 // Takes back every job that the printer hasn't reported on, signs it out, and returns the sheets
 // to destroy.
 pub fn record_jam(edit state: State, session: Session, last: LastSheet?) -> List<Scrap> {
+  // A jam leaves alone what's sealed or held.
+  claim only_printing_changed(old state, state)
+
   if not dealing.is_signed_in(state, session) { fail Rejection.replaced }
   if last is some(point) {
     statement = state.statement(statement_of_own_job(state, session, point.job))
@@ -112,6 +131,6 @@ pub fn record_jam(edit state: State, session: Session, last: LastSheet?) -> List
     if begun > 0 { spoiled.push(write_off(edit state, job, id, begun)) }
   }
 
-  sign_out(edit state, session)
+  remove_printer(edit state, session.printer)
   spoiled
 }

@@ -97,28 +97,41 @@ pub State is saved_state.Stored {
       was is none or now?.submission == was?.submission
     })
 
-    tx.guard_rule("an accepted statement is never removed or replaced", none_is_lost)
+    kept_none_is_lost =
+      tx.keeps_rule("an accepted statement is never removed or replaced", none_is_lost)
+    proved require kept_none_is_lost
+
+    pages_are_fixed = after.envelopes.all_changes(before.envelopes, (id, was, now) => {
+      now is none or (was is none and now?.id == id)
+    })
+
+    kept_pages_are_fixed =
+      tx.keeps_rule("pages are kept unchanged, under their own statement", pages_are_fixed)
+    proved require kept_pages_are_fixed
 
     sealed_for_good = after.statements.all_changes(before.statements, (_, was, now) => {
       was?.fate is not some(:sealed(_)) or now?.fate == was?.fate
     })
 
-    tx.guard_rule("a sealed statement stays sealed", sealed_for_good)
+    kept_sealed_for_good = tx.keeps_rule("a sealed statement stays sealed", sealed_for_good)
+    proved require kept_sealed_for_good
 
     holds_last = after.statements.all_changes(before.statements, (_, was, now) => {
       if was is some(earlier) and now is some(later) { respects_hold(earlier, later) } else { true }
     })
 
-    tx.guard_rule("only a person can release a held statement", holds_last)
+    kept_holds_last = tx.keeps_rule("only a person can release a held statement", holds_last)
+    proved require kept_holds_last
 
     jobs_are_sound = after.jobs.all_changes(before.jobs, (id, was, now) => {
       was is none and now is some(record) and is_sound_job(before, after, id, record)
     })
 
-    tx.guard_rule(
+    kept_jobs_are_sound = tx.keeps_rule(
       "a job sends a waiting statement to its tray's printer, which can do it",
       jobs_are_sound,
     )
+    proved require kept_jobs_are_sound
 
     trays_stay = after.trays.all_changes(before.trays, (_, was, now) => {
       was?.printer is none or now?.printer == was?.printer or now?.tally.printing == 0

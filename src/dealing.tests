@@ -1,4 +1,5 @@
 import ./fixtures { add_printer, add_tray, fill, take_jobs }
+import ./operations
 import ./recovery
 
 test "a printer gets the oldest trays that it has the stock and the thickness for" {
@@ -53,4 +54,17 @@ test "a printer with too many unconfirmed statements gets no more, even by diali
   expect recovery.record_report(edit state, second, 1, :sealed) is :sealed
   expect deal(edit state, first) fails :replaced
   expect take_jobs(edit state, second) == ["s256"]
+}
+
+test "a reprint goes to the printer that still has its tray, once that's between trays" {
+  var state = State()
+  add_tray(edit state, "t1", ["ann", "bob"])
+  add_tray(edit state, "t2", ["cy", "di"])
+  north = add_printer(edit state, "north")
+  south = add_printer(edit state, "south")
+  expect take_jobs(edit state, north, most: 3) == ["ann", "bob", "cy"]
+  _ = recovery.record_report(edit state, north, 1, :unsure)
+  _ = operations.run(edit state, :reprint(1), "olga")
+  expect take_jobs(edit state, south) == []
+  expect take_jobs(edit state, north) == ["di", "ann"]
 }

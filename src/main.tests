@@ -75,6 +75,16 @@ test "a wrong token closes the connection, and the lines after it aren't run" {
   })
 }
 
+test "the relay won't start with a token that has two roles, or a name that it couldn't send" {
+  tokens = each("olga:secret-token-of-north", "olga k:secret-token-of-olga")
+  with_relay(() => {
+    send_sigterm()
+    since = scenarios.checkpoint()
+    start(["OPERATOR_TOKENS={tokens}"])
+    expect since.exit_codes() == [2]
+  })
+}
+
 // ## The producer's stream
 
 test "an open tray survives a power failure, and can only be opened again as it was" {
@@ -136,6 +146,23 @@ test "a fault in the stream is named, and nothing after it is taken" {
 
     reconnect_producer()
     expect send("producer", "{open}END 0\n") == "OK TRAY t2\nOK END t2\nMANIFEST t2 0\n"
+  })
+}
+
+test "whatever fails while two connections send the same statement, it's printed once" {
+  with_relay(() => {
+    names = ["first", "second"]
+    for name in names { connect_producer(name) }
+    run = "TRAY t1 a4 3\n{pages("ann", 2)}"
+    var replies = simulate(() => tasks.map(names, name => send(name, run)))
+
+    power_loss()
+    start([])
+    connect_producer("third")
+    replies.push(send("third", run))
+    expect replies.count(reply => reply.contains("OK STATEMENT")) <= 1
+    connect_printer("north")
+    expect send("north", "NEXT\nNEXT\n") == job(1, "t1", 1, "ann", 2)
   })
 }
 
@@ -309,6 +336,8 @@ test "a person checks what was held, and the manifest says who decided" {
     start_printing()
     connect_operator("olga")
     expect send("olga", "PRINTERS\n") == "OK 1\nnorth a4 3\n"
+    expect send("olga", "STATEMENT bob\n") == "OK 1\nt1 2 bob 3 printing 2 north\n"
+    expect send("olga", "STATEMENT cy\n") == "OK 1\nt1 3 cy 1 waiting - -\n"
     expect send("olga", "REPRINT 1\n") == "ERR not_held\n"
     expect send("north", "REPRINT 1\n") == "ERR syntax\n"
 
@@ -415,5 +444,17 @@ test "a shutdown doesn't wait for a producer that has been slowed" {
     expect since.exit_codes() == [0]
     expect scenarios.checkpoint().at - since.at < 1_000
     expect receive("producer") == "BYE shutdown\n"
+  })
+}
+
+test "time spent waiting for room doesn't count as the producer's silence" {
+  scenarios.run(main, settings: relay_settings + ["--buffer-bytes", "0"], () => {
+    connect_producer()
+    expect send("producer", "TRAY t1 a4 1\n{pages("ann", 1)}") == "OK TRAY t1\nWAIT ann\n"
+    wait(5m)
+    connect_printer("north")
+    expect receive("producer").ends_with("WAIT ann\nOK STATEMENT ann\n")
+    wait(30s)
+    expect send("producer", "PING\n") == "PONG\n"
   })
 }

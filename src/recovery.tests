@@ -72,3 +72,10 @@ test "a confirmation after a jam stops the reprint, or is void if it comes too l
   expect state.scrap.all().keys() == [1]
   expect take_jobs(edit state, south) == ["cy", "di", "ed"]
 }
+
+test "the end of a printer's old session doesn't disturb its new one" {
+  var (state, north) = busy_printer()
+  north_again = add_printer(edit state, "north", session_id: "second")
+  sign_out(edit state, north)
+  expect take_jobs(edit state, north_again) == ["ed"]
+}

@@ -47,6 +47,11 @@ test "a statement can't be forgotten, or go back to waiting once it's sealed or 
   expect not is_allowed(state => reset(edit state, "bob"))
 }
 
+test "a statement's pages can't be changed, or kept as another's" {
+  expect not is_allowed(state => state.envelopes.put("di", envelope("di", 2)))
+  expect not is_allowed(state => state.envelopes.put("ed", envelope("zoe")))
+}
+
 test "a job needs a waiting statement, and its tray's printer has to be capable" {
   expect is_allowed(state => force_job(edit state, "di", "north"))
   expect not is_allowed(state => force_job(edit state, "cy", "north"))

@@ -18,3 +18,17 @@ SPEC.md is a brief, so these were decided here. The owner may want them otherwis
 5. A tray is at one printer at a time.
 6. After a jam, every sheet that may have been printed for a statement that's sent again is named for destruction.
 7. No accepted statement is lost: it stays on the books through any crash, and is on its tray's manifest exactly once.
+
+## Other rules
+PROTOCOL.md has each command's rules and the limits.
+
+- A free printer gets the oldest tray that it can do, going by the thickness that the tray declared, and gets its statements in the producer's order.
+- A printer stays with its tray until that's ended and all dealt, even if the producer pauses or the printer stops asking. To give a tray up, it hangs up.
+- A tray that no connected printer can do waits, and doesn't hold up later trays until the buffer is full.
+- A held statement holds up its tray's manifest, but not the rest of the tray.
+- A reprint goes to the printer that still has its tray, or else to any that's capable.
+- Reporting on a job holds any earlier one that the printer hasn't reported on.
+- A printer with 256 statements printing or held gets no more until some are settled.
+- A printer that signs in again ends its old connection. That, or a restart of the relay, holds the jobs that it hadn't reported on.
+- Waiting, printing and held statements all count toward the buffer. A statement that a printer is standing idle for is let in even when it's full.
+- A statement's pages are removed once it's sealed or withdrawn, and erased from the relay's files within a day. Its record is kept for good.

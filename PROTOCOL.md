@@ -1,0 +1,75 @@
+# The protocol
+
+Everyone dials the same TCP port, and sends lines of words. The first line signs in, and gets `OK`:
+
+    PRODUCER token
+    PRINTER token stock sheets      its paper, and the thickest envelope that it can fill
+    OPERATOR token
+
+The token says which printer or person it is. `PING` gets `PONG`. A producer or a printer that's silent for 60 seconds is disconnected, and an operator after 30 minutes. When the relay hangs up it says `BYE idle`, `BYE shutdown` or `BYE full`.
+
+A rejected line changes nothing, and gets `ERR` and a word that [src/rejection.stet](src/rejection.stet) explains. That ends a producer's or a printer's connection, and its later lines aren't run. After `ERR down` (the store failed) or no reply, a line may or may not have taken effect.
+
+| Limit | |
+|-|-|
+| A name (tray, statement, stock, printer, person) | 1 to 64 letters, digits, `.`, `-` or `_`, and case matters |
+| A line | 1,024 bytes |
+| A statement | 1,000 sheets and 16 MiB |
+| A tray | 10,000 statements |
+
+A *listing* is a line that ends in a count, followed by that many lines. Two kinds of line recur:
+
+    tray position statement sheets fate job printer [person…]
+    DESTROY job printer statement 1-last
+
+The first describes a statement. Its fate is `waiting`, `printing`, `held`, `disputed`, `sealed` or `withdrawn`. The job and the printer are `-` if it has none, and the people are those who made a decision about it. The second names sheets to destroy.
+
+## The producer
+
+| Send | Reply | |
+|-|-|-|
+| `TRAY name stock sheets` | `OK TRAY name` | Opens a tray, or returns to one. `sheets` is its thickest envelope. Only one tray can be open. |
+| `PAGE statement number total size`, then `size` bytes and a newline | After the last page, `OK STATEMENT statement` or `OK DUPLICATE statement` | One sheet, as in "2 of 3". A statement's pages come in order, with no others between them. |
+| `END count` | `OK END name` | Ends the tray, which has to have `count` statements. |
+| `ACK name` | `OK ACK name` | The producer has this tray's manifest. |
+
+The producer needn't wait for replies, but has to keep reading them. These can come between them:
+
+- `WAIT statement`: the buffer is full. The relay keeps that statement, takes no more lines until it fits, and repeats this every 15 seconds.
+- `MANIFEST name count`, listing a tray's statements, once it's ended and they're all sealed or withdrawn. It's sent on each new connection until it's acknowledged.
+
+After a lost connection, name the tray again and resend from the first statement that wasn't confirmed, or from any earlier one. **Tray and statement names are remembered for good,** so put the run's date in them. The same name with other pages or in another tray gets `ERR conflict`.
+
+## A printer
+
+Each sending of a statement is a *job*, with a new number. Mark it on the paper, so that a spoiled copy can be told from its reprint.
+
+| Send | Reply | |
+|-|-|-|
+| `NEXT` | When there's work, `JOB job tray position statement sheets`, and its pages as the producer sent them | Asks for one job. Send several to work ahead. |
+| `SEALED job` | `OK SEALED job` | The envelope is sealed. |
+| `UNSURE job` | `OK HELD job` | It may or may not be. |
+| `JAM job sheet` or `JAM` | `OK JAM count`, listing what to destroy | The printer has stopped, and that's the last sheet that it began (0 if it stopped just before that job). Without one, every sheet that it was sent and hasn't reported on is named. |
+
+A printer has four duties:
+
+1. **Report every envelope that is or may be sealed before `JAM`.** A jam says that none of this connection's other jobs is sealed or ever will be, and they're all sent out again. The relay then hangs up. Dial in again when the jam is cleared.
+2. **Keep reading,** even when jammed, and discard any job that arrives after `JAM`.
+3. **Hold back an envelope until it gets `OK SEALED`.** If the job was written off by a jam or a person, a report gets `OK HELD job`. If a reprint has already gone out, or the statement was withdrawn, it gets `OK VOID job 1` and a `DESTROY` line.
+4. **Stop when the connection is lost.** The jobs that it hadn't reported on are held. It can dial in again and send `SEALED` for those that it finished.
+
+## An operator
+
+Every reply is a listing that begins `OK count`. `TRAYS`, `HELD` and `SCRAP` give 1,000 lines at most, so pass the last tray or job to get the next ones.
+
+| Send | |
+|-|-|
+| `PRINTERS` | Lists those that are signed in, as `name stock sheets`. |
+| `TRAYS [after]` | Lists unfinished trays, as `name stock sheets open-or-ended printer`, and a count for each fate. |
+| `TRAY name`, `STATEMENT name` | Lists a tray's statements, or one statement. |
+| `HELD [after]` | Lists the statements to check. One is `disputed` if its printer reported on it after it was written off. |
+| `FOUND job` | That held envelope is whole and sealed, and will be mailed. |
+| `REPRINT job` | It isn't, and the printer has stopped working on it. Sends the statement out again, and lists what to destroy. |
+| `WITHDRAW statement` | Takes a waiting or held statement out of the run for good, and lists anything to destroy. |
+| `SCRAP [after]` | Lists all the sheets that have yet to be destroyed. |
+| `DESTROYED job` | Takes a job's sheets off that list. |

@@ -381,6 +381,7 @@ test "sheets stay on the scrap list, through a restart, until a person has destr
 }
 
 test "when a reprint races with a late confirmation, only one envelope can be mailed" {
+  printer_delay = each(0ms, 50ms)
   with_relay(() => {
     start_printing()
     _ = send("north", "UNSURE 2\nJAM\n")
@@ -390,7 +391,11 @@ test "when a reprint races with a late confirmation, only one envelope can be ma
     expect send("south", "NEXT\nNEXT\nNEXT\n") == job(3, "t1", 3, "cy", 1)
 
     calls = [("olga", "REPRINT 1\n"), ("omar", "REPRINT 1\n"), ("north", "SEALED 1\n")]
-    replies = simulate(only: [], () => tasks.map(calls, ((name, line)) => send(name, line)))
+    replies = simulate(only: [], () => tasks.map(calls, ((name, line)) => {
+      if name == "north" { wait(printer_delay) }
+      send(name, line)
+    }))
+
     reprints = replies[..2].count(reply => reply.starts_with("OK"))
     at_south = receive("south")
     match replies[2] {

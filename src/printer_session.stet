@@ -1,6 +1,7 @@
 // A printer's connection. The printer asks for jobs, and reports on them while it waits for more.
 import server/listener
 import server/rules
+import server/saved_state
 import ./dealing { Dispatch }
 import ./listings { listing, scrap_line }
 import ./presence
@@ -56,6 +57,10 @@ fn send_next_job(edit connection: listener.Connection, session: Session) -> Bool
 }
 
 fn save_next_job(session: Session) -> Dispatch? {
+  claim if succeeds {
+    any saved_state.Database<State>.change<Dispatch?>(_, _) returned saved { saved == result }
+  }
+
   database.change(rules.no_caller(), (state, tx) => {
     tx.allow_when_full()  // Printing is what makes room.
     dealing.deal(edit state, session)

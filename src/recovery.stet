@@ -37,7 +37,11 @@ fn hold(edit state: State, ids: [StatementId]) {
 }
 
 spec fn only_printing_changed(before: State, after: State) -> Bool {
-  every id: StatementId {
+  pages_are_kept = every id: StatementId {
+    identical(after.envelopes.row(id), before.envelopes.row(id))
+  }
+
+  pages_are_kept and every id: StatementId {
     if before.statements.row(id) is some(was) {
       after.statements.row(id) is some(now)
         and now.submission == was.submission

@@ -101,12 +101,15 @@ pub State is saved_state.Stored {
       tx.keeps_rule("an accepted statement is never removed or replaced", none_is_lost)
     proved require kept_none_is_lost
 
-    pages_are_fixed = after.envelopes.all_changes(before.envelopes, (id, was, now) => {
-      now is none or (was is none and now?.id == id)
+    pages_are_fixed = after.envelopes.all_changes(before.envelopes, (id, _, now) => {
+      match now {
+        some(envelope) => envelope.id == id and not before.statements.has(id)
+        none => after.statements.get(id) is some(statement) and statement.fate.is_final()
+      }
     })
 
     kept_pages_are_fixed =
-      tx.keeps_rule("pages are kept unchanged, under their own statement", pages_are_fixed)
+      tx.keeps_rule("a statement keeps its own pages until its fate is final", pages_are_fixed)
     proved require kept_pages_are_fixed
 
     sealed_for_good = after.statements.all_changes(before.statements, (_, was, now) => {

@@ -47,7 +47,8 @@ test "a statement can't be forgotten, or go back to waiting once it's sealed or 
   expect not is_allowed(state => reset(edit state, "bob"))
 }
 
-test "a statement's pages can't be changed, or kept as another's" {
+test "a statement's pages can't be dropped early, changed, or kept as another's" {
+  expect not is_allowed(state => state.envelopes.remove("bob"))
   expect not is_allowed(state => state.envelopes.put("di", envelope("di", 2)))
   expect not is_allowed(state => state.envelopes.put("ed", envelope("zoe")))
 }

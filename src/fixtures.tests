@@ -8,10 +8,14 @@ import ./terms { Format, Name, Sheets, StatementId, TrayName }
 
 // Each page is ten bytes.
 pub fn envelope(id: StatementId, sheets: Sheets = 1) -> Envelope {
+  envelope_of(id, List.filled(sheets, "ten bytes."))
+}
+
+pub fn envelope_of(id: StatementId, contents: [Text]) -> Envelope {
   var stream = Cutter()
-  for number in 1..=sheets {
-    label = Label { statement: id, number, total: sheets }
-    if stream.add(Page { label, content: List.filled(10, u8(0)) }) is some(whole) { return whole }
+  for at, content in contents {
+    label = Label { statement: id, number: at + 1, total: contents.size }
+    if stream.add(Page { label, content: copy content.bytes }) is some(whole) { return whole }
   }
 
   panic("the last page completes it")

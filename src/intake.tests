@@ -1,4 +1,5 @@
-import ./fixtures { add_printer, add_tray, envelope, fill, take_jobs }
+import codec
+import ./fixtures { add_printer, add_tray, envelope, envelope_of, fill, take_jobs }
 import ./recovery
 
 test "a statement takes up room until it's sealed, and a repeat needs none" {
@@ -30,4 +31,42 @@ test "a buffer that's full of work that nobody can print doesn't starve the prin
   end_tray(edit state, "t2", 2)
   fill(edit state, "t3", [])
   expect submit(edit state, "t3", envelope("di"), buffer_bytes: 30) is :no_room
+}
+
+// Every way to cut a few short texts into two or three pages.
+fn small_statements() -> List<List<Text>> {
+  var statements = List<List<Text>>()
+  for text in ["aa", "ab", "ba"] {
+    for first in 0..=2 {
+      statements.push([text[..first], text[first..]])
+      for second in first..=2 {
+        statements.push([text[..first], text[first..second], text[second..]])
+      }
+    }
+  }
+
+  statements
+}
+
+test "a repeat is a duplicate only if it has the same pages, cut in the same places" {
+  for original in small_statements() {
+    var state = State()
+    fill(edit state, "t1", [])
+    expect submit(edit state, "t1", envelope_of("ann", original), buffer_bytes: 20) is :accepted
+    for repeat in small_statements() {
+      again = envelope_of("ann", repeat)
+      if repeat == original {
+        expect submit(edit state, "t1", again, buffer_bytes: 20) is :duplicate
+      } else {
+        expect submit(edit state, "t1", again, buffer_bytes: 20) fails :conflict
+      }
+    }
+  }
+}
+
+// Digests are kept for good, so a build that worked them out differently would take the repeat of
+// an earlier statement for a conflict. This value came from Python's hashlib.
+test "the digest is the SHA-256 of each page's size in eight bytes, and then its content" {
+  expect codec.hex(digest(envelope_of("ann", ["Dear Ann", "", "Total"])))
+    == "0adee87efd15ed06ef69bad4994921088a7011e6889817fbc39f8e7381731f7c"
 }

@@ -365,6 +365,28 @@ test "a person checks what was held, and the manifest says who decided" {
   })
 }
 
+test "withdrawing a held or disputed statement names all of its sheets for destruction" {
+  with_relay(() => {
+    start_printing()
+    expect send("north", "UNSURE 1\nJAM 2 1\n") == "OK HELD 1\nOK JAM 1\nDESTROY 2 north bob 1-1\n"
+    scenarios.close("north")
+    connect_printer("north")
+    expect send("north", "SEALED 2\n") == "OK HELD 2\n"
+
+    connect_operator("olga")
+    expect send("olga", "HELD\nSCRAP\n")
+      == "OK 2\nt1 1 ann 2 held 1 north\nt1 2 bob 3 disputed 2 north\nOK 0\n"
+    (ann, bob) = ("DESTROY 1 north ann 1-2\n", "DESTROY 2 north bob 1-3\n")
+    expect send("olga", "WITHDRAW ann\nWITHDRAW bob\n") == "OK 1\n{ann}OK 1\n{bob}"
+    expect send("olga", "SCRAP\n") == "OK 2\n{ann}{bob}"
+
+    // Nothing brings it back, and a printer that still has the envelope is told not to mail it.
+    expect send("olga", "FOUND 1\nREPRINT 1\nWITHDRAW ann\n") == "ERR not_held\n".repeat(3)
+    expect send("north", "SEALED 1\n") == "OK VOID 1 1\n{ann}"
+    expect send("north", "NEXT\nNEXT\n") == job(3, "t1", 3, "cy", 1)
+  })
+}
+
 test "sheets stay on the scrap list, through a restart, until a person has destroyed them" {
   with_relay(() => {
     start_printing()

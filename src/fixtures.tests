@@ -1,4 +1,5 @@
 // Helpers for the tests that work on a plain State.
+import server/saved_state
 import ./cutter { Cutter, Envelope, Label, Page }
 import ./dealing
 import ./intake
@@ -60,4 +61,10 @@ pub fn take_jobs(edit state: State, session: Session, most: Int = 1_000) -> List
   }
 
   ids
+}
+
+pub fn keeps_rules(before: State, after: State) -> Bool {
+  var tx = saved_state.fake_tx("", Moment.epoch())
+  saved_state.run_rules(before, after, edit tx)
+  tx.broken_rule is none
 }

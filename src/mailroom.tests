@@ -1,0 +1,404 @@
+// Random runs. They keep track of the paper itself, from nothing but what the relay says, and look
+// at what goes in the mail.
+import random
+import ./dealing
+import ./fixtures { add_printer, envelope, keeps_rules }
+import ./intake
+import ./manifests
+import ./operations
+import ./recovery { LastSheet }
+import ./state { Scrap, Session, State }
+import ./statements { Report }
+import ./terms { Format, JobId, PrinterName, StatementId, TrayName }
+
+// What became of one job.
+data Paper {
+  statement: StatementId,
+  tray: TrayName,
+  printer: PrinterName,
+  sheets: Size,
+  printed: Size = 0,  // It's 0 again once they're destroyed.
+  was_sealed: Bool = false,
+  is_given_up: Bool = false,  // A jam or a person has let its statement be sent again.
+  is_mailed: Bool = false,
+}
+
+fn Paper.is_envelope(self) -> Bool { @was_sealed and @printed == @sheets }
+
+data Machine {
+  name: PrinterName,
+  capability: Format,
+  session: Session? = none,
+  jobs: List<JobId> = [],  // Those that it's still working on.
+  last_sheet: LastSheet? = none,
+  unreported: List<(JobId, Report)> = [],
+  past_jobs: List<JobId> = [],
+}
+
+data Mailroom {
+  rng: random.Rng,
+  relay: State = State(),
+
+  // One name begins with another, so that a walk by prefix would mix up their jobs.
+  machines: List<Machine> = [
+    Machine { name: "a4", capability: Format { stock: "a4", sheets: 3 } },
+    Machine { name: "a4-thin", capability: Format { stock: "a4", sheets: 2 } },
+    Machine { name: "blue", capability: Format { stock: "blue", sheets: 3 } },
+  ],
+  sign_ins: Int = 0,
+  trays: List<List<StatementId>> = [],
+  sheets: Map<StatementId, Size> = Map(),
+  withdrawn: Set<StatementId> = Set(),
+  paper: Map<JobId, Paper> = Map(),
+  manifests: List<manifests.Manifest> = [],
+  seen: Set<Rarity> = Set(),
+}
+
+// The corners that the runs have to reach.
+type Rarity =
+  | void_reply
+  | dispute
+  | disputed_mailed
+  | reprint_sent
+  | held_withdrawn
+  | whole_job_spoiled
+
+fn Mailroom.flip(edit self) -> Bool { @rng.below(2) == 0 }
+
+fn Mailroom.mailed_job(self, id: StatementId) -> JobId? {
+  @paper.keys().first_where(job => @paper[job].statement == id and @paper[job].is_mailed)
+}
+
+fn Mailroom.is_settled(self, id: StatementId) -> Bool {
+  @mailed_job(id) is not none or @withdrawn.has(id)
+}
+
+fn Mailroom.mail(edit self, job: JobId) {
+  if @paper[job].is_mailed { return }
+  expect @paper[job].is_envelope() and not @is_settled(@paper[job].statement)
+  @paper[job].is_mailed = true
+  if @paper[job].is_given_up { @seen.add(:disputed_mailed) }
+}
+
+// ## The producer
+
+fn Mailroom.produce(edit self) {
+  if @relay.open_tray is none {
+    needs = Format { stock: ["a4", "a4", "blue"][@rng.below(3)], sheets: 1 + @rng.below(3) }
+    intake.open_tray(edit @relay, "t{@trays.size}", needs)
+    @trays.push([])
+    return
+  }
+
+  index = @trays.size - 1
+  id = "s{index}-{@trays[index].size}"
+  sheets = 1 + @rng.below(@relay.tray("t{index}").needs.sheets)
+  if intake.submit(edit @relay, "t{index}", envelope(id, sheets), buffer_bytes: 200) is :accepted {
+    @trays[index].push(id)
+    @sheets[id] = sheets
+  }
+}
+
+fn Mailroom.end_tray(edit self) {
+  tray = @relay.open_tray else return
+  intake.end_tray(edit @relay, tray, @trays[@trays.size - 1].size)
+}
+
+// A manifest has to be right as soon as it can be sent.
+fn Mailroom.take_manifests(edit self) {
+  while manifests.next_manifest(@relay, @manifests.last()?.serial else 0) is some(manifest) {
+    index =
+      manifest.text.trim_prefix("MANIFEST t").cut(' ').0.to_int() else panic("it names a tray")
+    expect manifest.text.replace(" olga", "") == @expected_manifest(index)
+    expect not @manifests.any(earlier => earlier.text == manifest.text)
+    @manifests.push(manifest)
+  }
+}
+
+fn Mailroom.expected_manifest(self, index: Size) -> Text {
+  var text = "MANIFEST t{index} {@trays[index].size}\n"
+  for at, id in @trays[index] {
+    expect @is_settled(id)
+    fate = @mailed_job(id).map(job => "sealed {job} {@paper[job].printer}") else "withdrawn - -"
+    text.add("t{index} {at + 1} {id} {@sheets[id]} {fate}\n")
+  }
+
+  text
+}
+
+// ## The printers
+
+// If it's still signed in, this replaces that session.
+fn Mailroom.dial(edit self, at: Size) {
+  @stop(at)
+  @sign_ins += 1
+  Machine { name, capability, .. } = @machines[at]
+  @machines[at].session =
+    add_printer(edit @relay, name, capability.sheets, capability.stock, session_id: "{@sign_ins}")
+}
+
+fn Mailroom.stop(edit self, at: Size) {
+  edit machine = @machines[at]
+  machine.past_jobs.append(replace(edit machine.jobs, []))
+  machine.session = none
+  machine.last_sheet = none
+}
+
+fn Mailroom.disconnect(edit self, at: Size) {
+  session = @machines[at].session else return
+  recovery.sign_out(edit @relay, session)
+  @stop(at)
+}
+
+fn Mailroom.fetch(edit self, at: Size) {
+  machine = @machines[at]
+  session = machine.session else return @dial(at)
+  dispatch = dealing.deal(edit @relay, session) else return
+  (id, tray) = (dispatch.envelope.id, dispatch.tray)
+  expect dispatch.envelope == envelope(id, @sheets[id])
+  expect @sheets[id] <= machine.capability.sheets
+  expect @relay.tray(tray).needs.stock == machine.capability.stock
+  expect not @is_settled(id) and not @paper.has(dispatch.job)
+  for other, busy in @machines {
+    expect other == at or not busy.jobs.any(job => @paper[job].tray == tray)
+  }
+
+  for job, earlier in @paper {
+    if earlier.statement != id { continue }
+    expect earlier.is_given_up and (@relay.scrap.get(job)?.sheets else 0) >= earlier.printed
+    @seen.add(:reprint_sent)
+  }
+
+  @paper[dispatch.job] = Paper { statement: id, tray, printer: machine.name, sheets: @sheets[id] }
+  @machines[at].jobs.push(dispatch.job)
+}
+
+fn Mailroom.print_sheet(edit self, at: Size) {
+  job = @machines[at].jobs.first_where(it => @paper[it].printed < @paper[it].sheets) else return
+  @paper[job].printed += 1
+  @machines[at].last_sheet = LastSheet { job, sheet: @paper[job].printed }
+}
+
+// The oldest job leaves the printer. One that it's unsure of may be in any state.
+fn Mailroom.eject(edit self, at: Size, report: Report) {
+  job = @machines[at].jobs.first() else return
+  is_sealed = report is :sealed or @flip()
+  while is_sealed and @paper[job].printed < @paper[job].sheets { @print_sheet(at) }
+  @paper[job].was_sealed = is_sealed
+  edit machine = @machines[at]
+  machine.past_jobs.push(machine.jobs.remove(0))
+  machine.unreported.push((job, report))
+}
+
+fn Mailroom.report_all(edit self, at: Size) {
+  if @machines[at].session is none { return }
+  for (job, report) in replace(edit @machines[at].unreported, []) { @report(at, job, report) }
+}
+
+// The job may have been reported before, written off, or even destroyed.
+fn Mailroom.report_late(edit self, at: Size) {
+  job = @rng.choice(@machines[at].past_jobs.last_items(4)) else return
+  @report(at, job, if @paper[job].was_sealed { :sealed } else { :unsure })
+}
+
+fn Mailroom.report(edit self, at: Size, job: JobId, report: Report) {
+  session = @machines[at].session else return
+  id = @paper[job].statement
+  before = copy @relay
+  verdict = recovery.record_report(edit @relay, session, job, report)
+  expect keeps_rules(before, @relay)
+  match verdict {
+    :sealed => @mail(job)
+    :held => {
+      expect not @is_settled(id) and (report is :unsure or @paper[job].is_given_up)
+      if @paper[job].is_given_up { @seen.add(:dispute) }
+    }
+    :written_off(scrap) => {
+      expect scrap.job.id == job and scrap.sheets == @paper[job].sheets
+      expect @paper[job].is_given_up or @withdrawn.has(id)
+      @take_scrap([scrap])
+      @seen.add(:void_reply)
+    }
+  }
+}
+
+// A printer should report first. If it doesn't, it holds those envelopes back and reports later.
+fn Mailroom.jam(edit self, at: Size, knows_where: Bool) {
+  machine = @machines[at]
+  session = machine.session else return
+  start = machine.jobs.first().map(job => LastSheet { job, sheet: 0 })
+  last = if knows_where { machine.last_sheet else start } else { none }
+  for job in machine.jobs + machine.unreported.map(((job, _)) => job) {
+    paper = @paper[job]
+    is_printing = @relay.statement(paper.statement).fate is :printing(it) and it.id == job
+    if is_printing { @paper[job].is_given_up = true }
+  }
+
+  spoiled = recovery.record_jam(edit @relay, session, last)
+  for job in machine.jobs {
+    named = spoiled.first_where(scrap => scrap.job.id == job)?.sheets else 0
+    expect named == if knows_where { @paper[job].printed } else { @paper[job].sheets }
+  }
+
+  if spoiled.any(scrap => @paper[scrap.job.id].was_sealed) { @seen.add(:whole_job_spoiled) }
+  @stop(at)
+  @take_scrap(spoiled)
+}
+
+// ## People
+
+// What a reply names is on the list too. It may be destroyed at once, or only when that's read.
+fn Mailroom.take_scrap(edit self, named: [Scrap]) {
+  for scrap in named {
+    expect @relay.scrap.get(scrap.job.id) == scrap
+    if @flip() { @destroy(scrap) }
+  }
+}
+
+fn Mailroom.destroy(edit self, scrap: Scrap) {
+  edit paper = @paper[scrap.job.id]
+  expect not paper.is_mailed and scrap.sheets >= paper.printed
+  expect scrap.job.printer == paper.printer and scrap.statement == paper.statement
+  paper.printed = 0
+}
+
+fn Mailroom.shred(edit self) {
+  for scrap in @relay.scrap.all().values() {
+    @destroy(scrap)
+    _ = operations.run(edit @relay, :destroyed(scrap.job.id), "olga")
+  }
+}
+
+// A person who can't find a whole envelope has it printed again, and may overlook one.
+fn Mailroom.check_held(edit self, overlooks: Bool) {
+  statement = @rng.choice(@relay.statements.all_by(it => it.held).values()) else return
+  job = statement.fate.job_to_check()?.id else panic("it's held")
+  if @paper[job].is_envelope() and not overlooks {
+    expect operations.run(edit @relay, :found(job), "olga") == []
+    @mail(job)
+  } else {
+    spoiled = operations.run(edit @relay, :reprint(job), "olga")
+    expect spoiled is [scrap] and scrap.job.id == job and scrap.sheets == @paper[job].sheets
+    @paper[job].is_given_up = true
+    @take_scrap(spoiled)
+  }
+}
+
+fn Mailroom.withdraw(edit self) {
+  id = @rng.choice(@sheets.keys().last_items(8)) else return
+  fate = @relay.statement(id).fate
+  if @is_settled(id) or fate is :printing(_) {
+    expect operations.run(edit @relay, :withdraw(id), "olga") fails :not_held
+    return
+  }
+
+  spoiled = operations.run(edit @relay, :withdraw(id), "olga")
+  expect spoiled.map(scrap => scrap.job).first() == fate.job_to_check()
+  if not spoiled.is_empty() { @seen.add(:held_withdrawn) }
+  @withdrawn.add(id)
+  @take_scrap(spoiled)
+}
+
+// ## Runs
+
+table Event            | weight: Size {
+  produce              | 10
+  end_tray             | 2
+  fetch                | 16
+  print_sheet          | 10
+  seal                 | 5
+  seal_quietly         | 2
+  unsure               | 2
+  report_late          | 4
+  jam                  | 2
+  bare_jam             | 1
+  jam_before_reporting | 2
+  disconnect           | 2
+  redial               | 1
+  check_held           | 3
+  overlook_held        | 1
+  withdraw             | 1
+  shred                | 1
+}
+
+fn Mailroom.step(edit self, event: Event, at: Size) {
+  match event {
+    :seal | :seal_quietly | :jam_before_reporting => @eject(at, :sealed)
+    :unsure => @eject(at, :unsure)
+    else => {}
+  }
+
+  if event is :seal | :unsure | :jam | :bare_jam { @report_all(at) }
+  if event is :report_late { @report_late(at) }
+
+  // Each report was a change of its own, and the rest of the event is at most one more.
+  before = copy @relay
+  match event {
+    :produce => @produce()
+    :end_tray => @end_tray()
+    :fetch => @fetch(at)
+    :print_sheet => return @print_sheet(at)
+    :seal | :seal_quietly | :unsure | :report_late => return @take_manifests()
+    :jam | :jam_before_reporting => @jam(at, knows_where: true)
+    :bare_jam => @jam(at, knows_where: false)
+    :disconnect => @disconnect(at)
+    :redial => @dial(at)
+    :check_held => @check_held(overlooks: false)
+    :overlook_held => @check_held(overlooks: true)
+    :withdraw => @withdraw()
+    :shred => @shred()
+  }
+
+  expect keeps_rules(before, @relay)
+  @take_manifests()
+}
+
+// Works with no more mishaps until every tray has its manifest.
+fn Mailroom.finish(edit self) {
+  @step(:end_tray, 0)
+  for _ in 0..200 {
+    for at in 0..@machines.size {
+      for event in [Event.fetch, :seal] { @step(event, at) }
+    }
+
+    @step(:check_held, 0)
+    if @manifests.size == @trays.size { return @step(:shred, 0) }
+  }
+
+  panic("the run is stuck")
+}
+
+// Returns the corners that it reached.
+fn random_run(seed: u64) -> Set<Rarity> {
+  events = Event.all.flat_map(event => List.filled(event.weight, event))
+  var room = Mailroom { rng: random.new(seed) }
+  for _ in 0..300 {
+    event = events[room.rng.below(events.size)]
+    at = room.rng.below(room.machines.size)
+    room.step(event, at)
+  }
+
+  room.finish()
+  expect room.sheets.keys().all(id => room.is_settled(id))
+  expect room.paper.all((_, paper) => if paper.is_mailed {
+    paper.is_envelope()
+  } else {
+    paper.printed == 0
+  })
+
+  expect room.relay.buffered_bytes() == 0 and room.relay.envelopes.size() == 0
+  room.seen
+}
+
+test "whatever happens, each statement is mailed once or withdrawn, and no stray sheet is left" {
+  _ = random_run(u64(each(0..200)))
+}
+
+// `stet test --for 5m` keeps drawing seeds for this one.
+test "the same holds for other seeds" (seed: u64) { _ = random_run(seed) }
+
+test "the random runs reach every corner" {
+  var seen = Set<Rarity>()
+  for seed in 0..10 { seen.add_all(random_run(u64(seed))) }
+  expect Rarity.all.filter(rarity => not seen.has(rarity)) == []
+}

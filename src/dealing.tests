@@ -68,3 +68,14 @@ test "a reprint goes to the printer that still has its tray, once that's between
   expect take_jobs(edit state, south) == []
   expect take_jobs(edit state, north) == ["di", "ann"]
 }
+
+test "a reprint goes to any capable printer, once its tray's printer has no more of it" {
+  var state = State()
+  add_tray(edit state, "t1", ["ann"])
+  north = add_printer(edit state, "north")
+  south = add_printer(edit state, "south")
+  expect take_jobs(edit state, north) == ["ann"]
+  _ = recovery.record_report(edit state, north, 1, :unsure)
+  _ = operations.run(edit state, :reprint(1), "olga")
+  expect take_jobs(edit state, south) == ["ann"]
+}

@@ -21,6 +21,9 @@ test "a buffer that's full of work that nobody can print doesn't starve the prin
   fill(edit state, "t2", [])
   expect submit(edit state, "t2", envelope("bob"), buffer_bytes: 30) is :no_room
 
+  _ = add_printer(edit state, "idle", stock: "pink")
+  expect submit(edit state, "t2", envelope("bob"), buffer_bytes: 30) is :no_room
+
   north = add_printer(edit state, "north")
   expect submit(edit state, "t2", envelope("bob"), buffer_bytes: 30) is :accepted
   expect submit(edit state, "t2", envelope("cy"), buffer_bytes: 30) is :no_room

@@ -75,6 +75,20 @@ test "a wrong token closes the connection, and the lines after it aren't run" {
   })
 }
 
+test "a token is good for its own role, and for no other" {
+  (greeting, owner) = each([
+    ("PRODUCER token", "producer"),
+    ("PRINTER token a4 3", "north"),
+    ("OPERATOR token", "olga"),
+  ])
+  with_relay(() => {
+    for name in ["producer", "north", "olga"] {
+      reply = send(name, "{greeting.replace("token", "secret-token-of-{name}")}\nPING\n")
+      expect reply == if name == owner { "OK\nPONG\n" } else { "ERR denied\n" }
+    }
+  })
+}
+
 test "the relay won't start with a token that has two roles, or a name that it couldn't send" {
   tokens = each("olga:secret-token-of-north", "olga k:secret-token-of-olga")
   with_relay(() => {
@@ -139,6 +153,11 @@ test "a fault in the stream is named, and nothing after it is taken" {
       ("{open}PAGE bob 0 1 1\n", "bad"),
       ("{open}PAGE b/b 1 1 1\n", "bad"),
       ("{open}END 1\n", "count"),
+      ("TRAY t1 a4 2\nEND 0\n", "count"),
+      ("TRAY t1 blue 2\n", "conflict"),
+      ("ACK t2\n", "unfinished"),
+      ("ACK t3\n", "unfinished"),
+      ("NEXT\n", "syntax"),
     ] {
       reconnect_producer()
       expect send("producer", "{stream}{pages("zoe", 1)}").ends_with("ERR {rejection}\n")
@@ -146,6 +165,34 @@ test "a fault in the stream is named, and nothing after it is taken" {
 
     reconnect_producer()
     expect send("producer", "{open}END 0\n") == "OK TRAY t2\nOK END t2\nMANIFEST t2 0\n"
+  })
+}
+
+test "ending an earlier tray again leaves the open one open" {
+  with_relay(() => {
+    connect_producer()
+    _ = send("producer", "TRAY t1 a4 3\n{pages("ann", 1)}END 1\nTRAY t2 a4 3\n")
+    expect send("producer", "TRAY t1 a4 3\nEND 1\nTRAY t3 a4 3\n")
+      == "OK TRAY t1\nOK END t1\nERR tray_open\n"
+    connect_operator("olga")
+    expect send("olga", "TRAYS t1\n")
+      == "OK 1\nt2 a4 3 open - waiting=0 printing=0 held=0 sealed=0 withdrawn=0\n"
+  })
+}
+
+test "whatever fails, a statement or an end that was confirmed is still there afterward" {
+  with_relay(() => {
+    connect_producer()
+    _ = send("producer", "TRAY t1 a4 3\n")
+    reply = simulate(() => send("producer", "{pages("ann", 2)}END 1\n"))
+
+    power_loss()
+    start([])
+    connect_printer("north")
+    jobs = send("north", "NEXT\n")
+    expect jobs == job(1, "t1", 1, "ann", 2) or (jobs == "" and not reply.contains("OK STATEMENT"))
+    connect_producer("second")
+    expect send("second", "TRAY t2 a4 3\n") == "OK TRAY t2\n" or not reply.contains("OK END")
   })
 }
 
@@ -220,6 +267,27 @@ test "however a printer is lost, its jobs are held and the rest of its tray goes
   })
 }
 
+test "a printer's loss is noticed while others stay connected, and doesn't disturb them" {
+  with_relay(() => {
+    start_printing()
+    _ = send("producer", "TRAY t2 a4 3\n{pages("di", 1)}END 1\n")
+    connect_printer("south")
+    expect send("south", "NEXT\nNEXT\n") == job(3, "t2", 1, "di", 1)
+
+    scenarios.close("north")
+    expect receive("south") == job(4, "t1", 3, "cy", 1)
+    connect_operator("olga")
+    expect send("olga", "PRINTERS\nTRAYS\n") == """
+      OK 1
+      south a4 3
+      OK 2
+      t1 a4 3 ended south waiting=0 printing=1 held=2 sealed=0 withdrawn=0
+      t2 a4 3 ended south waiting=0 printing=1 held=0 sealed=0 withdrawn=0
+
+      """
+  })
+}
+
 test "a printer that signs in again ends its old connection" {
   with_relay(() => {
     start_printing()
@@ -267,6 +335,14 @@ test "whatever fails around a jam, the sealed statement isn't sent again" {
     jobs = send("south", "NEXT\nNEXT\nNEXT\n")
     jam_was_saved = jobs == job(3, "t1", 2, "bob", 3) + job(4, "t1", 3, "cy", 1)
     expect jam_was_saved or (jobs == job(3, "t1", 3, "cy", 1) and not reply.contains("OK JAM"))
+
+    // What was confirmed has lasted, and the reprint went out only with its sheets on the list.
+    connect_operator("olga")
+    ann = send("olga", "STATEMENT ann\n")
+    expect ann == "OK 1\nt1 1 ann 2 sealed 1 north\n"
+      or (ann == "OK 1\nt1 1 ann 2 held 1 north\n" and not reply.contains("OK SEALED"))
+    expect send("olga", "SCRAP\n")
+      == if jam_was_saved { "OK 1\nDESTROY 2 north bob 1-2\n" } else { "OK 0\n" }
   })
 }
 
@@ -313,6 +389,7 @@ test "a finished tray's manifest says where each envelope is, and is repeated un
 
     // Nothing is printed again if the producer repeats its run.
     expect send("third", "TRAY t1 a4 3\n{pages("ann", 2)}") == "OK TRAY t1\nOK DUPLICATE ann\n"
+    expect send("third", "END 3\n") == "OK END t1\n"
     connect_printer("west")
     expect send("west", "NEXT\n") == ""
   })

@@ -229,3 +229,8 @@ with Relay("--data", "largest"):
     timed("the thickest envelopes", print_one_tray, "thick", 3, 1_000, (16 << 20) // 1_000)
     timed("the fullest tray", print_one_tray, "full", 10_000, 1, 100)
 timed("a whole run", whole_run)
+
+# Nobody else on this machine can read the statements.
+for folder, _, names in os.walk("run"):
+    for path in [folder] + [os.path.join(folder, name) for name in names]:
+        assert os.stat(path).st_mode & 0o077 == 0, path

@@ -63,8 +63,9 @@ pub fn take_jobs(edit state: State, session: Session, most: Int = 1_000) -> List
   ids
 }
 
-pub fn keeps_rules(before: State, after: State) -> Bool {
+// The name of the first rule that a change breaks.
+pub fn rule_broken_by(before: State, after: State) -> Text? {
   var tx = saved_state.fake_tx("", Moment.epoch())
   saved_state.run_rules(before, after, edit tx)
-  tx.broken_rule is none
+  tx.broken_rule.map(broken => "{broken.text()}")
 }

@@ -2,12 +2,12 @@
 // at what goes in the mail.
 import random
 import ./dealing
-import ./fixtures { add_printer, envelope, keeps_rules }
+import ./fixtures { add_printer, envelope, rule_broken_by }
 import ./intake
 import ./manifests
 import ./operations
-import ./recovery { LastSheet }
-import ./state { Scrap, Session, State }
+import ./recovery
+import ./state { LastSheet, Scrap, Session, State }
 import ./statements { Report }
 import ./terms { Format, JobId, PrinterName, StatementId, TrayName }
 
@@ -206,7 +206,7 @@ fn Mailroom.report(edit self, at: Size, job: JobId, report: Report) {
   id = @paper[job].statement
   before = copy @relay
   verdict = recovery.record_report(edit @relay, session, job, report)
-  expect keeps_rules(before, @relay)
+  expect rule_broken_by(before, @relay) is none
   match verdict {
     :sealed => @mail(job)
     :held => {
@@ -349,7 +349,7 @@ fn Mailroom.step(edit self, event: Event, at: Size) {
     :shred => @shred()
   }
 
-  expect keeps_rules(before, @relay)
+  expect rule_broken_by(before, @relay) is none
   @take_manifests()
 }
 

@@ -14,6 +14,10 @@ import ./talk
 // There's only one way for pages to reach a printer.
 claim never uses printer_session.send_job except [printer_session.send_next_job]
 
+// The store's rules take a noted jam at its word, so nothing else may note one.
+claim never uses state.State.note_jam except [printer_session.save_jam]
+claim never uses printer_session.save_jam except [printer_session.serve]
+
 // Deals a stream of bank statements among printers.
 data Options is cli.Cli {
   listen: net.Address,             // where callers dial in

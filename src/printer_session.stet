@@ -6,12 +6,15 @@ import ./dealing { Dispatch }
 import ./listings { listing, scrap_line }
 import ./presence
 import ./protocol { max_line_size }
-import ./recovery { LastSheet }
-import ./state { database, Session, State }
+import ./recovery
+import ./state { database, LastSheet, Session, State }
 import ./statements { Report }
 import ./terms { Format, JobId, PrinterName }
 
 pub fn serve(edit connection: listener.Connection, name: PrinterName, capability: Format) {
+  // A jam is only ever the printer's own word.
+  claim before save_jam(_, stop) { last protocol.parse_printer_line returned :jam(stop) }
+
   attendance = presence.arrive(name)
   session = attendance.session
   database.change(rules.no_caller(), (state, tx) => {

@@ -1,8 +1,8 @@
 // Parses the lines that callers send.
 import ./cutter { Label }
 import ./operations { Command, Query }
-import ./recovery { LastSheet }
 import ./rejection { Rejection }
+import ./state { LastSheet }
 import ./statements { Report }
 import ./terms { Format, JobId, Name, Sheets, TrayName }
 

@@ -1,7 +1,7 @@
 // Accounts for the jobs that a printer was given, as it reports on them or goes away.
 import ./dealing
 import ./rejection { Rejection }
-import ./state { Printer, Scrap, Session, State }
+import ./state { Jam, LastSheet, Printer, Scrap, Session, State }
 import ./statements { Fate, Job, Report }
 import ./terms { Format, JobId, PrinterName, Sheets, StatementId }
 
@@ -31,6 +31,12 @@ fn remove_printer(edit state: State, printer: PrinterName) {
 fn hold(edit state: State, ids: [StatementId]) {
   for id in ids {
     invariant only_printing_changed(old state, state)
+    invariant every other: StatementId {
+      if (old state).statements.row(other)?.fate is some(:printing(job)) {
+        state.statements.row(other) is some(now)
+          and (now.fate == :printing(job) or now.fate == :held(job))
+      }
+    }
 
     _ = state.edit_statement(id, it => it.lose_track())
   }
@@ -98,9 +104,6 @@ pub fn write_off(edit state: State, job: Job, statement: StatementId, sheets: Sh
 
 // ## Jams
 
-// The last sheet that a printer began. Sheet 0 means that it stopped just before that job.
-pub data LastSheet { job: JobId, sheet: Size }
-
 // How many of a job's sheets may exist. If the printer can't say how far it got, they all may.
 fn sheets_begun(job: JobId, sheets: Sheets, last: LastSheet?) -> Size {
   require if last is some(point) and point.job == job { point.sheet <= sheets }
@@ -114,11 +117,57 @@ fn sheets_begun(job: JobId, sheets: Sheets, last: LastSheet?) -> Size {
   if job < point.job { sheets } else if job == point.job { point.sheet } else { 0 }
 }
 
+// Each statement that's no longer printing was this printer's, and is waiting, with the sheets that
+// were begun on the scrap list.
+spec fn spoiled_are_listed(
+  before: State,
+  after: State,
+  printer: PrinterName,
+  last: LastSheet?,
+) -> Bool {
+  every id: StatementId {
+    if before.statements.row(id) is some(was) and was.fate is :printing(job) {
+      after.statements.row(id) is some(now)
+        and (now.fate == was.fate
+          or (now.fate is :waiting
+            and job.printer == printer
+            and is_listed(after, id, job, was.submission.needs.sheets, last)))
+    }
+  }
+}
+
+spec fn is_listed(
+  state: State,
+  id: StatementId,
+  job: Job,
+  sheets: Sheets,
+  last: LastSheet?,
+) -> Bool {
+  begun = match last {
+    some(point) => if job.id < point.job {
+      sheets
+    } else if job.id == point.job {
+      point.sheet
+    } else {
+      0
+    }
+    none => sheets
+  }
+
+  begun == 0
+    or (state.scrap.row(job.id) is some(scrap)
+      and scrap.job == job
+      and scrap.statement == id
+      and scrap.sheets == begun)
+}
+
 // Takes back every job that the printer hasn't reported on, signs it out, and returns the sheets
 // to destroy.
 pub fn record_jam(edit state: State, session: Session, last: LastSheet?) -> List<Scrap> {
   // A jam leaves alone what's sealed or held.
   claim only_printing_changed(old state, state)
+  claim spoiled_are_listed(old state, state, session.printer, last)
+  claim if succeeds { state.has_jammed(old state, Jam { session, last }) }
 
   if not dealing.is_signed_in(state, session) { fail Rejection.replaced }
   if last is some(point) {
@@ -126,10 +175,16 @@ pub fn record_jam(edit state: State, session: Session, last: LastSheet?) -> List
     if point.sheet > statement.submission.needs.sheets { fail Rejection.bad }
   }
 
+  state.note_jam(Jam { session, last })
   var spoiled = List<Scrap>()
   for id in printing_at(state, session.printer) {
+    invariant only_printing_changed(old state, state)
+    invariant spoiled_are_listed(old state, state, session.printer, last)
+
     :printing(job) =
       state.statement(id).fate else panic("the index has only those that are printing")
+    if job.printer != session.printer { panic("the index has only this printer's under its name") }
+    if state.scrap.has(job.id) { panic("a job that's printing hasn't been written off") }
     statement = state.edit_statement(id, it => it.take_back())
     begun = sheets_begun(job.id, statement.submission.needs.sheets, last)
     if begun > 0 { spoiled.push(write_off(edit state, job, id, begun)) }

@@ -20,6 +20,12 @@ pub data JobRecord { statement: StatementId, printer: PrinterName }
 // The first `sheets` sheets of a job that was written off have to be destroyed.
 pub data Scrap { job: Job, statement: StatementId, sheets: Sheets }
 
+// The last sheet that a printer began. Sheet 0 means that it stopped just before that job.
+pub data LastSheet { job: JobId, sheet: Size }
+
+// A printer's word that it has stopped, and where, if it knows.
+pub data Jam { session: Session, last: LastSheet? }
+
 pub data TrayIndexes {
   printer: store.Index<PrinterName>,
   unclaimed: store.Index<(Stock, Sheets, Int)>,  // Those that need a printer, by number.
@@ -75,6 +81,9 @@ pub type State {
   trays_finished: Int = 0,
   pub scrap: store.Table<JobId, Scrap> = store.Table(),  // Until a person has destroyed it.
 
+  // Each printer's latest jam. It's only here so that the rules can tell a jam from a lost printer.
+  jams: store.Table<PrinterName, Jam, store.Unsaved> = store.Table(),
+
   // These are kept for good, so that a statement that's sent in again is recognized.
   pub readonly statements: store.Table<StatementId, Statement, store.OnDisk, StatementIndexes> =
     store.Table(),
@@ -126,6 +135,33 @@ pub State is saved_state.Stored {
     kept_holds_last = tx.keeps_rule("only a person can release a held statement", holds_last)
     proved require kept_holds_last
 
+    jam_comes_first = after.statements.all_changes(before.statements, (_, was, now) => {
+      if was?.fate is some(:printing(job)) {
+        now?.fate.job() == job
+          or (now?.fate is some(:waiting) and jam_at(before, after, job) is not none)
+      } else {
+        true
+      }
+    })
+
+    kept_jam_comes_first = tx.keeps_rule(
+      "only a jam at its printer takes back a statement that's printing",
+      jam_comes_first,
+    )
+    proved require kept_jam_comes_first
+
+    spoiled_are_named = after.statements.all_changes(before.statements, (id, was, now) => {
+      if was is some(earlier) and now is some(later) {
+        names_spoiled_sheets(before, after, id, earlier, later)
+      } else {
+        true
+      }
+    })
+
+    kept_spoiled_are_named =
+      tx.keeps_rule("a job that's given up has its sheets put on the scrap list", spoiled_are_named)
+    proved require kept_spoiled_are_named
+
     jobs_are_sound = after.jobs.all_changes(before.jobs, (id, was, now) => {
       was is none and now is some(record) and is_sound_job(before, after, id, record)
     })
@@ -141,6 +177,13 @@ pub State is saved_state.Stored {
     })
 
     tx.guard_rule("a tray doesn't leave a printer that's still printing it", trays_stay)
+
+    lost_are_held = after.printers.all_changes(before.printers, (name, was, now) => {
+      now?.session == was?.session
+        or after.statements.all_by(it => it.printing).under(name).limit(1).count() == 0
+    })
+
+    tx.guard_rule("nothing is left printing when its printer's session ends", lost_are_held)
   }
 }
 
@@ -148,6 +191,33 @@ fn respects_hold(was: Statement, now: Statement) -> Bool {
   was.fate is not :held(_) | :disputed(_)
     or now.fate is :held(_) | :disputed(_) | :sealed(_)
     or now.decided_by.size > was.decided_by.size
+}
+
+// The jam by which this change ended the session of a job's printer, if it did.
+fn jam_at(before: State, after: State, job: Job) -> Jam? {
+  jam = try after.jams.get(job.printer)
+  printer = try before.printers.get(job.printer)
+  if jam.session == printer.session and not after.printers.has(job.printer) { jam } else { none }
+}
+
+// Any of a job's sheets may exist, unless a jam says that its printer stopped short of them.
+fn names_spoiled_sheets(
+  before: State,
+  after: State,
+  id: StatementId,
+  was: Statement,
+  now: Statement,
+) -> Bool {
+  job = was.fate.job() else return true
+  if now.fate.job() == job { return true }
+  count = match after.scrap.get(job.id) {
+    some(scrap) if scrap.job == job and scrap.statement == id => scrap.sheets
+    else => 0
+  }
+
+  if count >= was.submission.needs.sheets { return true }
+  last = jam_at(before, after, job)?.last else return false
+  was.fate is :printing(_) and (job.id, count + 1) > (last.job, last.sheet)
 }
 
 fn is_sound_job(before: State, after: State, id: JobId, record: JobRecord) -> Bool {
@@ -160,6 +230,17 @@ fn is_sound_job(before: State, after: State, id: JobId, record: JobRecord) -> Bo
     and printer.capability.stock == was.submission.needs.stock
     and printer.capability.sheets >= was.submission.needs.sheets
     and tray.printer == record.printer
+}
+
+// ## Printers
+
+pub fn State.note_jam(edit self, jam: Jam) { @jams.put(jam.session.printer, jam) }
+
+pub spec fn State.has_jammed(self, before: State, jam: Jam) -> Bool {
+  printer = jam.session.printer
+  @jams.row(printer) == jam
+    and before.printers.row(printer)?.session == jam.session
+    and @printers.row(printer) is none
 }
 
 // ## Trays

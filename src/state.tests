@@ -1,13 +1,16 @@
 // These break each of the store's rules on purpose.
-import ./fixtures { add_printer, add_tray, envelope, keeps_rules, take_jobs }
+import ./fixtures { add_printer, add_tray, envelope, rule_broken_by, take_jobs }
+import ./operations
 import ./recovery
 import ./rejection { Rejection }
 
+const north = Session { printer: "north", id: "first" }
+
 // North has sealed ann, bob is held, north is printing cy, and di is waiting.
-fn is_allowed(make_edit: fn(edit State) fails Rejection) -> Bool {
+fn broken_rule(make_edit: fn(edit State) fails Rejection) -> Text? {
   var before = State()
   add_tray(edit before, "t1", ["ann", "bob", "cy", "di"])
-  north = add_printer(edit before, "north")
+  _ = add_printer(edit before, "north")
   _ = add_printer(edit before, "south")
   _ = take_jobs(edit before, north, most: 3)
   _ = recovery.record_report(edit before, north, 1, :sealed)
@@ -15,7 +18,14 @@ fn is_allowed(make_edit: fn(edit State) fails Rejection) -> Bool {
 
   var after = copy before
   make_edit(edit after)
-  keeps_rules(before, after)
+  rule_broken_by(before, after)
+}
+
+fn is_allowed(make_edit: fn(edit State) fails Rejection) -> Bool { broken_rule(make_edit) is none }
+
+// Whether the first rule that the change breaks has these words in its name.
+fn breaks(words: Str, make_edit: fn(edit State) fails Rejection) -> Bool {
+  broken_rule(make_edit) is some(name) and name.contains(words)
 }
 
 fn reset(edit state: State, id: StatementId) {
@@ -55,4 +65,69 @@ test "a job needs a waiting statement, and its tray's printer has to be capable"
 
 test "a tray can't leave a printer that's printing it" {
   expect not is_allowed(state => state.edit_tray("t1", tray => { tray.printer = "south" }))
+}
+
+test "a statement that's printing can't be taken back without a jam of its printer's session" {
+  for jammed in [
+    none,
+    some(Session { printer: "south", id: "first" }),
+    some(Session { ..north, id: "earlier" }),
+  ] {
+    expect breaks("only a jam", state => {
+      _ = recovery.record_jam(edit state, north, none)
+      state.jams.remove("north")
+      if jammed is some(session) { state.note_jam(Jam { session, last: none }) }
+    })
+  }
+
+  // A jam ends the session.
+  expect breaks("only a jam", state => {
+    state.note_jam(Jam { session: north, last: LastSheet { job: 3, sheet: 0 } })
+    _ = state.edit_statement("cy", it => it.take_back())
+  })
+}
+
+test "a printer can't be signed out or replaced while a statement is printing there" {
+  expect breaks("left printing", state => state.printers.remove("north"))
+  expect breaks("left printing", state => {
+    _ = state.printers.update("north", printer => { printer.session.id = "second" })
+  })
+}
+
+// Has the scrap list name this many of a job's sheets.
+fn relist(edit state: State, job: JobId, sheets: Size) {
+  if sheets == 0 { return state.scrap.remove(job) }
+  scrap = state.scrap.get(job) else panic("it was listed")
+  state.scrap.put(job, Scrap { ..scrap, sheets })
+}
+
+test "a jam has to name every sheet that may have been begun" {
+  cases: List<(LastSheet?, Size)> = [
+    (none, 3),
+    (LastSheet { job: 3, sheet: 1 }, 1),
+    (LastSheet { job: 3, sheet: 3 }, 3),
+  ]
+  for (last, begun) in cases {
+    expect is_allowed(state => { _ = recovery.record_jam(edit state, north, last) })
+    expect breaks("given up", state => {
+      _ = recovery.record_jam(edit state, north, last)
+      relist(edit state, 3, begun - 1)
+    })
+  }
+}
+
+test "a reprint or a withdrawal has to name all of the held job's sheets, as that statement's" {
+  command: operations.Command = each(:reprint(2), :withdraw("bob"))
+  expect is_allowed(state => { _ = operations.run(edit state, command, "olga") })
+  for sheets in 0..3 {
+    expect breaks("given up", state => {
+      _ = operations.run(edit state, command, "olga")
+      relist(edit state, 2, sheets)
+    })
+  }
+
+  expect breaks("given up", state => {
+    _ = operations.run(edit state, command, "olga")
+    _ = state.scrap.update(2, scrap => { scrap.statement = "ann" })
+  })
 }

@@ -17,6 +17,14 @@ pub type Fate =
 
 pub fn Fate.is_final(self) -> Bool { self is :sealed(_) | :withdrawn }
 
+// The job that is, or may turn out to be, the one that's mailed.
+pub fn Fate.job(self) -> Job? {
+  match self {
+    :printing(job) | :held(job) | :disputed(job) | :sealed(job) => job
+    :waiting | :withdrawn => none
+  }
+}
+
 // The job whose envelope a person has to look for, if any.
 pub fn Fate.job_to_check(self) -> Job? {
   match self {

@@ -265,7 +265,9 @@ fn Mailroom.destroy(edit self, scrap: Scrap) {
 fn Mailroom.shred(edit self) {
   for scrap in @relay.scrap.all().values() {
     @destroy(scrap)
+    before = copy @relay
     _ = operations.run(edit @relay, :destroyed(scrap.job.id), "olga")
+    expect rule_broken_by(before, @relay) is none
   }
 }
 
@@ -331,7 +333,7 @@ fn Mailroom.step(edit self, event: Event, at: Size) {
   if event is :seal | :unsure | :jam | :bare_jam { @report_all(at) }
   if event is :report_late { @report_late(at) }
 
-  // Each report was a change of its own, and the rest of the event is at most one more.
+  // The rules are about one change. Reports and shredding make several, and check their own.
   before = copy @relay
   match event {
     :produce => @produce()
@@ -346,7 +348,7 @@ fn Mailroom.step(edit self, event: Event, at: Size) {
     :check_held => @check_held(overlooks: false)
     :overlook_held => @check_held(overlooks: true)
     :withdraw => @withdraw()
-    :shred => @shred()
+    :shred => return @shred()
   }
 
   expect rule_broken_by(before, @relay) is none

@@ -6,17 +6,23 @@ import tasks
 import server/listener
 import server/saved_state
 import server/saved_state_disk
+import ./operations
+import ./operator_session
 import ./presence { Presence }
 import ./printer_session
 import ./state { database }
+import ./statements
 import ./talk
 
 // There's only one way for pages to reach a printer.
 claim never uses printer_session.send_job except [printer_session.send_next_job]
 
-// The store's rules take a noted jam at its word, so nothing else may note one.
+// The store's rules trust what's noted for them, and a recorded decision, so each has one source.
 claim never uses state.State.note_jam except [printer_session.save_jam]
 claim never uses printer_session.save_jam except [printer_session.serve]
+claim never uses state.State.note_destroyed except [operations.run]
+claim never uses statements.Statement.decide except [operations.run]
+claim never uses operations.run except [operator_session.serve]
 
 // Deals a stream of bank statements among printers.
 data Options is cli.Cli {

@@ -56,12 +56,15 @@ fn tray_line(name: TrayName, tray: Tray) -> Text {
 
 // Returns the sheets that now have to be destroyed.
 pub fn run(edit state: State, command: Command, person: Person) -> List<Scrap> {
+  claim before State.note_destroyed(_, job, _) { command == :destroyed(job) }
+
   match command {
     :found(job) => decide(edit state, statement_of(state, job), :found(job), person)
     :reprint(job) => decide(edit state, statement_of(state, job), :reprint(job), person)
     :withdraw(id) => decide(edit state, id, :withdraw, person)
     :destroyed(job) => {
       if not state.jobs.has(job) { fail Rejection.no_job }
+      state.note_destroyed(job, person)
       state.scrap.remove(job)
       []
     }

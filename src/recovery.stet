@@ -52,6 +52,8 @@ spec fn only_printing_changed(before: State, after: State) -> Bool {
       after.statements.row(id) is some(now)
         and now.submission == was.submission
         and (was.fate is :printing(_) or now == was)
+    } else {
+      after.statements.row(id) is none
     }
   }
 }
@@ -161,12 +163,19 @@ spec fn is_listed(
       and scrap.sheets == begun)
 }
 
+spec fn keeps_scrap(before: State, after: State) -> Bool {
+  every job: JobId {
+    before.scrap.row(job) is none or after.scrap.row(job) == before.scrap.row(job)
+  }
+}
+
 // Takes back every job that the printer hasn't reported on, signs it out, and returns the sheets
 // to destroy.
 pub fn record_jam(edit state: State, session: Session, last: LastSheet?) -> List<Scrap> {
   // A jam leaves alone what's sealed or held.
   claim only_printing_changed(old state, state)
   claim spoiled_are_listed(old state, state, session.printer, last)
+  claim keeps_scrap(old state, state)
   claim if succeeds { state.has_jammed(old state, Jam { session, last }) }
 
   if not dealing.is_signed_in(state, session) { fail Rejection.replaced }
@@ -180,6 +189,7 @@ pub fn record_jam(edit state: State, session: Session, last: LastSheet?) -> List
   for id in printing_at(state, session.printer) {
     invariant only_printing_changed(old state, state)
     invariant spoiled_are_listed(old state, state, session.printer, last)
+    invariant keeps_scrap(old state, state)
 
     :printing(job) =
       state.statement(id).fate else panic("the index has only those that are printing")

@@ -3,7 +3,7 @@ import server/saved_state
 import server/store
 import ./cutter { Envelope }
 import ./statements { Job, Statement }
-import ./terms { Format, JobId, PrinterName, Sheets, StatementId, Stock, TrayName }
+import ./terms { Format, JobId, Person, PrinterName, Sheets, StatementId, Stock, TrayName }
 import ./trays { Tray }
 
 // One connection of one printer.
@@ -81,8 +81,9 @@ pub type State {
   trays_finished: Int = 0,
   pub scrap: store.Table<JobId, Scrap> = store.Table(),  // Until a person has destroyed it.
 
-  // Each printer's latest jam. It's only here so that the rules can tell a jam from a lost printer.
-  jams: store.Table<PrinterName, Jam, store.Unsaved> = store.Table(),
+  // These are only here to tell the rules why a change was made.
+  jams: store.Table<PrinterName, Jam, store.Unsaved> = store.Table(),    // Each printer's latest.
+  destroyed: store.Table<JobId, Person, store.Unsaved> = store.Table(),  // The latest job alone.
 
   // These are kept for good, so that a statement that's sent in again is recognized.
   pub readonly statements: store.Table<StatementId, Statement, store.OnDisk, StatementIndexes> =
@@ -122,10 +123,13 @@ pub State is saved_state.Stored {
     proved require kept_pages_are_fixed
 
     sealed_for_good = after.statements.all_changes(before.statements, (_, was, now) => {
-      was?.fate is not some(:sealed(_)) or now?.fate == was?.fate
+      was?.fate is not some(:sealed(_) | :withdrawn) or now?.fate == was?.fate
     })
 
-    kept_sealed_for_good = tx.keeps_rule("a sealed statement stays sealed", sealed_for_good)
+    kept_sealed_for_good = tx.keeps_rule(
+      "a sealed statement stays sealed, and a withdrawn one withdrawn",
+      sealed_for_good,
+    )
     proved require kept_sealed_for_good
 
     holds_last = after.statements.all_changes(before.statements, (_, was, now) => {
@@ -162,6 +166,31 @@ pub State is saved_state.Stored {
       tx.keeps_rule("a job that's given up has its sheets put on the scrap list", spoiled_are_named)
     proved require kept_spoiled_are_named
 
+    scrap_stays = after.scrap.all_changes(before.scrap, (job, was, now) => {
+      was is none or now is not none or after.destroyed.has(job) or is_to_be_checked(after, job)
+    })
+
+    kept_scrap_stays = tx.keeps_rule(
+      "scrap stays listed until a person has destroyed it or has to look at it",
+      scrap_stays,
+    )
+    proved require kept_scrap_stays
+
+    fates_have_jobs = after.statements.all_changes(before.statements, (id, was, now) => {
+      match now?.fate {
+        some(:printing(job)) => was?.fate == now?.fate
+          or (not before.jobs.has(job.id) and after.jobs.get(job.id)?.statement == id)
+        some(:sealed(job)) => was?.fate.job() == job
+        else => true
+      }
+    })
+
+    kept_fates_have_jobs = tx.keeps_rule(
+      "a statement is printed only as a new job, and sealed only as the job that it had",
+      fates_have_jobs,
+    )
+    proved require kept_fates_have_jobs
+
     jobs_are_sound = after.jobs.all_changes(before.jobs, (id, was, now) => {
       was is none and now is some(record) and is_sound_job(before, after, id, record)
     })
@@ -184,6 +213,19 @@ pub State is saved_state.Stored {
     })
 
     tx.guard_rule("nothing is left printing when its printer's session ends", lost_are_held)
+
+    mail_is_spared = after.statements.all_changes(before.statements, (_, _, now) => {
+      if now?.fate is some(:sealed(job)) { not after.scrap.has(job.id) } else { true }
+    })
+      and after.scrap.all_changes(before.scrap, (_, _, now) => {
+        if now is some(scrap) {
+          after.statements.get(scrap.statement)?.fate != some(:sealed(scrap.job))
+        } else {
+          true
+        }
+      })
+
+    tx.guard_rule("an envelope that's to be mailed isn't on the scrap list", mail_is_spared)
   }
 }
 
@@ -220,6 +262,11 @@ fn names_spoiled_sheets(
   was.fate is :printing(_) and (job.id, count + 1) > (last.job, last.sheet)
 }
 
+fn is_to_be_checked(state: State, job: JobId) -> Bool {
+  record = state.jobs.get(job) else return false
+  state.statements.get(record.statement)?.fate.job_to_check()?.id == job
+}
+
 fn is_sound_job(before: State, after: State, id: JobId, record: JobRecord) -> Bool {
   was = before.statements.get(record.statement) else return false
   now = after.statements.get(record.statement) else return false
@@ -232,7 +279,7 @@ fn is_sound_job(before: State, after: State, id: JobId, record: JobRecord) -> Bo
     and tray.printer == record.printer
 }
 
-// ## Printers
+// ## Jams and scrap
 
 pub fn State.note_jam(edit self, jam: Jam) { @jams.put(jam.session.printer, jam) }
 
@@ -241,6 +288,11 @@ pub spec fn State.has_jammed(self, before: State, jam: Jam) -> Bool {
   @jams.row(printer) == jam
     and before.printers.row(printer)?.session == jam.session
     and @printers.row(printer) is none
+}
+
+pub fn State.note_destroyed(edit self, job: JobId, person: Person) {
+  @destroyed.clear()
+  @destroyed.put(job, person)
 }
 
 // ## Trays

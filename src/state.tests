@@ -7,25 +7,34 @@ import ./rejection { Rejection }
 const north = Session { printer: "north", id: "first" }
 
 // North has sealed ann, bob is held, north is printing cy, and di is waiting.
-fn broken_rule(make_edit: fn(edit State) fails Rejection) -> Text? {
-  var before = State()
-  add_tray(edit before, "t1", ["ann", "bob", "cy", "di"])
-  _ = add_printer(edit before, "north")
-  _ = add_printer(edit before, "south")
-  _ = take_jobs(edit before, north, most: 3)
-  _ = recovery.record_report(edit before, north, 1, :sealed)
-  _ = recovery.record_report(edit before, north, 2, :unsure)
+fn busy_relay() -> State {
+  var state = State()
+  add_tray(edit state, "t1", ["ann", "bob", "cy", "di"])
+  _ = add_printer(edit state, "north")
+  _ = add_printer(edit state, "south")
+  _ = take_jobs(edit state, north, most: 3)
+  _ = recovery.record_report(edit state, north, 1, :sealed)
+  _ = recovery.record_report(edit state, north, 2, :unsure)
+  state
+}
 
+fn broken_rule(before: State, make_edit: fn(edit State) fails Rejection) -> Text? {
   var after = copy before
   make_edit(edit after)
   rule_broken_by(before, after)
 }
 
-fn is_allowed(make_edit: fn(edit State) fails Rejection) -> Bool { broken_rule(make_edit) is none }
+fn is_allowed(make_edit: fn(edit State) fails Rejection) -> Bool {
+  broken_rule(busy_relay(), make_edit) is none
+}
 
 // Whether the first rule that the change breaks has these words in its name.
+fn State.breaks(self, words: Str, make_edit: fn(edit State) fails Rejection) -> Bool {
+  broken_rule(self, make_edit) is some(name) and name.contains(words)
+}
+
 fn breaks(words: Str, make_edit: fn(edit State) fails Rejection) -> Bool {
-  broken_rule(make_edit) is some(name) and name.contains(words)
+  busy_relay().breaks(words, make_edit)
 }
 
 fn reset(edit state: State, id: StatementId) {
@@ -130,4 +139,45 @@ test "a reprint or a withdrawal has to name all of the held job's sheets, as tha
     _ = operations.run(edit state, command, "olga")
     _ = state.scrap.update(2, scrap => { scrap.statement = "ann" })
   })
+}
+
+test "sheets can't leave the scrap list unless a person has destroyed them" {
+  var jammed = busy_relay()
+  _ = operations.run(edit jammed, :reprint(2), "olga")
+  _ = recovery.record_jam(edit jammed, north, none)
+  expect jammed.breaks("stays listed", state => state.scrap.remove(3))
+  expect jammed.breaks("stays listed", state => {
+    _ = operations.run(edit state, :destroyed(2), "olga")
+    state.scrap.remove(3)
+  })
+}
+
+test "a sealed envelope can't be named for destruction, nor sealed while it's named" {
+  expect breaks("to be mailed", state => {
+    _ = recovery.write_off(edit state, Job { id: 1, printer: "north" }, "ann", 3)
+  })
+
+  var listed = busy_relay()
+  _ = recovery.write_off(edit listed, Job { id: 2, printer: "north" }, "bob", 3)
+  expect listed.breaks("to be mailed", state => {
+    _ = operations.run(edit state, :found(2), "olga")
+  })
+}
+
+test "a statement can't be printed or sealed without a job of its own, or come back once withdrawn" {
+  job = Job { id: each(3, 4), printer: "north" }
+  expect breaks("only as", state => {
+    _ = state.edit_statement("di", it => it.deal(job, it.submission.needs))
+  })
+
+  expect breaks("only as", state => {
+    _ = state.edit_statement("di", it => {
+      it.deal(job, it.submission.needs)
+      it.record(job, :sealed)
+    })
+  })
+
+  var withdrawn = busy_relay()
+  _ = operations.run(edit withdrawn, :withdraw("di"), "olga")
+  expect withdrawn.breaks("withdrawn", state => reset(edit state, "di"))
 }

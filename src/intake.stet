@@ -69,8 +69,9 @@ fn digest(envelope: Envelope) -> [u8; 32] {
 
 // The count catches a producer that reconnected and carried on from the wrong place.
 pub fn end_tray(edit state: State, name: TrayName, count: Size) {
-  if state.tray(name).tally.total() != count { fail Rejection.count }
-  if state.open_tray != name { return }
-  state.edit_tray(name, tray => { tray.stage = :ended })
+  tray = state.tray(name)
+  if tray.tally.total() != count { fail Rejection.count }
+  if tray.stage is not :open { return }
+  state.edit_tray(name, it => { it.stage = :ended })
   state.open_tray = none
 }

@@ -1,7 +1,7 @@
 // Accounts for the jobs that a printer was given, as it reports on them or goes away.
 import ./dealing
 import ./rejection { Rejection }
-import ./state { Jam, LastSheet, Printer, Scrap, Session, State }
+import ./state { Jam, keeps_trays, LastSheet, Printer, Scrap, Session, State }
 import ./statements { Fate, Job, Report }
 import ./terms { Format, JobId, PrinterName, Sheets, StatementId }
 
@@ -22,6 +22,8 @@ pub fn sign_out(edit state: State, session: Session) {
 
 fn remove_printer(edit state: State, printer: PrinterName) {
   for name in state.trays.all_with_key(it => it.printer, printer).keys() {
+    invariant keeps_trays(old state, state)
+
     state.edit_tray(name, tray => { tray.printer = none })
   }
 
@@ -31,6 +33,7 @@ fn remove_printer(edit state: State, printer: PrinterName) {
 fn hold(edit state: State, ids: [StatementId]) {
   for id in ids {
     invariant only_printing_changed(old state, state)
+    invariant keeps_trays(old state, state)
     invariant every other: StatementId {
       if (old state).statements.row(other)?.fate is some(:printing(job)) {
         state.statements.row(other) is some(now)
@@ -51,6 +54,7 @@ spec fn only_printing_changed(before: State, after: State) -> Bool {
     if before.statements.row(id) is some(was) {
       after.statements.row(id) is some(now)
         and now.submission == was.submission
+        and now.position == was.position
         and (was.fate is :printing(_) or now == was)
     } else {
       after.statements.row(id) is none
@@ -176,6 +180,7 @@ pub fn record_jam(edit state: State, session: Session, last: LastSheet?) -> List
   claim only_printing_changed(old state, state)
   claim spoiled_are_listed(old state, state, session.printer, last)
   claim keeps_scrap(old state, state)
+  claim keeps_trays(old state, state)
   claim if succeeds { state.has_jammed(old state, Jam { session, last }) }
 
   if not dealing.is_signed_in(state, session) { fail Rejection.replaced }
@@ -188,6 +193,7 @@ pub fn record_jam(edit state: State, session: Session, last: LastSheet?) -> List
   var spoiled = List<Scrap>()
   for id in printing_at(state, session.printer) {
     invariant only_printing_changed(old state, state)
+    invariant keeps_trays(old state, state)
     invariant spoiled_are_listed(old state, state, session.printer, last)
     invariant keeps_scrap(old state, state)
 

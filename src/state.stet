@@ -4,7 +4,7 @@ import server/store
 import ./cutter { Envelope }
 import ./statements { Job, Statement }
 import ./terms { Format, JobId, Person, PrinterName, Sheets, StatementId, Stock, TrayName }
-import ./trays { Tray }
+import ./trays { Tally, Tray }
 
 // One connection of one printer.
 pub data Session { printer: PrinterName, id: Text }
@@ -104,16 +104,32 @@ pub State is saved_state.Stored {
   // This runs after every change, and nothing is saved if a rule is broken.
   fn rules(before: State, after: State, edit tx: saved_state.Tx) {
     none_is_lost = after.statements.all_changes(before.statements, (_, was, now) => {
-      was is none or now?.submission == was?.submission
+      was is none or (now?.submission == was?.submission and now?.position == was?.position)
     })
 
     kept_none_is_lost =
-      tx.keeps_rule("an accepted statement is never removed or replaced", none_is_lost)
+      tx.keeps_rule("an accepted statement is never removed, replaced or moved", none_is_lost)
     proved require kept_none_is_lost
+
+    new_are_whole = after.statements.all_changes(before.statements, (id, was, now) => {
+      if was is none and now is some(statement) {
+        is_sound_arrival(before, after, id, statement)
+      } else {
+        true
+      }
+    })
+
+    kept_new_are_whole = tx.keeps_rule(
+      "a new statement has its pages, and waits at the end of an open tray that it fits",
+      new_are_whole,
+    )
+    proved require kept_new_are_whole
 
     pages_are_fixed = after.envelopes.all_changes(before.envelopes, (id, _, now) => {
       match now {
-        some(envelope) => envelope.id == id and not before.statements.has(id)
+        some(envelope) => envelope.id == id
+          and not before.statements.has(id)
+          and after.statements.get(id)?.submission.needs.sheets == envelope.sheets
         none => after.statements.get(id) is some(statement) and statement.fate.is_final()
       }
     })
@@ -201,6 +217,16 @@ pub State is saved_state.Stored {
     )
     proved require kept_jobs_are_sound
 
+    trays_advance = after.trays.all_changes(before.trays, (_, was, now) => {
+      now is some(tray) and is_sound_step(was, tray)
+    })
+
+    kept_trays_advance = tx.keeps_rule(
+      "a tray finishes once, just when it's ended and has nothing unsettled",
+      trays_advance,
+    )
+    proved require kept_trays_advance
+
     trays_stay = after.trays.all_changes(before.trays, (_, was, now) => {
       was?.printer is none or now?.printer == was?.printer or now?.tally.printing == 0
     })
@@ -226,6 +252,116 @@ pub State is saved_state.Stored {
       })
 
     tx.guard_rule("an envelope that's to be mailed isn't on the scrap list", mail_is_spared)
+
+    // This is only proved. Checking it too, by `totals_match`, slowed a run by 5%.
+    if not tx.skips_proof {
+      proved require if before.tallies_are_right() { after.tallies_are_right() }
+      proved require if before.stages_are_right() { after.stages_are_right() }
+    }
+  }
+}
+
+// Each tray's tally counts its statements, and a tray that doesn't exist has none.
+pub spec fn State.tallies_are_right(self) -> Bool {
+  every name: TrayName {
+    tally = @trays.row(name)?.tally else Tally {}
+    tally.waiting
+        == @statements.sum(it => one_if(it.submission.tray == name and it.fate is :waiting))
+      and tally.printing
+        == @statements.sum(it => one_if(it.submission.tray == name and it.fate is :printing(_)))
+      and tally.held == @statements.sum(
+        it => one_if(it.submission.tray == name and it.fate is :held(_) | :disputed(_))
+      )
+      and tally.sealed
+        == @statements.sum(it => one_if(it.submission.tray == name and it.fate is :sealed(_)))
+      and tally.withdrawn
+        == @statements.sum(it => one_if(it.submission.tray == name and it.fate is :withdrawn))
+  }
+}
+
+spec fn one_if(condition: Bool) -> Int {
+  if condition { 1 } else { 0 }
+}
+
+spec fn State.stages_are_right(self) -> Bool {
+  every name: TrayName {
+    if @trays.row(name) is some(tray) { suits_stage(tray) }
+  }
+}
+
+pub proof fn trays_start_right() {
+  claim State {}.tallies_are_right() and State {}.stages_are_right()
+}
+
+// No manifest goes out while one of its envelopes may yet be printed, or is in doubt.
+pub proof fn finished_tray_is_settled(state: State, id: StatementId) {
+  require state.tallies_are_right() and state.stages_are_right()
+  claim if state.statements.row(id) is some(statement) {
+    state.trays.row(statement.submission.tray) is some(tray)
+      and (statement.fate.is_final() or tray.stage is :open | :ended)
+  }
+
+  if state.statements.row(id) is some(statement) {
+    name = statement.submission.tray
+    row_is_in_sum(state, id, it => one_if(it.submission.tray == name and it.fate is :waiting))
+    row_is_in_sum(state, id, it => one_if(it.submission.tray == name and it.fate is :printing(_)))
+    row_is_in_sum(
+      state,
+      id,
+      it => one_if(it.submission.tray == name and it.fate is :held(_) | :disputed(_)),
+    )
+    row_is_in_sum(state, id, it => one_if(it.submission.tray == name and it.fate is :sealed(_)))
+    row_is_in_sum(state, id, it => one_if(it.submission.tray == name and it.fate is :withdrawn))
+  }
+}
+
+proof fn row_is_in_sum(state: State, id: StatementId, amount: pure fn(Statement) -> Int) {
+  require every statement: Statement { amount(statement) >= 0 }
+  claim if state.statements.row(id) is some(statement) {
+    state.statements.sum(amount) >= amount(statement)
+  }
+}
+
+// What a loop that edits statements or trays has to keep true for the rules on trays.
+pub spec fn keeps_trays(before: State, after: State) -> Bool {
+  steps_are_sound = every name: TrayName {
+    match (before.trays.row(name), after.trays.row(name)) {
+      (some(was), some(now)) => is_sound_step(was, now)
+        and (now.stage == was.stage or (was.stage is :ended and now.stage is :finished(_)))
+      (was, now) => was is none and now is none
+    }
+  }
+
+  steps_are_sound and if before.tallies_are_right() { after.tallies_are_right() }
+}
+
+fn is_sound_arrival(before: State, after: State, id: StatementId, statement: Statement) -> Bool {
+  tray = before.trays.get(statement.submission.tray) else return false
+  needs = statement.submission.needs
+  after.envelopes.has(id)
+    and statement.fate is :waiting
+    and tray.stage is :open
+    and statement.position == tray.tally.total() + 1
+    and needs.stock == tray.needs.stock
+    and needs.sheets <= tray.needs.sheets
+}
+
+fn is_sound_step(was: Tray?, now: Tray) -> Bool {
+  earlier = was else return now.stage is :open
+  is_forward = match (earlier.stage, now.stage) {
+    (:open | :ended, :ended | :finished(_)) | (:finished(_), :acknowledged) => true
+    (from, to) => from == to
+  }
+
+  is_forward and now.needs == earlier.needs and (suits_stage(now) or not suits_stage(earlier))
+}
+
+fn suits_stage(tray: Tray) -> Bool {
+  is_settled = tray.tally.waiting == 0 and tray.tally.printing == 0 and tray.tally.held == 0
+  match tray.stage {
+    :open => true
+    :ended => not is_settled
+    :finished(_) | :acknowledged => is_settled
   }
 }
 

@@ -1,8 +1,11 @@
 // These break each of the store's rules on purpose.
-import ./fixtures { add_printer, add_tray, envelope, rule_broken_by, take_jobs }
+import ./fixtures { add_printer, add_tray, envelope, fill, rule_broken_by, take_jobs }
+import ./intake
 import ./operations
 import ./recovery
 import ./rejection { Rejection }
+import ./statements { Submission }
+import ./trays { Stage }
 
 const north = Session { printer: "north", id: "first" }
 
@@ -180,4 +183,73 @@ test "a statement can't be printed or sealed without a job of its own, or come b
   var withdrawn = busy_relay()
   _ = operations.run(edit withdrawn, :withdraw("di"), "olga")
   expect withdrawn.breaks("withdrawn", state => reset(edit state, "di"))
+}
+
+// Tray t2 is open, and has ed.
+fn filling_relay() -> State {
+  var state = busy_relay()
+  fill(edit state, "t2", ["ed"])
+  state
+}
+
+fn arrival(
+  tray: TrayName = "t2",
+  position: Size = 2,
+  stock: Stock = "a4",
+  sheets: Sheets = 3,
+) -> Statement {
+  Statement(
+    Submission { tray, needs: Format { stock, sheets }, bytes: 30, digest: [0; 32] },
+    position,
+  )
+}
+
+test "a new statement needs all of its pages, and the next place in an open tray that it fits" {
+  relay = filling_relay()
+  expect broken_rule(relay, state => state.add_statement(arrival(), envelope("flo", 3))) is none
+  expect relay.breaks("its own pages", state => state.add_statement(arrival(), envelope("flo", 2)))
+  expect relay.breaks("new statement", state => {
+    state.add_statement(arrival(), envelope("flo", 3))
+    state.envelopes.remove("flo")
+  })
+
+  for wrong in [
+    arrival("t1", 5),
+    arrival(position: 1),
+    arrival(position: 3),
+    arrival(stock: "blue"),
+    arrival(sheets: 4),
+  ] {
+    pages = envelope("flo", wrong.submission.needs.sheets)
+    expect relay.breaks("new statement", state => state.add_statement(wrong, pages))
+  }
+
+  expect relay.breaks(
+    "moved",
+    state => state.statements.put("ed", Statement(state.statement("ed").submission, 2)),
+  )
+}
+
+fn set_stage(edit state: State, name: TrayName, stage: Stage) {
+  _ = state.trays.update(name, tray => { tray.stage = stage })
+}
+
+test "a tray can't finish early, stay unfinished, skip its manifest or go back" {
+  for stage in [Stage.open, :finished(1), :acknowledged] {
+    expect breaks("finishes once", state => set_stage(edit state, "t1", stage))
+  }
+
+  var settled = filling_relay()
+  _ = operations.run(edit settled, :withdraw("ed"), "olga")
+  for stage in [Stage.ended, :acknowledged] {
+    expect settled.breaks("finishes once", state => set_stage(edit state, "t2", stage))
+  }
+
+  intake.end_tray(edit settled, "t2", 1)
+  for stage in [Stage.open, :ended, :finished(2)] {
+    expect settled.breaks("finishes once", state => set_stage(edit state, "t2", stage))
+  }
+
+  fill(edit settled, "empty", [])
+  expect settled.breaks("finishes once", state => state.trays.remove("empty"))
 }

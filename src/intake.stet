@@ -36,6 +36,31 @@ pub fn submit(
   envelope: Envelope,
   buffer_bytes: Size,
 ) -> Receipt {
+  // What's accepted is kept, in this tray, with just these pages.
+  claim if succeeds and result is :accepted {
+    (old state).statements.row(envelope.id) is none
+      and state.statements.row(envelope.id)?.submission.tray == name
+      and state.envelopes.row(envelope.id) is some(kept)
+      and identical(kept, envelope)
+  }
+
+  claim if succeeds and result is :duplicate {
+    (old state).statements.row(envelope.id) is some(earlier)
+      and earlier.submission.tray == name
+      and earlier.submission.needs.sheets == envelope.sheets
+  }
+
+  claim if fails or result is not :accepted { identical(state, old state) }
+
+  // A new statement that fits an open tray is never refused, though it may have to wait.
+  claim if (old state).trays.row(name) is some(open)
+      and open.stage is :open
+      and open.tally.total() < max_tray_size
+      and envelope.sheets <= open.needs.sheets
+      and (old state).statements.row(envelope.id) is none {
+    succeeds and result is :accepted | :no_room
+  }
+
   tray = state.tray(name)
   submission = Submission {
     tray: name,

@@ -6,14 +6,24 @@ import ./dealing { Dispatch }
 import ./listings { listing, scrap_line }
 import ./presence
 import ./protocol { max_line_size }
-import ./recovery
+import ./recovery { Verdict }
 import ./state { database, LastSheet, Session, State }
 import ./statements { Report }
 import ./terms { Format, JobId, PrinterName }
 
 pub fn serve(edit connection: listener.Connection, name: PrinterName, capability: Format) {
-  // A jam is only ever the printer's own word.
+  // A jam or a report is only ever the printer's own word.
   claim before save_jam(_, stop) { last protocol.parse_printer_line returned :jam(stop) }
+  claim before save_report(_, job, report) {
+    last protocol.parse_printer_line returned :report(job, report)
+  }
+
+  // It's only told that it may mail an envelope once that's on disk.
+  claim before listener.Connection.send(_, reply) {
+    if reply.starts_with("OK SEALED") {
+      last save_report(_, job, _) returned :sealed and reply == "OK SEALED {job}\n"
+    }
+  }
 
   attendance = presence.arrive(name)
   session = attendance.session
@@ -36,7 +46,7 @@ pub fn serve(edit connection: listener.Connection, name: PrinterName, capability
 
     match protocol.parse_printer_line(line) {
       :next => jobs_wanted += 1
-      :report(job, report) => connection.send(save_report(session, job, report))
+      :report(job, report) => connection.send(verdict_reply(job, save_report(session, job, report)))
       :jam(last) => return connection.send(save_jam(session, last))
       :ping => connection.send("PONG\n")
     }
@@ -83,15 +93,23 @@ fn send_job(edit connection: listener.Connection, dispatch: Dispatch) {
   connection.send(message)
 }
 
-// Returns the reply.
-fn save_report(session: Session, job: JobId, report: Report) -> Text {
+fn verdict_reply(job: JobId, verdict: Verdict) -> Text {
+  match verdict {
+    :sealed => "OK SEALED {job}\n"
+    :held => "OK HELD {job}\n"
+    :written_off(scrap) => listing("OK VOID {job}", [scrap_line(scrap)])
+  }
+}
+
+fn save_report(session: Session, job: JobId, report: Report) -> Verdict {
+  claim if succeeds {
+    saved_state.Database<State>.change<Verdict>(_, _) returned result
+      and recovery.record_report(_, session, job, report) returned result
+  }
+
   database.change(rules.no_caller(), (state, tx) => {
     tx.allow_when_full()
-    match recovery.record_report(edit state, session, job, report) {
-      :sealed => "OK SEALED {job}\n"
-      :held => "OK HELD {job}\n"
-      :written_off(scrap) => listing("OK VOID {job}", [scrap_line(scrap)])
-    }
+    recovery.record_report(edit state, session, job, report)
   })
 }
 

@@ -1,9 +1,10 @@
 // The producer's connection. Each step is confirmed only once it's on disk.
 import server/listener
 import server/rules
+import server/saved_state
 import server/store
 import ./cutter { Cutter, Envelope, Page }
-import ./intake
+import ./intake { Receipt }
 import ./manifests
 import ./protocol { max_line_size, ProducerLine }
 import ./rejection { Rejection }
@@ -21,6 +22,22 @@ type Producer {
 }
 
 pub fn serve(edit connection: listener.Connection, buffer_bytes: Size) {
+  // A statement is only confirmed once a change that took it has been saved.
+  claim before listener.Connection.send(_, reply) {
+    if reply.starts_with("OK STATEMENT") {
+      last save_statement(_, envelope, _) returned :accepted
+        and reply == "OK STATEMENT {envelope.id}\n"
+    } else if reply.starts_with("OK DUPLICATE") {
+      last save_statement(_, envelope, _) returned :duplicate
+        and reply == "OK DUPLICATE {envelope.id}\n"
+    }
+  }
+
+  // What's saved is what was cut from the stream.
+  claim before save_statement(_, envelope, _) {
+    last Cutter.add returned some(whole) and identical(whole, envelope)
+  }
+
   var producer = Producer { buffer_bytes }
   connection.send("OK\n")
   loop {
@@ -74,16 +91,25 @@ fn Producer.submit(
   envelope: Envelope,
 ) {
   loop {
-    receipt = database.change(rules.no_caller(), (state, _) => {
-      intake.submit(edit state, tray, envelope, @buffer_bytes)
-    })
-
-    match receipt {
+    match save_statement(tray, envelope, @buffer_bytes) {
       :accepted => return connection.send("OK STATEMENT {envelope.id}\n")
       :duplicate => return connection.send("OK DUPLICATE {envelope.id}\n")
       :no_room => @wait_for_room(edit connection, tray, envelope)
     }
   }
+}
+
+fn save_statement(tray: TrayName, envelope: Envelope, buffer_bytes: Size) -> Receipt {
+  claim if succeeds {
+    saved_state.Database<State>.change<Receipt>(_, _) returned result
+      and any intake.submit(_, name, given, _) returned receipt {
+        name == tray and identical(given, envelope) and receipt == result
+      }
+  }
+
+  database.change(rules.no_caller(), (state, _) => {
+    intake.submit(edit state, tray, envelope, buffer_bytes)
+  })
 }
 
 // No more of the stream is taken meanwhile, so TCP slows even a producer that ignores WAIT.
@@ -94,6 +120,8 @@ fn Producer.wait_for_room(
   tray: TrayName,
   envelope: Envelope,
 ) {
+  claim before listener.Connection.send(_, reply) { not reply.starts_with("OK") }
+
   var next_reminder = Clock.monotonic()
   while not store.read_state(database.state(), state => @has_room(state, tray, envelope)) {
     if Clock.monotonic() >= next_reminder {

@@ -83,6 +83,28 @@ pub fn record_report(
   number: JobId,
   report: Report,
 ) -> Verdict {
+  // The verdict is what the statement's record now says of this job.
+  claim if succeeds {
+    reported = Job { id: number, printer: session.printer }
+    state.jobs.row(number) is some(record)
+      and record.printer == session.printer
+      and state.statements.row(record.statement) is some(now)
+      and match result {
+        :sealed => now.fate == :sealed(reported)
+        :held => now.fate.job_to_check() == reported
+        :written_off(scrap) => now.fate.job() != reported
+          and state.scrap.row(number) == scrap
+          and scrap == Scrap {
+            job: reported,
+            statement: record.statement,
+            sheets: now.submission.needs.sheets,
+          }
+      }
+  }
+
+  // A printer can always report on a job of its own.
+  claim succeeds == ((old state).jobs.row(number)?.printer == session.printer)
+
   id = statement_of_own_job(state, session, number)
   job = Job { id: number, printer: session.printer }
 

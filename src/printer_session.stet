@@ -2,6 +2,7 @@
 import server/listener
 import server/rules
 import server/saved_state
+import ./cutter { Envelope }
 import ./dealing { Dispatch }
 import ./listings { listing, scrap_line }
 import ./presence
@@ -23,6 +24,15 @@ pub fn serve(edit connection: listener.Connection, name: PrinterName, capability
     if reply.starts_with("OK SEALED") {
       last save_report(_, job, _) returned :sealed and reply == "OK SEALED {job}\n"
     }
+  }
+
+  // Whatever it's sent is a reply, or else exactly the job that was last dealt to it.
+  claim before listener.Connection.send(_, bytes) {
+    bytes.starts_with("OK")
+      or bytes == "PONG\n"
+      or (last save_next_job(dealt_to) returned some(dispatch)
+        and dealt_to.printer == name
+        and bytes == job_bytes(dispatch))
   }
 
   attendance = presence.arrive(name)
@@ -74,6 +84,8 @@ fn save_next_job(session: Session) -> Dispatch? {
     any saved_state.Database<State>.change<Dispatch?>(_, _) returned saved { saved == result }
   }
 
+  claim if succeeds { dealing.deal(_, session) returned result }
+
   database.change(rules.no_caller(), (state, tx) => {
     tx.allow_when_full()  // Printing is what makes room.
     dealing.deal(edit state, session)
@@ -81,16 +93,46 @@ fn save_next_job(session: Session) -> Dispatch? {
 }
 
 fn send_job(edit connection: listener.Connection, dispatch: Dispatch) {
+  // The whole job goes in one piece, so nothing can come between its pages.
+  claim before listener.Connection.send(_, bytes) { bytes == job_bytes(dispatch) }
+  claim listener.Connection.send.calls.size <= 1
+  claim if succeeds { listener.Connection.send called }
+
+  connection.send(job_message(dispatch))
+}
+
+// A job as PROTOCOL.md has it. Every page is labeled as this statement's, and they count up from 1.
+spec fn job_bytes(dispatch: Dispatch) -> [u8] {
+  Dispatch { job, tray, position, envelope } = dispatch
+  "JOB {job} {tray} {position} {envelope.id} {envelope.sheets}\n".bytes
+    + first_pages(envelope, envelope.sheets)
+}
+
+spec fn first_pages(envelope: Envelope, count: Int) -> [u8] {
+  if not (1 <= count <= envelope.pages.size) { return [] }
+  content = envelope.pages[count - 1].content
+  first_pages(envelope, count - 1)
+    + "PAGE {envelope.id} {count} {envelope.sheets} {content.size}\n".bytes
+    + content
+    + ['\n']
+}
+
+fn job_message(dispatch: Dispatch) -> List<u8> {
+  claim result == job_bytes(dispatch)
+
   Dispatch { job, tray, position, envelope } = dispatch
   var message = concat(["JOB {job} {tray} {position} {envelope.id} {envelope.sheets}\n"])
-  for page in envelope.pages {
+  spec heading = message
+  for at, page in envelope.pages {
+    invariant message == heading + first_pages(envelope, at)
+
     label = page.label
     message.extend("PAGE {label.statement} {label.number} {label.total} {page.content.size}\n")
     message.extend(page.content)
     message.push('\n')
   }
 
-  connection.send(message)
+  message
 }
 
 fn verdict_reply(job: JobId, verdict: Verdict) -> Text {

@@ -27,7 +27,11 @@ pub fn serve(edit connection: listener.Connection, buffer_bytes: Size) {
     if reply.starts_with("OK STATEMENT") {
       last save_statement(_, envelope, _) returned :accepted
         and reply == "OK STATEMENT {envelope.id}\n"
-    } else if reply.starts_with("OK DUPLICATE") {
+    }
+  }
+
+  claim before listener.Connection.send(_, reply) {
+    if reply.starts_with("OK DUPLICATE") {
       last save_statement(_, envelope, _) returned :duplicate
         and reply == "OK DUPLICATE {envelope.id}\n"
     }
@@ -50,6 +54,13 @@ pub fn serve(edit connection: listener.Connection, buffer_bytes: Size) {
 }
 
 fn Producer.handle(edit self, edit connection: listener.Connection, line: ProducerLine) {
+  // A page is its line's label, and the bytes that came next.
+  claim before Cutter.add(_, page) {
+    line is :page(label, size)
+      and page.label == label
+      and last read_content(_, size) returned page.content
+  }
+
   match line {
     :tray(_, _) | :end(_) if not @stream.is_between_statements() => fail Rejection.order
     :tray(name, needs) => {
@@ -79,6 +90,10 @@ fn Producer.handle(edit self, edit connection: listener.Connection, line: Produc
 // The newline after the content catches most wrong sizes, which could otherwise put the start of
 // one customer's page at the end of another's.
 fn read_content(edit connection: listener.Connection, bytes: Size) -> List<u8> {
+  claim if succeeds {
+    result.size == bytes and connection.consumed == old connection.consumed + result + ['\n']
+  }
+
   content = connection.read_exact(bytes)
   if connection.read_exact(1) != "\n" { fail Rejection.syntax }
   content
@@ -120,7 +135,9 @@ fn Producer.wait_for_room(
   tray: TrayName,
   envelope: Envelope,
 ) {
-  claim before listener.Connection.send(_, reply) { not reply.starts_with("OK") }
+  claim before listener.Connection.send(_, reply) {
+    not reply.starts_with("OK STATEMENT") and not reply.starts_with("OK DUPLICATE")
+  }
 
   var next_reminder = Clock.monotonic()
   while not store.read_state(database.state(), state => @has_room(state, tray, envelope)) {

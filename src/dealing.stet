@@ -75,7 +75,7 @@ pub fn deal(edit state: State, session: Session) -> Dispatch? {
     (old state).jobs.row(dispatch.job) is none
       and state.jobs.row(dispatch.job) is some(record)
       and record.printer == session.printer
-      and (old state).envelopes.row(record.statement) is some(kept)
+      and (old state).kept_pages(record.statement) is some(kept)
       and identical(kept, dispatch.envelope)
   }
 
@@ -90,6 +90,5 @@ pub fn deal(edit state: State, session: Session) -> Dispatch? {
   state.edit_tray(statement.submission.tray, it => { it.printer = job.printer })
   state.printers.put(job.printer, Printer { ..printer, last_tray: tray })
 
-  envelope = state.envelopes.get(id) else panic("a waiting statement has its pages")
-  Dispatch { job: job.id, tray, position: statement.position, envelope }
+  Dispatch { job: job.id, tray, position: statement.position, envelope: state.pages(id) }
 }

@@ -40,7 +40,7 @@ pub fn submit(
   claim if succeeds and result is :accepted {
     (old state).statements.row(envelope.id) is none
       and state.statements.row(envelope.id)?.submission.tray == name
-      and state.envelopes.row(envelope.id) is some(kept)
+      and state.kept_pages(envelope.id) is some(kept)
       and identical(kept, envelope)
   }
 

@@ -388,7 +388,8 @@ fn random_run(seed: u64) -> Set<Rarity> {
     paper.printed == 0
   })
 
-  expect room.relay.buffered_bytes() == 0 and room.relay.envelopes.size() == 0
+  expect room.relay.buffered_bytes() == 0
+    and not room.sheets.keys().any(id => room.relay.has_pages(id))
   room.seen
 }
 

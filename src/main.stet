@@ -6,6 +6,7 @@ import tasks
 import server/listener
 import server/saved_state
 import server/saved_state_disk
+import ./dealing
 import ./operations
 import ./operator_session
 import ./presence { Presence }
@@ -14,7 +15,9 @@ import ./state { database }
 import ./statements
 import ./talk
 
-// There's only one way for pages to reach a printer.
+// Pages are only read for a job, and there's only one way for them to reach a printer.
+claim never uses state.State.pages except [dealing.deal]
+claim never uses dealing.deal except [printer_session.send_next_job]
 claim never uses printer_session.send_job except [printer_session.send_next_job]
 
 // The store's rules trust what's noted for them, and a recorded decision, so each has one source.

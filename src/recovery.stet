@@ -46,9 +46,7 @@ fn hold(edit state: State, ids: [StatementId]) {
 }
 
 spec fn only_printing_changed(before: State, after: State) -> Bool {
-  pages_are_kept = every id: StatementId {
-    identical(after.envelopes.row(id), before.envelopes.row(id))
-  }
+  pages_are_kept = every id: StatementId { identical(after.kept_pages(id), before.kept_pages(id)) }
 
   pages_are_kept and every id: StatementId {
     if before.statements.row(id) is some(was) {

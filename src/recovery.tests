@@ -23,7 +23,8 @@ test "a job that the printer passes over is held, and only a sealed one loses it
   expect record_report(edit state, north, 2, :sealed) is :sealed
   expect state.statement("ann").fate is :held(_)
   expect state.statement("cy").fate is :printing(_)
-  expect state.envelopes.all().keys() == ["ann", "cy", "di", "ed"]
+  expect state.statements.all().keys().filter(id => state.has_pages(id))
+    == ["ann", "cy", "di", "ed"]
 }
 
 test "a jam spoils the sheets of the unsealed jobs, as far as the printer got" {

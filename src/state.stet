@@ -91,7 +91,7 @@ pub type State {
   pub jobs: store.Table<JobId, JobRecord, store.OnDisk> = store.Table(),
 
   // A statement's pages are kept only while it may have to be printed.
-  pub readonly envelopes: store.Table<StatementId, Envelope, store.OnDisk> = store.Table(),
+  envelopes: store.Table<StatementId, Envelope, store.OnDisk> = store.Table(),
 }
 
 pub State is store.Tables
@@ -338,7 +338,7 @@ pub spec fn keeps_trays(before: State, after: State) -> Bool {
 fn is_sound_arrival(before: State, after: State, id: StatementId, statement: Statement) -> Bool {
   tray = before.trays.get(statement.submission.tray) else return false
   needs = statement.submission.needs
-  after.envelopes.has(id)
+  after.has_pages(id)
     and statement.fate is :waiting
     and tray.stage is :open
     and statement.position == tray.tally.total() + 1
@@ -455,6 +455,15 @@ pub fn State.edit_tray(edit self, name: TrayName, make_edit: fn(edit Tray)) {
 pub fn State.statement(self, id: StatementId) -> Statement {
   @statements.get(id) else panic("a statement is never removed")
 }
+
+pub fn State.has_pages(self, id: StatementId) -> Bool { @envelopes.has(id) }
+
+// This is the only way for another module to read pages, and main.stet says who may call it.
+pub fn State.pages(self, id: StatementId) -> Envelope {
+  @envelopes.get(id) else panic("a statement has its pages until its fate is final")
+}
+
+pub spec fn State.kept_pages(self, id: StatementId) -> Envelope? { @envelopes.row(id) }
 
 pub fn State.buffered_bytes(self) -> Size { @statements.sum_by(it => it.buffered, 0) }
 

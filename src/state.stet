@@ -253,7 +253,17 @@ pub State is saved_state.Stored {
 
     tx.guard_rule("an envelope that's to be mailed isn't on the scrap list", mail_is_spared)
 
-    // This is only proved. Checking it too, by `totals_match`, slowed a run by 5%.
+    scrap_only_grows = after.scrap.all_changes(before.scrap, (_, was, now) => {
+      if was is some(earlier) and now is some(later) {
+        later.sheets >= earlier.sheets and later == Scrap { ..earlier, sheets: later.sheets }
+      } else {
+        true
+      }
+    })
+
+    tx.guard_rule("an entry on the scrap list never comes to name less", scrap_only_grows)
+
+    // These are only proved. Checking the tallies too, by `totals_match`, slowed a run by 5%.
     if not tx.skips_proof {
       proved require if before.tallies_are_right() { after.tallies_are_right() }
       proved require if before.stages_are_right() { after.stages_are_right() }

@@ -149,6 +149,7 @@ test "sheets can't leave the scrap list unless a person has destroyed them" {
   _ = operations.run(edit jammed, :reprint(2), "olga")
   _ = recovery.record_jam(edit jammed, north, none)
   expect jammed.breaks("stays listed", state => state.scrap.remove(3))
+  expect jammed.breaks("name less", state => relist(edit state, 3, 2))
   expect jammed.breaks("stays listed", state => {
     _ = operations.run(edit state, :destroyed(2), "olga")
     state.scrap.remove(3)

@@ -107,6 +107,12 @@ pub fn Statement.record(edit self, job: Job, report: Report) {
 pub type Decision = found(JobId) | reprint(JobId) | withdraw
 
 pub fn Statement.decide(edit self, decision: Decision, person: Person) {
+  // A person can always settle what's held, and can't touch what's printing or final.
+  claim succeeds == match decision {
+    :found(id) | :reprint(id) => old @fate is :held(job) | :disputed(job) and job.id == id
+    :withdraw => old @fate is :waiting | :held(_) | :disputed(_)
+  }
+
   claim if succeeds { @decided_by == old @decided_by + [person] } else { self == old self }
   claim if succeeds and @fate is :waiting {
     decision is :reprint(id) and (old @fate).job_to_check()?.id == id

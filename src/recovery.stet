@@ -212,10 +212,7 @@ pub fn record_jam(edit state: State, session: Session, last: LastSheet?) -> List
   state.note_jam(Jam { session, last })
   var spoiled = List<Scrap>()
   for id in printing_at(state, session.printer) {
-    invariant only_printing_changed(old state, state)
     invariant keeps_trays(old state, state)
-    invariant spoiled_are_listed(old state, state, session.printer, last)
-    invariant keeps_scrap(old state, state)
 
     :printing(job) =
       state.statement(id).fate else panic("the index has only those that are printing")

@@ -11,6 +11,7 @@ import ./operations
 import ./operator_session
 import ./presence { Presence }
 import ./printer_session
+import ./recovery
 import ./state { database }
 import ./statements
 import ./talk
@@ -21,11 +22,13 @@ claim never uses dealing.deal except [printer_session.send_next_job]
 claim never uses printer_session.send_job except [printer_session.send_next_job]
 
 // The store's rules trust what's noted for them, and a recorded decision, so each has one source.
-claim never uses state.State.note_jam except [printer_session.save_jam]
+claim never uses state.State.note_jam except [recovery.record_jam]
+claim never uses recovery.record_jam except [printer_session.save_jam]
 claim never uses printer_session.save_jam except [printer_session.serve]
 claim never uses state.State.note_destroyed except [operations.run]
 claim never uses statements.Statement.decide except [operations.run]
-claim never uses operations.run except [operator_session.serve]
+claim never uses operations.run except [operator_session.save_command]
+claim never uses operator_session.save_command except [operator_session.respond]
 
 // Deals a stream of bank statements among printers.
 data Options is cli.Cli {

@@ -3,10 +3,10 @@ import server/listener
 import server/rules
 import server/store
 import ./listings { listing, scrap_line }
-import ./operations
+import ./operations { Command }
 import ./protocol { max_line_size }
 import ./rejection { Rejection }
-import ./state { database }
+import ./state { database, Scrap }
 import ./terms { Person }
 
 pub fn serve(edit connection: listener.Connection, person: Person) {
@@ -23,16 +23,24 @@ pub fn serve(edit connection: listener.Connection, person: Person) {
 }
 
 fn respond(line: [u8], person: Person) -> Text {
+  // What's carried out is the command on this line, in this person's name.
+  claim before save_command(command, decider) {
+    decider == person and last protocol.parse_operator_line(line) returned :command(command)
+  }
+
   match protocol.parse_operator_line(line) {
     :query(query) => store.read_state(database.state(), state => operations.answer(state, query))
-    :command(command) => {
-      spoiled = database.change(rules.no_caller(), (state, tx) => {
-        tx.allow_when_full()
-        operations.run(edit state, command, person)
-      })
-
-      listing("OK", spoiled.map(scrap_line))
-    }
+    :command(command) => listing("OK", save_command(command, person).map(scrap_line))
     :ping => "PONG\n"
   }
+}
+
+// Returns the sheets that now have to be destroyed.
+fn save_command(command: Command, person: Person) -> List<Scrap> {
+  claim before operations.run(_, given, decider) { given == command and decider == person }
+
+  database.change(rules.no_caller(), (state, tx) => {
+    tx.allow_when_full()
+    operations.run(edit state, command, person)
+  })
 }

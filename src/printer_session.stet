@@ -14,9 +14,12 @@ import ./terms { Format, JobId, PrinterName }
 
 pub fn serve(edit connection: listener.Connection, name: PrinterName, capability: Format) {
   // A jam or a report is only ever the printer's own word.
-  claim before save_jam(_, stop) { last protocol.parse_printer_line returned :jam(stop) }
-  claim before save_report(_, job, report) {
-    last protocol.parse_printer_line returned :report(job, report)
+  claim before save_jam(jammed, stop) {
+    jammed.printer == name and last protocol.parse_printer_line returned :jam(stop)
+  }
+
+  claim before save_report(reporter, job, report) {
+    reporter.printer == name and last protocol.parse_printer_line returned :report(job, report)
   }
 
   // It's only told that it may mail an envelope once that's on disk.
@@ -157,6 +160,8 @@ fn save_report(session: Session, job: JobId, report: Report) -> Verdict {
 
 // Returns the reply.
 fn save_jam(session: Session, last: LastSheet?) -> Text {
+  claim before recovery.record_jam(_, jammed, stop) { jammed == session and stop == last }
+
   spoiled = database.change(rules.no_caller(), (state, tx) => {
     tx.allow_when_full()
     tx.log_after_commit("printer {session.printer} has jammed")

@@ -479,6 +479,35 @@ test "sheets stay on the scrap list, through a restart, until a person has destr
   })
 }
 
+test "a person who shreds what a jam named is told if that envelope has since come to count" {
+  was_found = each(false, true)
+  with_relay(() => {
+    start_printing()
+    expect send("north", "JAM 1 2\n") == "OK JAM 1\nDESTROY 1 north ann 1-2\n"
+    scenarios.close("north")
+    connect_printer("north")
+    expect send("north", "SEALED 1\n") == "OK HELD 1\n"
+
+    for name in ["olga", "omar"] { connect_operator(name) }
+    if was_found { expect send("omar", "FOUND 1\n") == "OK 0\n" }
+    expect send("olga", "DESTROYED 1\n") == "ERR not_scrap\n"
+  })
+}
+
+test "a job can only be destroyed once it's been given up, and then that's safe to repeat" {
+  with_relay(() => {
+    start_printing()
+    expect send("north", "UNSURE 1\n") == "OK HELD 1\n"
+    connect_operator("olga")
+    expect send("olga", "DESTROYED 1\nDESTROYED 2\n") == "ERR not_scrap\n".repeat(2)
+    expect send("olga", "REPRINT 1\n") == "OK 1\nDESTROY 1 north ann 1-2\n"
+    expect send("olga", "DESTROYED 1\n") == "OK 0\n"
+
+    expect send("north", "NEXT\n") == job(3, "t1", 1, "ann", 2)
+    expect send("olga", "DESTROYED 1\nSCRAP\n") == "OK 0\nOK 0\n"
+  })
+}
+
 test "when a reprint races with a late confirmation, only one envelope can be mailed" {
   printer_delay = each(0ms, 50ms)
   with_relay(() => {

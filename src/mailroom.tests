@@ -62,6 +62,7 @@ type Rarity =
   | reprint_sent
   | held_withdrawn
   | whole_job_spoiled
+  | destroy_line_overtaken
 
 fn Mailroom.flip(edit self) -> Bool { @rng.below(2) == 0 }
 
@@ -271,6 +272,24 @@ fn Mailroom.shred(edit self) {
   }
 }
 
+// A person may go by an old DESTROY line, or pick up the wrong job, and shreds it if the relay
+// agrees.
+fn Mailroom.shred_any(edit self) {
+  job = @rng.choice(@paper.keys().last_items(8)) else return
+  paper = @paper[job]
+  is_held = operations.answer(@relay, :held(none)).contains(" {job} {paper.printer}")
+  is_waste =
+    (paper.is_given_up or @withdrawn.has(paper.statement)) and not paper.is_mailed and not is_held
+  _ = operations.run(edit @relay, :destroyed(job), "olga") catch _ {
+    expect not is_waste
+    if paper.is_given_up { @seen.add(:destroy_line_overtaken) }
+    return
+  }
+
+  expect is_waste
+  @paper[job].printed = 0
+}
+
 // A person who can't find a whole envelope has it printed again, and may overlook one.
 fn Mailroom.check_held(edit self, overlooks: Bool) {
   statement = @rng.choice(@relay.statements.all_by(it => it.held).values()) else return
@@ -321,6 +340,7 @@ table Event            | weight: Size {
   overlook_held        | 1
   withdraw             | 1
   shred                | 1
+  shred_any            | 2
 }
 
 fn Mailroom.step(edit self, event: Event, at: Size) {
@@ -349,6 +369,7 @@ fn Mailroom.step(edit self, event: Event, at: Size) {
     :overlook_held => @check_held(overlooks: true)
     :withdraw => @withdraw()
     :shred => return @shred()
+    :shred_any => @shred_any()
   }
 
   expect rule_broken_by(before, @relay) is none

@@ -3,7 +3,7 @@ import ./listings { listing, scrap_line, statement_line, tray_contents }
 import ./recovery
 import ./rejection { Rejection }
 import ./state { Printer, Scrap, State }
-import ./statements { Decision }
+import ./statements { Decision, Fate }
 import ./terms { JobId, Person, StatementId, TrayName }
 import ./trays { Tray }
 
@@ -54,9 +54,18 @@ fn tray_line(name: TrayName, tray: Tray) -> Text {
     + " sealed={tally.sealed} withdrawn={tally.withdrawn}"
 }
 
+// The fate of the statement that this job was for.
+spec fn fate_behind(state: State, job: JobId) -> Fate? {
+  record = try state.jobs.row(job)
+  state.statements.row(record.statement)?.fate
+}
+
 // Returns the sheets that now have to be destroyed.
 pub fn run(edit state: State, command: Command, person: Person) -> List<Scrap> {
   claim before State.note_destroyed(_, job, _) { command == :destroyed(job) }
+
+  // The relay never agrees that an envelope is destroyed while it may be counted as mailed.
+  claim if succeeds and command is :destroyed(id) { fate_behind(state, id)?.job()?.id != id }
 
   match command {
     :found(job) => decide(edit state, statement_of(state, job), :found(job), person)

@@ -20,6 +20,7 @@ SPEC.md is a brief, so these were decided here. The owner may want them otherwis
 7. No accepted statement is lost: it stays on the books through any crash, and is on its tray's manifest exactly once.
 8. The sheets of a sealed envelope are never on the scrap list, and those of a withdrawn statement always go on it.
 9. A statement's pages are only sent to a printer, as a job. They never reach an operator or the log.
+10. The relay never agrees that a job is destroyed while its envelope may be the one that's mailed.
 
 ## Other rules
 PROTOCOL.md has each command's rules and the limits.

@@ -72,4 +72,6 @@ Every reply is a listing that begins `OK count`. `TRAYS`, `HELD` and `SCRAP` giv
 | `REPRINT job` | It isn't, and the printer has stopped working on it. Sends the statement out again, and lists what to destroy. |
 | `WITHDRAW statement` | Takes a waiting or held statement out of the run for good, and lists anything to destroy. |
 | `SCRAP [after]` | Lists all the sheets that have yet to be destroyed. |
-| `DESTROYED job` | Takes a job's sheets off that list. |
+| `DESTROYED job` | Takes a job's sheets off that list. A job that's printing, held, disputed or sealed gets `ERR not_scrap`. |
+
+A late report can overtake a `DESTROY` line, by putting its job in dispute or by naming more of its sheets. So collect what `SCRAP` names, send `DESTROYED`, and **shred only after `OK`.**

@@ -275,7 +275,9 @@ fn Mailroom.shred(edit self) {
 // A person may go by an old DESTROY line, or pick up the wrong job, and shreds it if the relay
 // agrees.
 fn Mailroom.shred_any(edit self) {
-  job = @rng.choice(@paper.keys().last_items(8)) else return
+  has_old_line = @flip()
+  jobs = @paper.keys().filter(it => @paper[it].is_given_up or not has_old_line)
+  job = @rng.choice(jobs.last_items(4)) else return
   paper = @paper[job]
   is_held = operations.answer(@relay, :held(none)).contains(" {job} {paper.printer}")
   is_waste =
@@ -340,7 +342,7 @@ table Event            | weight: Size {
   overlook_held        | 1
   withdraw             | 1
   shred                | 1
-  shred_any            | 2
+  shred_any            | 3
 }
 
 fn Mailroom.step(edit self, event: Event, at: Size) {

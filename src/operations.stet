@@ -72,7 +72,8 @@ pub fn run(edit state: State, command: Command, person: Person) -> List<Scrap> {
     :reprint(job) => decide(edit state, statement_of(state, job), :reprint(job), person)
     :withdraw(id) => decide(edit state, id, :withdraw, person)
     :destroyed(job) => {
-      if not state.jobs.has(job) { fail Rejection.no_job }
+      statement = state.statement(statement_of(state, job))
+      if statement.fate.job()?.id == job { fail Rejection.not_scrap }
       state.note_destroyed(job, person)
       state.scrap.remove(job)
       []

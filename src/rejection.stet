@@ -9,6 +9,7 @@ pub type Rejection =
   | order       // A page is missing, repeated, out of order or among another statement's.
   | too_large   // The statement has too many bytes.
   | not_held    // The statement isn't waiting for that decision.
+  | not_scrap   // The job is printing, held or sealed, so it may be mailed.
   | no_tray     // This connection hasn't named a tray.
   | ended       // The tray has been ended, and this statement wasn't in it.
   | tray_full   // The tray has too many statements.

@@ -30,6 +30,11 @@ claim never uses statements.Statement.decide except [operations.run]
 claim never uses operations.run except [operator_session.save_command]
 claim never uses operator_session.save_command except [operator_session.respond]
 
+// Apart from a person's decision, only a printer's report can seal a statement.
+claim never uses statements.Statement.record except [recovery.record_report]
+claim never uses recovery.record_report except [printer_session.save_report]
+claim never uses printer_session.save_report except [printer_session.serve]
+
 // Deals a stream of bank statements among printers.
 data Options is cli.Cli {
   listen: net.Address,             // where callers dial in

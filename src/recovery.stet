@@ -31,6 +31,8 @@ fn remove_printer(edit state: State, printer: PrinterName) {
 }
 
 fn hold(edit state: State, ids: [StatementId]) {
+  claim seals_at_most(old state, state, none)
+
   for id in ids {
     invariant only_printing_changed(old state, state)
     invariant keeps_trays(old state, state)
@@ -56,6 +58,14 @@ spec fn only_printing_changed(before: State, after: State) -> Bool {
         and (was.fate is :printing(_) or now == was)
     } else {
       after.statements.row(id) is none
+    }
+  }
+}
+
+spec fn seals_at_most(before: State, after: State, confirmed: Job?) -> Bool {
+  every id: StatementId {
+    if after.statements.row(id)?.fate is some(:sealed(job)) {
+      before.statements.row(id)?.fate == some(:sealed(job)) or job == confirmed
     }
   }
 }
@@ -99,6 +109,13 @@ pub fn record_report(
           }
       }
   }
+
+  // Nothing comes to count as mailed on an UNSURE, or on a report about another job.
+  claim seals_at_most(
+    old state,
+    state,
+    if report is :sealed { Job { id: number, printer: session.printer } } else { none },
+  )
 
   // A printer can always report on a job of its own.
   claim succeeds == ((old state).jobs.row(number)?.printer == session.printer)

@@ -47,6 +47,11 @@ pub type Statement {
     if (old @fate).is_final() { @fate == old @fate }
   }
 
+  // It takes a report or a decision to seal it.
+  claim every method except [record, decide] {
+    if @fate is :sealed(_) { @fate == old @fate }
+  }
+
   // A statement that's held stays held or turns out to be sealed, unless a person decides.
   claim every method except [decide] {
     if old @fate is :held(_) | :disputed(_) { @fate is :held(_) | :disputed(_) | :sealed(_) }

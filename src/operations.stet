@@ -64,6 +64,16 @@ spec fn fate_behind(state: State, job: JobId) -> Fate? {
 pub fn run(edit state: State, command: Command, person: Person) -> List<Scrap> {
   claim before State.note_destroyed(_, job, _) { command == :destroyed(job) }
 
+  // Each decision leaves the statement as the person said, so one that's found isn't sent again.
+  claim if succeeds {
+    match command {
+      :found(id) => fate_behind(state, id) is some(:sealed(job)) and job.id == id
+      :reprint(id) => fate_behind(state, id) is some(:waiting)
+      :withdraw(id) => state.statements.row(id)?.fate is some(:withdrawn)
+      :destroyed(id) => fate_behind(state, id) == fate_behind(old state, id)
+    }
+  }
+
   // The relay never agrees that an envelope is destroyed while it may be counted as mailed.
   claim if succeeds and command is :destroyed(id) { fate_behind(state, id)?.job()?.id != id }
 

@@ -76,6 +76,7 @@ fn send_next_job(edit connection: listener.Connection, session: Session) -> Bool
   // A job is on disk before any of it is sent, so a crash can't hide that it may have been printed.
   claim before send_job(_, sent) { save_next_job(_) returned some(sent) }
   claim send_job.calls.size <= 1
+  claim listener.Connection.send.calls.size <= 1
 
   dispatch = save_next_job(session) else return false
   send_job(edit connection, dispatch)

@@ -8,6 +8,10 @@ SPEC.md is a brief, so these were decided here. The owner may want them otherwis
 - **May a tray be split after a jam?** It has to be, since what's sealed can't be printed again. The rest moves on together, and the manifest says which printer has each envelope.
 - **Does "elsewhere" rule out the printer that jammed?** Only until it's cleared and dials in again. Otherwise a run with one capable printer could never end.
 - **Does a held statement need a person if its printer comes back and confirms it?** No, as its fate is then known. Only a person can have it printed again.
+- **May an envelope be mailed after it was named for destruction?** Yes, if its printer then reports it and a person finds it whole. Someone who shreds it by the old `DESTROY` line, without waiting for `OK`, loses that statement. The alternative is to refuse `FOUND` and always reprint, which mails it twice if nobody shreds it.
+- **Should `DESTROYED` say how many sheets?** It only names the job. So if a late report has just widened the entry from 1-1 to 1-3, it clears all three. A count would catch that, but changes the protocol.
+- **Are the producer's page sizes trusted?** Yes, if a newline follows. A size that's too large, and happens to end at a newline, puts the next customer's data in this page, and `END`'s count only shows that after it may have been mailed. A checksum on each page would catch it, but changes the protocol.
+- **Should a printer that can't go on keep its tray?** It does, to keep the tray together. So if it has 256 statements held, the rest of the tray waits for a person or a hang-up, even while another printer is idle.
 - **Is the network trusted?** Assumed so. Every caller needs a token, but nothing is encrypted, on the wire or on disk.
 
 ## Rules that must always hold
@@ -28,10 +32,10 @@ PROTOCOL.md has each command's rules and the limits.
 - A free printer gets the oldest tray that it can do, going by the thickness that the tray declared, and gets its statements in the producer's order.
 - A printer stays with its tray until that's ended and all dealt, even if the producer pauses or the printer stops asking. To give a tray up, it hangs up.
 - A tray that no connected printer can do waits, and doesn't hold up later trays until the buffer is full.
-- A held statement holds up its tray's manifest, but not the rest of the tray.
-- A reprint goes to the printer that still has its tray, or else to any that's capable.
+- A held statement holds up its tray's manifest, but not the rest of the tray, unless its printer reaches the limit below.
+- A reprint goes to the printer that still has its tray, once that has been dealt all of the tray that it's on, or else to any that's capable.
 - Reporting on a job holds any earlier one that the printer hasn't reported on.
 - A printer with 256 statements printing or held gets no more until some are settled.
 - A printer that signs in again ends its old connection. That, or a restart of the relay, holds the jobs that it hadn't reported on.
-- Waiting, printing and held statements all count toward the buffer. A statement that a printer is standing idle for is let in even when it's full.
+- Waiting, printing and held statements all count toward the buffer, by their pages' content alone, so empty pages never fill it. A statement that a printer is standing idle for is let in even when it's full.
 - A statement's pages are removed once it's sealed or withdrawn, and erased from the relay's files within a day. Its record is kept for good.

@@ -8,7 +8,7 @@ Everyone dials the same TCP port, and sends lines of words. The first line signs
 
 The token says which printer or person it is. `PING` gets `PONG`. A producer or a printer that's silent for 60 seconds is disconnected, and an operator after 30 minutes. When the relay hangs up it says `BYE idle`, `BYE shutdown` or `BYE full`.
 
-A rejected line changes nothing, and gets `ERR` and a word that [src/rejection.stet](src/rejection.stet) explains. That ends a producer's or a printer's connection, and its later lines aren't run. After `ERR down` (the store failed) or no reply, a line may or may not have taken effect.
+A rejected line changes nothing, and gets `ERR` and a word that [src/rejection.stet](src/rejection.stet) explains. That ends a producer's or a printer's connection, and its later lines aren't run. An operator's only ends after a line that's too long, or `ERR down`. After `ERR down` (the store failed) or no reply, a line may or may not have taken effect.
 
 | Limit | |
 |-|-|

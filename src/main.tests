@@ -213,6 +213,29 @@ test "whatever fails while two connections send the same statement, it's printed
   })
 }
 
+// ## Checksums
+
+// The producer dials in, and names tray t.
+fn open_tray(connection: Str = "producer") {
+  connect_producer(connection)
+  expect send(connection, "TRAY t a4 3\n") == "OK TRAY t\n"
+}
+
+test "a page whose size takes in the next customer's page is refused, and can be sent again" {
+  with_relay(() => {
+    open_tray()
+    reply = write_bytes("producer", "PAGE ann 1 1 22 df6d3493\nAnn\nPAGE bob 1 1 3\nBob\n", 1s)
+    expect reply.bytes() == "ERR checksum\n" and reply.is_closed()
+    connect_operator("olga")
+    expect send("olga", "STATEMENT ann\n") == "ERR missing\n"
+
+    open_tray("second")
+    expect send("second", "PAGE ann 1 1 3 DF6D3493\nAnn\n") == "OK STATEMENT ann\n"
+    connect_printer("north", "a4 6")
+    expect send("north", "NEXT\n") == "JOB 1 t 1 ann 1\nPAGE ann 1 1 3\nAnn\n"
+  })
+}
+
 // ## Printing
 
 test "a statement goes to a waiting printer as soon as its last page arrives" {

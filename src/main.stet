@@ -6,15 +6,21 @@ import tasks
 import server/listener
 import server/saved_state
 import server/saved_state_disk
+import ./cutter
 import ./dealing
 import ./operations
 import ./operator_session
 import ./presence { Presence }
 import ./printer_session
+import ./producer_session
 import ./recovery
 import ./state { database }
 import ./statements
 import ./talk
+
+// There's only one way for a page to get into an envelope, so none can miss its check.
+claim never uses cutter.Cutter.add except [producer_session.Producer.handle]
+claim never uses producer_session.Producer.handle except [producer_session.serve]
 
 // Pages are only read for a job, and there's only one way for them to reach a printer.
 claim never uses state.State.pages except [dealing.deal]

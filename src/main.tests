@@ -1,4 +1,5 @@
 // These tests run the real main on a simulated network, disk and clock.
+import crc
 import tasks
 import server/scenarios { power_loss, send_sigterm, set_disk_fault, start, wait, write_bytes }
 
@@ -233,6 +234,48 @@ test "a page whose size takes in the next customer's page is refused, and can be
     expect send("second", "PAGE ann 1 1 3 DF6D3493\nAnn\n") == "OK STATEMENT ann\n"
     connect_printer("north", "a4 6")
     expect send("north", "NEXT\n") == "JOB 1 t 1 ann 1\nPAGE ann 1 1 3\nAnn\n"
+  })
+}
+
+test "whatever size a checked page claims, a printer gets just what the producer meant, or nothing" {
+  content = "Ann\n\nowes 5"
+  rest = "{content}\nPAGE bob 1 1 3\nBob\nPAGE cy 1 1 0\n\n"
+  size = each(0..=rest.size)
+  with_relay(() => {
+    open_tray()
+    reply = send("producer", "PAGE ann 1 1 {size} {crc.crc32(0, content).hex(8)}\n{rest}")
+    connect_printer("north")
+    printed = send("north", "NEXT\n")
+    if size == content.size {
+      expect printed == "JOB 1 t 1 ann 1\nPAGE ann 1 1 {size}\n{content}\n"
+    } else {
+      expect printed == "" and reply == "ERR checksum\n"
+    }
+  })
+}
+
+test "a statement isn't printed if any byte of any checked page is damaged" {
+  (damaged, at) = (each(1..=3), each(0..5))
+  var stream = ""
+  for number in 1..=3 {
+    meant = "Ann {number}"
+    sent = if number == damaged { "{meant[..at]}?{meant[at + 1..]}" } else { meant }
+    stream.add("PAGE ann {number} 3 5 {crc.crc32(0, meant).hex(8)}\n{sent}\n")
+  }
+
+  with_relay(() => {
+    open_tray()
+    reply = send("producer", stream)
+    connect_printer("north")
+    expect send("north", "NEXT\n") == "" and reply == "ERR checksum\n"
+  })
+}
+
+test "a checksum is exactly eight hex digits" {
+  word = each("df6d349", "0df6d3493", "df6d349g", "+f6d3493", "-0000000", "0x6d3493", "df6d_493")
+  with_relay(() => {
+    open_tray()
+    expect send("producer", "PAGE ann 1 1 3 {word}\nAnn\n") == "ERR bad\n"
   })
 }
 

@@ -1,4 +1,5 @@
 // The producer's connection. Each step is confirmed only once it's on disk.
+import crc
 import server/listener
 import server/rules
 import server/saved_state
@@ -42,6 +43,9 @@ pub fn serve(edit connection: listener.Connection, buffer_bytes: Size) {
     last Cutter.add returned some(whole) and identical(whole, envelope)
   }
 
+  // Each line is handled as it was parsed, so no checksum is dropped on the way.
+  claim before Producer.handle(_, _, line) { last protocol.parse_producer_line returned line }
+
   var producer = Producer { buffer_bytes }
   connection.send("OK\n")
   loop {
@@ -56,9 +60,14 @@ pub fn serve(edit connection: listener.Connection, buffer_bytes: Size) {
 fn Producer.handle(edit self, edit connection: listener.Connection, line: ProducerLine) {
   // A page is its line's label, and the bytes that came next.
   claim before Cutter.add(_, page) {
-    line is :page(label, size)
+    line is :page(label, size, _)
       and page.label == label
       and last read_content(_, size) returned page.content
+  }
+
+  // No page whose checksum is wrong goes into an envelope.
+  claim before Cutter.add(_, page) {
+    if line is :page(_, _, some(checksum)) { crc.crc32(0, page.content) == checksum }
   }
 
   match line {
@@ -68,7 +77,7 @@ fn Producer.handle(edit self, edit connection: listener.Connection, line: Produc
       @tray = name
       connection.send("OK TRAY {name}\n")
     }
-    :page(label, bytes) => {
+    :page(label, bytes, _) => {
       tray = @tray else fail Rejection.no_tray
       if not @stream.has_room_for(bytes) { fail Rejection.too_large }
       page = Page { label, content: read_content(edit connection, bytes) }

@@ -4,7 +4,7 @@ import ./operations { Command, Query }
 import ./rejection { Rejection }
 import ./state { LastSheet }
 import ./statements { Report }
-import ./terms { Format, JobId, Name, Sheets, TrayName }
+import ./terms { Checksum, Format, JobId, Name, Sheets, TrayName }
 
 pub const max_line_size = 1_024
 
@@ -16,7 +16,7 @@ pub type Greeting =
 
 pub type ProducerLine =
   | tray(name: TrayName, needs: Format)
-  | page(label: Label, bytes: Size)  // The page's bytes and a newline follow the line.
+  | page(label: Label, bytes: Size, checksum: Checksum?)  // Its bytes and a newline come next.
   | end(count: Size)
   | acknowledge(TrayName)
   | ping
@@ -37,10 +37,12 @@ pub fn parse_greeting(line: [u8]) -> Greeting {
 pub fn parse_producer_line(line: [u8]) -> ProducerLine {
   match words(line)[..] {
     ["TRAY", name, stock, sheets] => :tray(parse_name(name), parse_format(stock, sheets))
-    ["PAGE", id, number, total, bytes] => :page(
-      Label { statement: parse_name(id), number: parse_sheets(number), total: parse_sheets(total) },
-      parse_number(bytes),
-    )
+    ["PAGE", id, number, total, bytes] => {
+      :page(parse_label(id, number, total), parse_number(bytes), none)
+    }
+    ["PAGE", id, number, total, bytes, checksum] => {
+      :page(parse_label(id, number, total), parse_number(bytes), parse_checksum(checksum))
+    }
     ["END", count] => :end(parse_number(count))
     ["ACK", tray] => :acknowledge(parse_name(tray))
     ["PING"] => :ping
@@ -92,6 +94,15 @@ fn parse_number(word: Str) -> Size {
 }
 
 fn parse_sheets(word: Str) -> Sheets { Sheets.of(parse_number(word)) else fail Rejection.bad }
+
+fn parse_checksum(word: Str) -> Checksum {
+  if word.size != 8 { fail Rejection.bad }
+  u32(word.parse_digits(16) else fail Rejection.bad)
+}
+
+fn parse_label(id: Str, number: Str, total: Str) -> Label {
+  Label { statement: parse_name(id), number: parse_sheets(number), total: parse_sheets(total) }
+}
 
 fn parse_format(stock: Str, sheets: Str) -> Format {
   Format { stock: parse_name(stock), sheets: parse_sheets(sheets) }

@@ -11,6 +11,9 @@ pub type Sheets = Int where 1 <= it <= max_sheets
 // Each sending of a statement is a job, with a number of its own. Jobs count from 1.
 pub type JobId = Size
 
+// The CRC-32 of a page's content, as in gzip.
+pub type Checksum = u32
+
 pub type Name = Text where is_name(it)
 pub type TrayName = Name
 pub type StatementId = Name

@@ -10,7 +10,6 @@ SPEC.md is a brief, so these were decided here. The owner may want them otherwis
 - **Does a held statement need a person if its printer comes back and confirms it?** No, as its fate is then known. Only a person can have it printed again.
 - **May an envelope be mailed after it was named for destruction?** Yes, if its printer then reports it and a person finds it whole. Someone who shreds it by the old `DESTROY` line, without waiting for `OK`, loses that statement. The alternative is to refuse `FOUND` and always reprint, which mails it twice if nobody shreds it.
 - **Should `DESTROYED` say how many sheets?** It only names the job. So if a late report has just widened the entry from 1-1 to 1-3, it clears all three. A count would catch that, but changes the protocol.
-- **Are the producer's page sizes trusted?** Yes, if a newline follows. A size that's too large, and happens to end at a newline, puts the next customer's data in this page, and `END`'s count only shows that after it may have been mailed. A checksum on each page would catch it, but changes the protocol.
 - **Should a printer that can't go on keep its tray?** It does, to keep the tray together. So if it has 256 statements held, the rest of the tray waits for a person or a hang-up, even while another printer is idle.
 - **Is the network trusted?** Assumed so. Every caller needs a token, but nothing is encrypted, on the wire or on disk.
 
@@ -25,10 +24,12 @@ SPEC.md is a brief, so these were decided here. The owner may want them otherwis
 8. The sheets of a sealed envelope are never on the scrap list, and those of a withdrawn statement always go on it.
 9. A statement's pages are only sent to a printer, as a job. They never reach an operator or the log.
 10. The relay never agrees that a job is destroyed while its envelope may be the one that's mailed.
+11. No page whose checksum is wrong ever reaches a printer.
 
 ## Other rules
 PROTOCOL.md has each command's rules and the limits.
 
+- A page's checksum is compared before the newline after it is read, so a checked page of the wrong size gets `ERR checksum`, and not `ERR syntax`.
 - A free printer gets the oldest tray that it can do, going by the thickness that the tray declared, and gets its statements in the producer's order.
 - A printer stays with its tray until that's ended and all dealt, even if the producer pauses or the printer stops asking. To give a tray up, it hangs up.
 - A tray that no connected printer can do waits, and doesn't hold up later trays until the buffer is full.

@@ -29,16 +29,18 @@ The first describes a statement. Its fate is `waiting`, `printing`, `held`, `dis
 | Send | Reply | |
 |-|-|-|
 | `TRAY name stock sheets` | `OK TRAY name` | Opens a tray, or returns to one. `sheets` is its thickest envelope. Only one tray can be open. |
-| `PAGE statement number total size`, then `size` bytes and a newline | After the last page, `OK STATEMENT statement` or `OK DUPLICATE statement` | One sheet, as in "2 of 3". A statement's pages come in order, with no others between them. |
+| `PAGE statement number total size [checksum]`, then `size` bytes and a newline | After the last page, `OK STATEMENT statement` or `OK DUPLICATE statement` | One sheet, as in "2 of 3". A statement's pages come in order, with no others between them. |
 | `END count` | `OK END name` | Ends the tray, which has to have `count` statements. |
 | `ACK name` | `OK ACK name` | The producer has this tray's manifest. |
+
+**Give every page a checksum,** or a wrong `size` can put the next customer's page inside it. It's the CRC-32 (as in gzip) of the page's content, without the newline after it, as exactly eight hex digits in either case. Any other word gets `ERR bad`. A page that doesn't match gets `ERR checksum` at once. Nothing of its statement is kept, and it can be sent again.
 
 The producer needn't wait for replies, but has to keep reading them. These can come between them:
 
 - `WAIT statement`: the buffer is full. The relay keeps that statement, takes no more lines until it fits, and repeats this every 15 seconds.
 - `MANIFEST name count`, listing a tray's statements, once it's ended and they're all sealed or withdrawn. It's sent on each new connection until it's acknowledged.
 
-After a lost connection, name the tray again and resend from the first statement that wasn't confirmed, or from any earlier one. **Tray and statement names are remembered for good,** so put the run's date in them. The same name with other pages or in another tray gets `ERR conflict`.
+After a lost connection, name the tray again and resend from the first statement that wasn't confirmed, or from any earlier one. **Tray and statement names are remembered for good,** so put the run's date in them. A resent statement is checked too, and is a duplicate if its pages are the same, with or without checksums. The same name with other pages or in another tray gets `ERR conflict`.
 
 ## A printer
 
@@ -46,7 +48,7 @@ Each sending of a statement is a *job*, with a new number. Mark it on the paper,
 
 | Send | Reply | |
 |-|-|-|
-| `NEXT` | When there's work, `JOB job tray position statement sheets`, and its pages as the producer sent them | Asks for one job. Send several to work ahead. |
+| `NEXT` | When there's work, `JOB job tray position statement sheets`, and its pages as the producer sent them, but with no checksums | Asks for one job. Send several to work ahead. |
 | `SEALED job` | `OK SEALED job` | The envelope is sealed. |
 | `UNSURE job` | `OK HELD job` | It may or may not be. |
 | `JAM job sheet` or `JAM` | `OK JAM count`, listing what to destroy | The printer has stopped, and that's the last sheet that it began (0 if it stopped just before that job). Without one, every sheet that it was sent and hasn't reported on is named. |

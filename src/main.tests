@@ -271,6 +271,25 @@ test "a statement isn't printed if any byte of any checked page is damaged" {
   })
 }
 
+test "a resent statement is checked page by page, and is a duplicate with or without checksums" {
+  with_relay(() => {
+    open_tray()
+    for (first, second, receipt) in [
+      ("", "", "STATEMENT"),
+      (" 085d20b7", " 9154710d", "DUPLICATE"),
+      (" 085d20b7", "", "DUPLICATE"),
+      ("", " 9154710d", "DUPLICATE"),
+    ] {
+      expect send("producer", "PAGE bob 1 2 5{first}\nBob 1\nPAGE bob 2 2 5{second}\nBob 2\n")
+        == "OK {receipt} bob\n"
+    }
+
+    expect send("producer", "PAGE bob 1 2 5 9154710d\nBob 1\n") == "ERR checksum\n"
+    connect_operator("olga")
+    expect send("olga", "STATEMENT bob\n") == "OK 1\nt 1 bob 2 waiting - -\n"
+  })
+}
+
 test "a checksum is exactly eight hex digits" {
   word = each("df6d349", "0df6d3493", "df6d349g", "+f6d3493", "-0000000", "0x6d3493", "df6d_493")
   with_relay(() => {

@@ -10,7 +10,7 @@ import ./manifests
 import ./protocol { max_line_size, ProducerLine }
 import ./rejection { Rejection }
 import ./state { database, State }
-import ./terms { TrayName }
+import ./terms { Checksum, TrayName }
 
 const wait_reminder = 15s
 const shutdown_check = 500ms
@@ -62,7 +62,7 @@ fn Producer.handle(edit self, edit connection: listener.Connection, line: Produc
   claim before Cutter.add(_, page) {
     line is :page(label, size, _)
       and page.label == label
-      and last read_content(_, size) returned page.content
+      and last read_content(_, size, _) returned page.content
   }
 
   // No page whose checksum is wrong goes into an envelope.
@@ -77,10 +77,10 @@ fn Producer.handle(edit self, edit connection: listener.Connection, line: Produc
       @tray = name
       connection.send("OK TRAY {name}\n")
     }
-    :page(label, bytes, _) => {
+    :page(label, bytes, checksum) => {
       tray = @tray else fail Rejection.no_tray
       if not @stream.has_room_for(bytes) { fail Rejection.too_large }
-      page = Page { label, content: read_content(edit connection, bytes) }
+      page = Page { label, content: read_content(edit connection, bytes, checksum) }
       if @stream.add(page) is some(envelope) { @submit(edit connection, tray, envelope) }
     }
     :end(count) => {
@@ -96,14 +96,19 @@ fn Producer.handle(edit self, edit connection: listener.Connection, line: Produc
   }
 }
 
-// The newline after the content catches most wrong sizes, which could otherwise put the start of
-// one customer's page at the end of another's.
-fn read_content(edit connection: listener.Connection, bytes: Size) -> List<u8> {
+// A wrong size could put one customer's page at the end of another's. Without a checksum, that's
+// only caught if no newline follows.
+fn read_content(
+  edit connection: listener.Connection,
+  bytes: Size,
+  checksum: Checksum?,
+) -> List<u8> {
   claim if succeeds {
     result.size == bytes and connection.consumed == old connection.consumed + result + ['\n']
   }
 
   content = connection.read_exact(bytes)
+  if checksum is some(expected) and crc.crc32(0, content) != expected { fail Rejection.checksum }
   if connection.read_exact(1) != "\n" { fail Rejection.syntax }
   content
 }

@@ -29,7 +29,7 @@ SPEC.md is a brief, so these were decided here. The owner may want them otherwis
 ## Other rules
 PROTOCOL.md has each command's rules and the limits.
 
-- A page's checksum is compared before the newline after it is read, so a checked page of the wrong size gets `ERR checksum`, and not `ERR syntax`.
+- A page's checksum is compared before the newline after it is read, so a checked page of the wrong size gets `ERR checksum`, and not `ERR syntax`. A page that lacks a required checksum is refused before its content is read.
 - A free printer gets the oldest tray that it can do, going by the thickness that the tray declared, and gets its statements in the producer's order.
 - A printer stays with its tray until that's ended and all dealt, even if the producer pauses or the printer stops asking. To give a tray up, it hangs up.
 - A tray that no connected printer can do waits, and doesn't hold up later trays until the buffer is full.

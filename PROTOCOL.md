@@ -33,7 +33,7 @@ The first describes a statement. Its fate is `waiting`, `printing`, `held`, `dis
 | `END count` | `OK END name` | Ends the tray, which has to have `count` statements. |
 | `ACK name` | `OK ACK name` | The producer has this tray's manifest. |
 
-**Give every page a checksum,** or a wrong `size` can put the next customer's page inside it. It's the CRC-32 (as in gzip) of the page's content, without the newline after it, as exactly eight hex digits in either case. Any other word gets `ERR bad`. A page that doesn't match gets `ERR checksum` at once. Nothing of its statement is kept, and it can be sent again.
+**Give every page a checksum,** or a wrong `size` can put the next customer's page inside it. It's the CRC-32 (as in gzip) of the page's content, without the newline after it, as exactly eight hex digits in either case. Any other word gets `ERR bad`. A page that doesn't match gets `ERR checksum` at once, and so does a page without one if the relay was started with `--require-checksums`. Nothing of its statement is kept, and it can be sent again.
 
 The producer needn't wait for replies, but has to keep reading them. These can come between them:
 

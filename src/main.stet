@@ -12,7 +12,7 @@ import ./operations
 import ./operator_session
 import ./presence { Presence }
 import ./printer_session
-import ./producer_session
+import ./producer_session { Policy }
 import ./recovery
 import ./state { database }
 import ./statements
@@ -46,15 +46,16 @@ data Options is cli.Cli {
   listen: net.Address,             // where callers dial in
   data: cli.File?,                 // the folder that holds the relay's records (data by default)
   buffer_bytes: Size = 256 << 20,  // the most page data to keep before slowing the producer
+  require_checksums: Bool,         // refuse a page that has no checksum
 }
 
-fn run_listener(address: net.Address, access: talk.Access, buffer_bytes: Size) {
+fn run_listener(address: net.Address, access: talk.Access, policy: Policy) {
   has_listened = listener.serve(
     address.host,
     address.port,
     talk.options,
     port => Console.line("listening on {address.line_with_port(port)}"),
-    connection => talk.handle_connection(edit connection, access, buffer_bytes),
+    connection => talk.handle_connection(edit connection, access, policy),
     talk.send_goodbye,
     background: presence.sign_out_lost_printers,
   )
@@ -65,9 +66,14 @@ fn main() {
   system.private_file_modes()  // so that this machine's other users can't read the statements
   options = cli.read<Options>("relay")
   access = talk.read_access()
+  policy = Policy {
+    buffer_bytes: options.buffer_bytes,
+    require_checksums: options.require_checksums,
+  }
+
   data: Path = options.data?.path() else "data"
   with saved_state.Store = saved_state_disk.open_in(database, data),
       Presence = presence.OpenSessions() {
-    database.upkeep().run(() => run_listener(options.listen, access, options.buffer_bytes))
+    database.upkeep().run(() => run_listener(options.listen, access, policy))
   }
 }

@@ -290,6 +290,28 @@ test "a resent statement is checked page by page, and is a duplicate with or wit
   })
 }
 
+test "with --require-checksums, every page needs one, even if it's resent" {
+  scenarios.run(main, settings: relay_settings + ["--require-checksums"], () => {
+    open_tray()
+    expect send("producer", "PAGE cy 1 1 0 00000000\n\n") == "OK STATEMENT cy\n"
+    for (stream, rejection) in [
+      ("PAGE ann 1 1 3\nAnn\n", "checksum"),
+      ("PAGE ann 1 1 3 df6d349\n", "bad"),
+      ("PAGE bob 1 2 5\nBob 1\n", "checksum"),
+      ("PAGE bob 1 2 5 085d20b7\nBob 1\nPAGE bob 2 2 5\nBob 2\n", "checksum"),
+      ("PAGE cy 1 1 0\n\n", "checksum"),
+      ("PAGE cy 1 1 0 ffffffff\n\n", "checksum"),
+    ] {
+      reply = write_bytes("producer", stream, 1s)
+      expect reply.bytes() == "ERR {rejection}\n" and reply.is_closed()
+      scenarios.close("producer")
+      open_tray()
+    }
+
+    expect send("producer", "END 1\n") == "OK END t\n"
+  })
+}
+
 test "a checksum is exactly eight hex digits" {
   word = each("df6d349", "0df6d3493", "df6d349g", "+f6d3493", "-0000000", "0x6d3493", "df6d_493")
   with_relay(() => {

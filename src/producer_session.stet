@@ -15,14 +15,16 @@ import ./terms { Checksum, TrayName }
 const wait_reminder = 15s
 const shutdown_check = 500ms
 
+pub data Policy { buffer_bytes: Size, require_checksums: Bool }
+
 type Producer {
-  buffer_bytes: Size,
+  policy: Policy,
   stream: Cutter = Cutter(),
   tray: TrayName? = none,  // The one that its pages are for.
   last_manifest: Int = 0,  // The serial number of the latest that this connection was sent.
 }
 
-pub fn serve(edit connection: listener.Connection, buffer_bytes: Size) {
+pub fn serve(edit connection: listener.Connection, policy: Policy) {
   // A statement is only confirmed once a change that took it has been saved.
   claim before listener.Connection.send(_, reply) {
     if reply.starts_with("OK STATEMENT") {
@@ -43,10 +45,12 @@ pub fn serve(edit connection: listener.Connection, buffer_bytes: Size) {
     last Cutter.add returned some(whole) and identical(whole, envelope)
   }
 
-  // Each line is handled as it was parsed, so no checksum is dropped on the way.
-  claim before Producer.handle(_, _, line) { last protocol.parse_producer_line returned line }
+  // Each line is handled as it was parsed, and by this policy, so no check is dropped on the way.
+  claim before Producer.handle(handler, _, line) {
+    handler.policy == policy and last protocol.parse_producer_line returned line
+  }
 
-  var producer = Producer { buffer_bytes }
+  var producer = Producer { policy }
   connection.send("OK\n")
   loop {
     producer.send_manifests(edit connection)
@@ -65,9 +69,13 @@ fn Producer.handle(edit self, edit connection: listener.Connection, line: Produc
       and last read_content(_, size, _) returned page.content
   }
 
-  // No page whose checksum is wrong goes into an envelope.
+  // No page whose checksum is wrong goes into an envelope, nor one that lacks a required checksum.
   claim before Cutter.add(_, page) {
-    if line is :page(_, _, some(checksum)) { crc.crc32(0, page.content) == checksum }
+    if line is :page(_, _, some(checksum)) {
+      crc.crc32(0, page.content) == checksum
+    } else {
+      not (old self).policy.require_checksums
+    }
   }
 
   match line {
@@ -80,6 +88,7 @@ fn Producer.handle(edit self, edit connection: listener.Connection, line: Produc
     :page(label, bytes, checksum) => {
       tray = @tray else fail Rejection.no_tray
       if not @stream.has_room_for(bytes) { fail Rejection.too_large }
+      if checksum is none and @policy.require_checksums { fail Rejection.checksum }
       page = Page { label, content: read_content(edit connection, bytes, checksum) }
       if @stream.add(page) is some(envelope) { @submit(edit connection, tray, envelope) }
     }
@@ -120,7 +129,7 @@ fn Producer.submit(
   envelope: Envelope,
 ) {
   loop {
-    match save_statement(tray, envelope, @buffer_bytes) {
+    match save_statement(tray, envelope, @policy.buffer_bytes) {
       :accepted => return connection.send("OK STATEMENT {envelope.id}\n")
       :duplicate => return connection.send("OK DUPLICATE {envelope.id}\n")
       :no_room => @wait_for_room(edit connection, tray, envelope)
@@ -170,7 +179,7 @@ fn Producer.wait_for_room(
 }
 
 fn Producer.has_room(self, state: State, tray: TrayName, envelope: Envelope) -> Bool {
-  intake.has_room(state, tray, envelope.bytes, @buffer_bytes)
+  intake.has_room(state, tray, envelope.bytes, @policy.buffer_bytes)
 }
 
 fn Producer.is_owed_manifest(self, state: State) -> Bool {

@@ -8,7 +8,7 @@ pub type Rejection =
   | tray_open   // Another tray has yet to be ended.
   | order       // A page is missing, repeated, out of order or among another statement's.
   | too_large   // The statement has too many bytes.
-  | checksum    // The page's content doesn't match its checksum.
+  | checksum    // The page doesn't match its checksum, or lacks one that's required.
   | not_held    // The statement isn't waiting for that decision.
   | not_scrap   // The job is printing, held or sealed, so it may be mailed.
   | no_tray     // This connection hasn't named a tray.

@@ -6,7 +6,7 @@ import server/config
 import server/listener
 import ./operator_session
 import ./printer_session
-import ./producer_session
+import ./producer_session { Policy }
 import ./protocol
 import ./rejection { Rejection }
 import ./terms { Name }
@@ -35,10 +35,10 @@ pub fn read_access() -> Access {
   Access { producer, printers, operators }
 }
 
-pub fn handle_connection(edit connection: listener.Connection, access: Access, buffer_bytes: Size) {
+pub fn handle_connection(edit connection: listener.Connection, access: Access, policy: Policy) {
   // A failure ends the session, since the lines that follow were sent on the assumption that this
   // one took effect.
-  serve(edit connection, access, buffer_bytes) catch e {
+  serve(edit connection, access, policy) catch e {
     match e {
       Rejection(reason) => connection.send("ERR {reason.name}\n")
       error.Error(failure) => {
@@ -50,12 +50,12 @@ pub fn handle_connection(edit connection: listener.Connection, access: Access, b
   }
 }
 
-fn serve(edit connection: listener.Connection, access: Access, buffer_bytes: Size) {
+fn serve(edit connection: listener.Connection, access: Access, policy: Policy) {
   connection.mark_idle()
   match protocol.parse_greeting(connection.read_line(protocol.max_line_size)) {
     :producer(token) => {
       _ = sign_in(connection, token, access.producer)
-      producer_session.serve(edit connection, buffer_bytes)
+      producer_session.serve(edit connection, policy)
     }
     :printer(token, capability) => {
       name = sign_in(connection, token, access.printers)

@@ -1,7 +1,7 @@
 #!/usr/bin/env python3
 """Drives the built relay over real sockets: the largest inputs that it allows, and then a whole run
 with jams and a kill. The test runner sets PROGRAM and PORT. Set TRAYS for a longer run."""
-import collections, concurrent.futures, os, random, socket, subprocess, threading, time
+import collections, concurrent.futures, os, random, socket, subprocess, threading, time, zlib
 
 PORT = int(os.environ["PORT"])
 TRAYS = int(os.environ.get("TRAYS", 8))
@@ -69,13 +69,13 @@ class Client:
         return [self.words() for _ in range(int(heading[-1]))]
 
 
-def pages(statement, sheets, size):
-    return b"".join(
-        f"PAGE {statement} {number} {sheets} {size}\n".encode()
-        + random.Random(f"{statement} {number}").randbytes(size)
-        + b"\n"
-        for number in range(1, sheets + 1)
-    )
+def pages(statement, sheets, size, has_checksums=False):
+    def page(number):
+        content = random.Random(f"{statement} {number}").randbytes(size)
+        checksum = f" {zlib.crc32(content):08x}" if has_checksums else ""
+        return f"PAGE {statement} {number} {sheets} {size}{checksum}\n".encode() + content + b"\n"
+
+    return b"".join(map(page, range(1, sheets + 1)))
 
 
 def print_one_tray(tray, count, sheets, page_size):
@@ -83,8 +83,8 @@ def print_one_tray(tray, count, sheets, page_size):
     producer.send(f"TRAY {tray} a4 {sheets}")
     assert producer.words() == ["OK", "TRAY", tray]
     statements = [f"{tray}-{i}".ljust(64, "x") for i in range(count)]
-    for statement in statements:
-        producer.socket.sendall(pages(statement, sheets, page_size))
+    for i, statement in enumerate(statements):
+        producer.socket.sendall(pages(statement, sheets, page_size, has_checksums=i % 2 == 0))
         assert producer.words() == ["OK", "STATEMENT", statement]
 
     if count == 10_000:
@@ -108,6 +108,17 @@ def print_one_tray(tray, count, sheets, page_size):
     assert [line[2] for line in producer.listing(producer.words())] == statements
     producer.send(f"ACK {tray}")
     assert producer.words() == ["OK", "ACK", tray]
+
+
+def refuse_largest_pages():
+    size = 16 << 20
+    damaged = bytearray(pages("ann", 1, size, has_checksums=True))
+    damaged[-2] ^= 1
+    for stream in [damaged, pages("ann", 1, size)]:
+        producer = Client("PRODUCER", "producer")
+        producer.send("TRAY t a4 1")
+        producer.socket.sendall(stream)
+        assert producer.input.read() == b"OK TRAY t\nERR checksum\n"
 
 
 class Run:
@@ -228,6 +239,8 @@ with Relay("--data", "largest"):
     timed("the largest pages", print_one_tray, "heavy", 3, 1, 16 << 20)
     timed("the thickest envelopes", print_one_tray, "thick", 3, 1_000, (16 << 20) // 1_000)
     timed("the fullest tray", print_one_tray, "full", 10_000, 1, 100)
+with Relay("--data", "strict", "--require-checksums"):
+    timed("the largest pages, damaged or unchecked", refuse_largest_pages)
 timed("a whole run", whole_run)
 
 # Nobody else on this machine can read the statements.

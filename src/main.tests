@@ -648,6 +648,40 @@ test "when a reprint races with a late confirmation, only one envelope can be ma
   })
 }
 
+// ## Destroying sheets
+
+// Ann's three sheets are all of tray t, and north has them as job 1 when it jams at this sheet.
+fn jam_ann(sheet: Int) {
+  open_tray()
+  expect send("producer", "{pages("ann", 3)}END 1\n") == "OK STATEMENT ann\nOK END t\n"
+  connect_printer("north", "a4 6")
+  expect send("north", "NEXT\n") == job(1, "t", 1, "ann", 3)
+  expect send("north", "JAM 1 {sheet}\n").starts_with("OK JAM")
+  scenarios.close("north")
+}
+
+test "a job that's been destroyed is void, even after a restart, and its statement is reprinted" {
+  (sheet, report) = (each(3, 1, 0), each("SEALED", "UNSURE"))
+  with_relay(() => {
+    jam_ann(sheet)
+    connect_operator("omar")
+    expect send("omar", "DESTROYED 1\n") == "OK 0\n"
+
+    power_loss()
+    start([])
+    for name in ["north", "south"] { connect_printer(name, "a4 6") }
+    expect send("north", "{report} 1\n") == "OK VOID 1 1\nDESTROY 1 north ann 1-3\n"
+    connect_operator("olga")
+    expect send("olga", "SCRAP\n") == "OK 1\nDESTROY 1 north ann 1-3\n"
+    expect send("olga", "HELD\nFOUND 1\n") == "OK 0\nERR not_held\n"
+
+    expect send("south", "NEXT\n") == job(2, "t", 1, "ann", 3)
+    expect send("south", "SEALED 2\n") == "OK SEALED 2\n"
+    expect send("second", "PRODUCER secret-token-of-producer\n")
+      == "OK\nMANIFEST t 1\nt 1 ann 3 sealed 2 south\n"
+  })
+}
+
 // ## Slowing the producer
 
 // The buffer has room for two statements, and the producer is kept waiting with its third.

@@ -19,7 +19,8 @@ data Paper {
   sheets: Size,
   printed: Size = 0,  // It's 0 again once they're destroyed.
   was_sealed: Bool = false,
-  is_given_up: Bool = false,  // A jam or a person has let its statement be sent again.
+  is_given_up: Bool = false,   // A jam or a person has let its statement be sent again.
+  is_destroyed: Bool = false,  // DESTROYED has got OK.
   is_mailed: Bool = false,
 }
 
@@ -63,6 +64,7 @@ type Rarity =
   | held_withdrawn
   | whole_job_spoiled
   | destroy_line_overtaken
+  | destroyed_reported_before_reprint
 
 fn Mailroom.flip(edit self) -> Bool { @rng.below(2) == 0 }
 
@@ -207,6 +209,11 @@ fn Mailroom.report(edit self, at: Size, job: JobId, report: Report) {
   id = @paper[job].statement
   before = copy @relay
   verdict = recovery.record_report(edit @relay, session, job, report)
+  if @paper[job].is_destroyed {
+    expect verdict is :written_off(_) and @relay.statement(id) == before.statement(id)
+    if before.statement(id).fate is :waiting { @seen.add(:destroyed_reported_before_reprint) }
+  }
+
   expect rule_broken_by(before, @relay) is none
   match verdict {
     :sealed => @mail(job)
@@ -268,6 +275,7 @@ fn Mailroom.shred(edit self) {
     @destroy(scrap)
     before = copy @relay
     _ = operations.run(edit @relay, :destroyed(scrap.job.id), "olga")
+    @paper[scrap.job.id].is_destroyed = true
     expect rule_broken_by(before, @relay) is none
   }
 }
@@ -290,6 +298,7 @@ fn Mailroom.shred_any(edit self) {
 
   expect is_waste
   @paper[job].printed = 0
+  @paper[job].is_destroyed = true
 }
 
 // A person who can't find a whole envelope has it printed again, and may overlook one.

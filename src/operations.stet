@@ -77,6 +77,9 @@ pub fn run(edit state: State, command: Command, person: Person) -> List<Scrap> {
   // The relay never agrees that an envelope is destroyed while it may be counted as mailed.
   claim if succeeds and command is :destroyed(id) { fate_behind(state, id)?.job()?.id != id }
 
+  // Once it has agreed, that's on record.
+  claim if succeeds and command is :destroyed(id) { state.jobs.row(id)?.is_destroyed == true }
+
   match command {
     :found(job) => decide(edit state, statement_of(state, job), :found(job), person)
     :reprint(job) => decide(edit state, statement_of(state, job), :reprint(job), person)

@@ -17,7 +17,11 @@ pub data Printer {
   last_tray: TrayName? = none,  // The tray of its latest job.
 }
 
-pub data JobRecord { statement: StatementId, printer: PrinterName }
+pub data JobRecord {
+  statement: StatementId,
+  printer: PrinterName,
+  is_destroyed: Bool = false,  // The relay has told a person that they may shred it.
+}
 
 // The first `sheets` sheets of a job that was written off have to be destroyed.
 pub data Scrap { job: Job, statement: StatementId, sheets: Sheets }
@@ -113,9 +117,12 @@ pub spec fn State.has_jammed(self, before: State, jam: Jam) -> Bool {
     and @printers.row(printer) is none
 }
 
+pub fn State.is_destroyed(self, job: JobId) -> Bool { @jobs.get(job)?.is_destroyed == true }
+
 pub fn State.note_destroyed(edit self, job: JobId, person: Person) {
   @destroyed.clear()
   @destroyed.put(job, person)
+  _ = @jobs.update(job, record => { record.is_destroyed = true })
 }
 
 // ## Trays

@@ -156,6 +156,28 @@ test "sheets can't leave the scrap list unless a person has destroyed them" {
   })
 }
 
+test "a destroyed job can't be disputed or forgotten, and one that counts can't be destroyed" {
+  var shredded = busy_relay()
+  _ = operations.run(edit shredded, :reprint(2), "olga")
+  expect shredded.breaks("record only changes", state => {
+    _ = state.jobs.update(2, record => { record.is_destroyed = true })
+  })
+
+  _ = operations.run(edit shredded, :destroyed(2), "olga")
+  expect shredded.breaks("destroyed job", state => {
+    _ = state.edit_statement("bob", it => it.record(Job { id: 2, printer: "north" }, :sealed))
+  })
+
+  expect shredded.breaks("record only changes", state => state.jobs.remove(2))
+  expect shredded.breaks("record only changes", state => {
+    _ = state.jobs.update(2, record => { record.is_destroyed = false })
+  })
+
+  for job in 1..=3 {
+    expect breaks("destroyed job", state => state.note_destroyed(job, "olga"))
+  }
+}
+
 test "a sealed envelope can't be named for destruction, nor sealed while it's named" {
   expect breaks("to be mailed", state => {
     _ = recovery.write_off(edit state, Job { id: 1, printer: "north" }, "ann", 3)

@@ -109,7 +109,7 @@ pub State is saved_state.Stored {
     proved require kept_fates_have_jobs
 
     jobs_are_sound = after.jobs.all_changes(before.jobs, (id, was, now) => {
-      was is none and now is some(record) and is_sound_job(before, after, id, record)
+      was is not none or (now is some(record) and is_sound_job(before, after, id, record))
     })
 
     kept_jobs_are_sound = tx.keeps_rule(
@@ -117,6 +117,37 @@ pub State is saved_state.Stored {
       jobs_are_sound,
     )
     proved require kept_jobs_are_sound
+
+    jobs_are_fixed = after.jobs.all_changes(before.jobs, (id, was, now) => {
+      if was is some(earlier) and now != was {
+        now == JobRecord { ..earlier, is_destroyed: true } and after.destroyed.has(id)
+      } else {
+        true
+      }
+    })
+
+    kept_jobs_are_fixed =
+      tx.keeps_rule("a job's record only changes when a person destroys it", jobs_are_fixed)
+    proved require kept_jobs_are_fixed
+
+    destroyed_are_void = after.statements.all_changes(before.statements, (_, was, now) => {
+      if now?.fate.job() is some(job) {
+        was?.fate.job() == job or not after.is_destroyed(job.id)
+      } else {
+        true
+      }
+    })
+      and after.jobs.all_changes(before.jobs, (id, _, now) => {
+        if now is some(record) and record.is_destroyed {
+          after.statements.get(record.statement)?.fate.job()?.id != id
+        } else {
+          true
+        }
+      })
+
+    kept_destroyed_are_void =
+      tx.keeps_rule("a destroyed job is never printing, held or sealed", destroyed_are_void)
+    proved require kept_destroyed_are_void
 
     trays_advance = after.trays.all_changes(before.trays, (_, was, now) => {
       now is some(tray) and is_sound_step(was, tray)
@@ -168,6 +199,7 @@ pub State is saved_state.Stored {
     if not tx.skips_proof {
       proved require if before.tallies_are_right() { after.tallies_are_right() }
       proved require if before.stages_are_right() { after.stages_are_right() }
+      proved require if before.mails_nothing_destroyed() { after.mails_nothing_destroyed() }
     }
   }
 }
@@ -251,6 +283,20 @@ fn is_sound_job(before: State, after: State, id: JobId, record: JobRecord) -> Bo
     and printer.capability.sheets >= was.submission.needs.sheets
     and tray.printer == record.printer
 }
+
+// ## Destroyed jobs
+
+// Any job that is or may be counted as mailed is its statement's own, and hasn't been destroyed.
+spec fn State.mails_nothing_destroyed(self) -> Bool {
+  every id: StatementId {
+    if @statements.row(id)?.fate
+        is some(:printing(job) | :held(job) | :disputed(job) | :sealed(job)) {
+      @jobs.row(job.id) is some(record) and record.statement == id and not record.is_destroyed
+    }
+  }
+}
+
+pub proof fn jobs_start_right() { claim State {}.mails_nothing_destroyed() }
 
 // ## Tallies and stages
 

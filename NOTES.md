@@ -23,7 +23,7 @@ SPEC.md is a brief, so these were decided here. The owner may want them otherwis
 7. No accepted statement is lost: it stays on the books through any crash, and is on its tray's manifest exactly once.
 8. The sheets of a sealed envelope are never on the scrap list, and those of a withdrawn statement always go on it.
 9. A statement's pages are only sent to a printer, as a job. They never reach an operator or the log.
-10. The relay never agrees that a job is destroyed while its envelope may be the one that's mailed.
+10. The relay never agrees that a job is destroyed while its envelope may be the one that's mailed. Once it has agreed, that job is never held, disputed or counted as mailed, even after a restart.
 11. No page whose checksum is wrong ever reaches a printer.
 
 ## Other rules
@@ -36,6 +36,7 @@ PROTOCOL.md has each command's rules and the limits.
 - A held statement holds up its tray's manifest, but not the rest of the tray, unless its printer reaches the limit below.
 - A reprint goes to the printer that still has its tray, once that has been dealt all of the tray that it's on, or else to any that's capable.
 - Reporting on a job holds any earlier one that the printer hasn't reported on.
+- A job that was destroyed under a build that kept no record of it can still be disputed. Sending `DESTROYED` again makes it final.
 - A printer with 256 statements printing or held gets no more until some are settled.
 - A printer that signs in again ends its old connection. That, or a restart of the relay, holds the jobs that it hadn't reported on.
 - Waiting, printing and held statements all count toward the buffer, by their pages' content alone, so empty pages never fill it. A statement that a printer is standing idle for is let in even when it's full.

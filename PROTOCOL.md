@@ -57,7 +57,7 @@ A printer has four duties:
 
 1. **Report every envelope that is or may be sealed before `JAM`.** A jam says that none of this connection's other jobs is sealed or ever will be, and they're all sent out again. The relay then hangs up. Dial in again when the jam is cleared.
 2. **Keep reading,** even when jammed, and discard any job that arrives after `JAM`.
-3. **Hold back an envelope until it gets `OK SEALED`.** If the job was written off by a jam or a person, a report gets `OK HELD job`. If a reprint has already gone out, or the statement was withdrawn, it gets `OK VOID job 1` and a `DESTROY` line.
+3. **Hold back an envelope until it gets `OK SEALED`.** If the job was written off by a jam or a person, a report gets `OK HELD job`. If a reprint has already gone out, the statement was withdrawn, or `DESTROYED` has got `OK` for the job, it gets `OK VOID job 1` and a `DESTROY` line for all of its sheets.
 4. **Stop when the connection is lost.** The jobs that it hadn't reported on are held. It can dial in again and send `SEALED` for those that it finished.
 
 ## An operator
@@ -74,6 +74,6 @@ Every reply is a listing that begins `OK count`. `TRAYS`, `HELD` and `SCRAP` giv
 | `REPRINT job` | It isn't, and the printer has stopped working on it. Sends the statement out again, and lists what to destroy. |
 | `WITHDRAW statement` | Takes a waiting or held statement out of the run for good, and lists anything to destroy. |
 | `SCRAP [after]` | Lists all the sheets that have yet to be destroyed. |
-| `DESTROYED job` | Takes a job's sheets off that list. A job that's printing, held, disputed or sealed gets `ERR not_scrap`. |
+| `DESTROYED job` | Takes a job's sheets off that list. That's final: the job is never held, disputed or sealed again, and its statement keeps its fate. A job that's printing, held, disputed or sealed gets `ERR not_scrap`. |
 
 A late report can overtake a `DESTROY` line, by putting its job in dispute or by naming more of its sheets. So collect what `SCRAP` names, send `DESTROYED`, and **shred only after `OK`.**

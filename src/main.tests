@@ -682,6 +682,41 @@ test "a job that's been destroyed is void, even after a restart, and its stateme
   })
 }
 
+test "whatever fails, a DESTROYED that got OK is final" {
+  with_relay(() => {
+    jam_ann(3)
+    connect_operator("omar")
+    reply = simulate(() => send("omar", "DESTROYED 1\n"))
+
+    power_loss()
+    start([])
+    connect_operator("olga")
+    was_saved = send("olga", "SCRAP\n") == "OK 0\n"
+    expect was_saved or not reply.starts_with("OK")
+    connect_printer("north")
+    expect send("north", "SEALED 1\n")
+      == if was_saved { "OK VOID 1 1\nDESTROY 1 north ann 1-3\n" } else { "OK HELD 1\n" }
+  })
+}
+
+test "when DESTROYED races with a late report, the envelope is shredded or mailed, but not both" {
+  slower = each("nobody", "omar", "north")
+  with_relay(() => {
+    jam_ann(3)
+    connect_printer("north")
+    for name in ["olga", "omar"] { connect_operator(name) }
+    calls = [("omar", "DESTROYED 1\n"), ("north", "SEALED 1\n")]
+    var replies = simulate(only: [], () => tasks.map(calls, ((name, line)) => {
+      if name == slower { wait(50ms) }
+      send(name, line)
+    }))
+
+    replies.push(send("olga", "FOUND 1\n"))
+    expect replies == ["OK 0\n", "OK VOID 1 1\nDESTROY 1 north ann 1-3\n", "ERR not_held\n"]
+      or replies == ["ERR not_scrap\n", "OK HELD 1\n", "OK 0\n"]
+  })
+}
+
 // ## Slowing the producer
 
 // The buffer has room for two statements, and the producer is kept waiting with its third.

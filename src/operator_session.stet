@@ -1,12 +1,13 @@
 // A person's connection.
 import server/listener
 import server/rules
+import server/saved_state
 import server/store
 import ./listings { listing, scrap_line }
 import ./operations { Command }
 import ./protocol { max_line_size }
 import ./rejection { Rejection }
-import ./state { database, Scrap }
+import ./state { database, Scrap, State }
 import ./terms { Person }
 
 pub fn serve(edit connection: listener.Connection, person: Person) {
@@ -38,6 +39,12 @@ fn respond(line: [u8], person: Person) -> Text {
 // Returns the sheets that now have to be destroyed.
 fn save_command(command: Command, person: Person) -> List<Scrap> {
   claim before operations.run(_, given, decider) { given == command and decider == person }
+
+  // It only succeeds once the command has been carried out and saved.
+  claim if succeeds {
+    saved_state.Database<State>.change<List<Scrap>>(_, _) returned result
+      and operations.run(_, command, person) returned result
+  }
 
   database.change(rules.no_caller(), (state, tx) => {
     tx.allow_when_full()

@@ -31,6 +31,7 @@ fn remove_printer(edit state: State, printer: PrinterName) {
 }
 
 fn hold(edit state: State, ids: [StatementId]) {
+  claim only_printing_changed(old state, state)
   claim seals_at_most(old state, state, none)
 
   for id in ids {
@@ -117,6 +118,13 @@ pub fn record_report(
     if report is :sealed { Job { id: number, printer: session.printer } } else { none },
   )
 
+  // A statement that's waiting for a reprint goes on waiting just when this job was destroyed.
+  claim if succeeds
+      and (old state).jobs.row(number) is some(record)
+      and (old state).statements.row(record.statement)?.fate is some(:waiting) {
+    (state.statements.row(record.statement)?.fate is some(:waiting)) == record.is_destroyed
+  }
+
   // A printer can always report on a job of its own.
   claim succeeds == ((old state).jobs.row(number)?.printer == session.printer)
 
@@ -128,13 +136,20 @@ pub fn record_report(
   skipped = printing.before((job.printer, job.id)).keys()
   hold(edit state, skipped)
 
-  statement = state.edit_statement(id, it => it.record(job, report))
+  // A destroyed job has no envelope, whatever its printer says.
+  statement = if state.is_destroyed(number) {
+    state.statement(id)
+  } else {
+    state.edit_statement(id, it => it.record(job, report))
+  }
+
   match statement.fate {
     :sealed(latest) if latest == job => :sealed
     :held(latest) | :disputed(latest) if latest == job => {
       state.scrap.remove(job.id)  // A person may yet decide to mail it.
       :held
     }
+    :printing(latest) if latest == job => panic("a job that's reported or destroyed isn't printing")
     else => :written_off(write_off(edit state, job, id, statement.submission.needs.sheets))
   }
 }

@@ -717,6 +717,39 @@ test "when DESTROYED races with a late report, the envelope is shredded or maile
   })
 }
 
+test "a DESTROYED that counts too few or too many sheets leaves them all on the scrap list" {
+  with_relay(() => {
+    jam_ann(1)
+    for name in ["south", "north"] { connect_printer(name, "a4 6") }
+    expect send("south", "NEXT\n") == job(2, "t", 1, "ann", 3)
+    expect send("north", "SEALED 1\n") == "OK VOID 1 1\nDESTROY 1 north ann 1-3\n"
+
+    connect_operator("olga")
+    expect send("olga", "DESTROYED 1 1\nDESTROYED 1 4\nDESTROYED 1 1000\n")
+      == "ERR count\n".repeat(3)
+    expect send("olga", "DESTROYED 1 0\nDESTROYED 1 1001\nDESTROYED 1 1-3\n")
+      == "ERR bad\n".repeat(3)
+    expect send("olga", "SCRAP\n") == "OK 1\nDESTROY 1 north ann 1-3\n"
+    expect send("olga", "DESTROYED 1 3\nDESTROYED 1 3\nSCRAP\n") == "OK 0\n".repeat(3)
+
+    // The count doesn't matter for a job that isn't on the list.
+    expect send("olga", "DESTROYED 1 2\nDESTROYED 2 3\nDESTROYED 3 3\n")
+      == "OK 0\nERR not_scrap\nERR no_job\n"
+  })
+}
+
+test "a DESTROYED with the wrong count isn't final, so the envelope can still be found" {
+  with_relay(() => {
+    jam_ann(2)
+    connect_operator("olga")
+    expect send("olga", "DESTROYED 1 1\n") == "ERR count\n"
+    connect_printer("north", "a4 6")
+    expect send("north", "SEALED 1\n") == "OK HELD 1\n"
+    expect send("olga", "FOUND 1\n") == "OK 0\n"
+    expect receive("producer") == "MANIFEST t 1\nt 1 ann 3 sealed 1 north olga\n"
+  })
+}
+
 // ## Slowing the producer
 
 // The buffer has room for two statements, and the producer is kept waiting with its third.

@@ -64,6 +64,7 @@ type Rarity =
   | held_withdrawn
   | whole_job_spoiled
   | destroy_line_overtaken
+  | destroy_line_widened
   | destroyed_reported_before_reprint
 
 fn Mailroom.flip(edit self) -> Bool { @rng.below(2) == 0 }
@@ -274,7 +275,7 @@ fn Mailroom.shred(edit self) {
   for scrap in @relay.scrap.all().values() {
     @destroy(scrap)
     before = copy @relay
-    _ = operations.run(edit @relay, :destroyed(scrap.job.id), "olga")
+    _ = operations.run(edit @relay, :destroyed(scrap.job.id, scrap.sheets), "olga")
     @paper[scrap.job.id].is_destroyed = true
     expect rule_broken_by(before, @relay) is none
   }
@@ -290,7 +291,7 @@ fn Mailroom.shred_any(edit self) {
   is_held = operations.answer(@relay, :held(none)).contains(" {job} {paper.printer}")
   is_waste =
     (paper.is_given_up or @withdrawn.has(paper.statement)) and not paper.is_mailed and not is_held
-  _ = operations.run(edit @relay, :destroyed(job), "olga") catch _ {
+  _ = operations.run(edit @relay, :destroyed(job, none), "olga") catch _ {
     expect not is_waste
     if paper.is_given_up { @seen.add(:destroy_line_overtaken) }
     return
@@ -299,6 +300,33 @@ fn Mailroom.shred_any(edit self) {
   expect is_waste
   @paper[job].printed = 0
   @paper[job].is_destroyed = true
+}
+
+// A person fetches just the sheets that SCRAP names, and gives their count. Meanwhile, the job's
+// printer may report on it. This prefers a job that's partly printed, whose entry can widen.
+fn Mailroom.shred_counted(edit self, at: Size) {
+  lines = @relay.scrap.all().values().filter(it => it.job.printer == @machines[at].name)
+  line = lines.min_by(it => it.sheets - @paper[it.job.id].sheets) else return
+  job = line.job.id
+  if @flip() { @report(at, job, :unsure) }
+
+  before = copy @relay
+  command = operations.Command.destroyed(job, line.sheets)
+  match before.scrap.get(job) {
+    none => expect operations.run(edit @relay, command, "olga") fails :not_scrap
+    some(listed) if listed != line => {
+      expect operations.run(edit @relay, command, "olga") fails :count
+      expect @relay.scrap.get(job) == listed
+      @seen.add(:destroy_line_widened)
+    }
+    some(_) => {
+      _ = operations.run(edit @relay, command, "olga")
+      @destroy(line)
+      @paper[job].is_destroyed = true
+    }
+  }
+
+  expect rule_broken_by(before, @relay) is none
 }
 
 // A person who can't find a whole envelope has it printed again, and may overlook one.
@@ -352,6 +380,7 @@ table Event            | weight: Size {
   withdraw             | 1
   shred                | 1
   shred_any            | 3
+  shred_counted        | 3
 }
 
 fn Mailroom.step(edit self, event: Event, at: Size) {
@@ -381,6 +410,7 @@ fn Mailroom.step(edit self, event: Event, at: Size) {
     :withdraw => @withdraw()
     :shred => return @shred()
     :shred_any => @shred_any()
+    :shred_counted => return @shred_counted(at)
   }
 
   expect rule_broken_by(before, @relay) is none

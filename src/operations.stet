@@ -4,7 +4,7 @@ import ./recovery
 import ./rejection { Rejection }
 import ./state { Printer, Scrap, State }
 import ./statements { Decision, Fate }
-import ./terms { JobId, Person, StatementId, TrayName }
+import ./terms { JobId, Person, Sheets, StatementId, TrayName }
 import ./trays { Tray }
 
 const page_size = 1_000
@@ -17,7 +17,11 @@ pub type Query =
   | tray(TrayName)
   | statement(StatementId)
 
-pub type Command = found(JobId) | reprint(JobId) | withdraw(StatementId) | destroyed(JobId)
+pub type Command =
+  | found(JobId)
+  | reprint(JobId)
+  | withdraw(StatementId)
+  | destroyed(job: JobId, counted: Sheets?)
 
 pub fn answer(state: State, query: Query) -> Text {
   lines: List<Text> = match query {
@@ -60,9 +64,11 @@ spec fn fate_behind(state: State, job: JobId) -> Fate? {
   state.statements.row(record.statement)?.fate
 }
 
+spec fn sheets_listed(state: State, job: JobId) -> Int { state.scrap.row(job)?.sheets else 0 }
+
 // Returns the sheets that now have to be destroyed.
 pub fn run(edit state: State, command: Command, person: Person) -> List<Scrap> {
-  claim before State.note_destroyed(_, job, _) { command == :destroyed(job) }
+  claim before State.note_destroyed(_, job, _) { command is :destroyed(id, _) and id == job }
 
   // Each decision leaves the statement as the person said, so one that's found isn't sent again.
   claim if succeeds {
@@ -70,21 +76,29 @@ pub fn run(edit state: State, command: Command, person: Person) -> List<Scrap> {
       :found(id) => fate_behind(state, id) is some(:sealed(job)) and job.id == id
       :reprint(id) => fate_behind(state, id) is some(:waiting)
       :withdraw(id) => state.statements.row(id)?.fate is some(:withdrawn)
-      :destroyed(id) => fate_behind(state, id) == fate_behind(old state, id)
+      :destroyed(id, _) => fate_behind(state, id) == fate_behind(old state, id)
     }
   }
 
   // The relay never agrees that an envelope is destroyed while it may be counted as mailed.
-  claim if succeeds and command is :destroyed(id) { fate_behind(state, id)?.job()?.id != id }
+  claim if succeeds and command is :destroyed(id, _) { fate_behind(state, id)?.job()?.id != id }
 
   // Once it has agreed, that's on record.
-  claim if succeeds and command is :destroyed(id) { state.jobs.row(id)?.is_destroyed == true }
+  claim if succeeds and command is :destroyed(id, _) { state.jobs.row(id)?.is_destroyed == true }
+
+  // No more sheets leave the scrap list than the person counted, and none of another job's.
+  claim if command is :destroyed(id, some(counted)) {
+    every job: JobId {
+      sheets_listed(old state, job) - sheets_listed(state, job)
+        <= if job == id { counted } else { 0 }
+    }
+  }
 
   match command {
     :found(job) => decide(edit state, statement_of(state, job), :found(job), person)
     :reprint(job) => decide(edit state, statement_of(state, job), :reprint(job), person)
     :withdraw(id) => decide(edit state, id, :withdraw, person)
-    :destroyed(job) => {
+    :destroyed(job, _) => {
       statement = state.statement(statement_of(state, job))
       if statement.fate.job()?.id == job { fail Rejection.not_scrap }
       state.note_destroyed(job, person)

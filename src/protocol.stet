@@ -76,7 +76,8 @@ pub fn parse_operator_line(line: [u8]) -> OperatorLine {
     ["FOUND", job] => :command(:found(parse_number(job)))
     ["REPRINT", job] => :command(:reprint(parse_number(job)))
     ["WITHDRAW", id] => :command(:withdraw(parse_name(id)))
-    ["DESTROYED", job] => :command(:destroyed(parse_number(job)))
+    ["DESTROYED", job] => :command(:destroyed(parse_number(job), none))
+    ["DESTROYED", job, sheets] => :command(:destroyed(parse_number(job), parse_sheets(sheets)))
     ["PING"] => :ping
     else => fail Rejection.syntax
   }

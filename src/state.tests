@@ -151,7 +151,7 @@ test "sheets can't leave the scrap list unless a person has destroyed them" {
   expect jammed.breaks("stays listed", state => state.scrap.remove(3))
   expect jammed.breaks("name less", state => relist(edit state, 3, 2))
   expect jammed.breaks("stays listed", state => {
-    _ = operations.run(edit state, :destroyed(2), "olga")
+    _ = operations.run(edit state, :destroyed(2, none), "olga")
     state.scrap.remove(3)
   })
 }
@@ -163,7 +163,7 @@ test "a destroyed job can't be disputed or forgotten, and one that counts can't 
     _ = state.jobs.update(2, record => { record.is_destroyed = true })
   })
 
-  _ = operations.run(edit shredded, :destroyed(2), "olga")
+  _ = operations.run(edit shredded, :destroyed(2, none), "olga")
   expect shredded.breaks("destroyed job", state => {
     _ = state.edit_statement("bob", it => it.record(Job { id: 2, printer: "north" }, :sealed))
   })

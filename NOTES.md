@@ -25,6 +25,7 @@ SPEC.md is a brief, so these were decided here. The owner may want them otherwis
 9. A statement's pages are only sent to a printer, as a job. They never reach an operator or the log.
 10. The relay never agrees that a job is destroyed while its envelope may be the one that's mailed. Once it has agreed, that job is never held, disputed or counted as mailed, even after a restart.
 11. No page whose checksum is wrong ever reaches a printer.
+12. A `DESTROYED` with a count never takes more sheets off the scrap list than it counted.
 
 ## Other rules
 PROTOCOL.md has each command's rules and the limits.

@@ -74,6 +74,8 @@ Every reply is a listing that begins `OK count`. `TRAYS`, `HELD` and `SCRAP` giv
 | `REPRINT job` | It isn't, and the printer has stopped working on it. Sends the statement out again, and lists what to destroy. |
 | `WITHDRAW statement` | Takes a waiting or held statement out of the run for good, and lists anything to destroy. |
 | `SCRAP [after]` | Lists all the sheets that have yet to be destroyed. |
-| `DESTROYED job` | Takes a job's sheets off that list. That's final: the job is never held, disputed or sealed again, and its statement keeps its fate. A job that's printing, held, disputed or sealed gets `ERR not_scrap`. |
+| `DESTROYED job [sheets]` | Takes a job's sheets off that list. That's final: the job is never held, disputed or sealed again, and its statement keeps its fate. A job that's printing, held, disputed or sealed gets `ERR not_scrap`. `sheets` is 1 to 1,000, and if the list has a different number for the job, it gets `ERR count`. |
 
-A late report can overtake a `DESTROY` line, by putting its job in dispute or by naming more of its sheets. So collect what `SCRAP` names, send `DESTROYED`, and **shred only after `OK`.**
+A late report can overtake a `DESTROY` line, by putting its job in dispute or by naming more of its sheets. So collect what `SCRAP` names, send `DESTROYED` **with the count of sheets,** and **shred only after `OK`.** After `ERR count`, read `SCRAP` again and fetch the rest. Without a count, `DESTROYED` clears whatever the entry has come to name.
+
+A report on a job that's already destroyed lists all of its sheets again. Look for any that are left, and include those already shredded in the count.

@@ -94,11 +94,29 @@ pub fn run(edit state: State, command: Command, person: Person) -> List<Scrap> {
     }
   }
 
+  // A job that was given up can always be destroyed, unless it's listed with another count.
+  claim if command is :destroyed(id, counted)
+      and fate_behind(old state, id) is some(fate)
+      and fate.job()?.id != id {
+    listed = sheets_listed(old state, id)
+    if counted is some(sheets) and listed != 0 and listed != sheets {
+      fails Rejection.count and identical(state, old state)
+    } else {
+      succeeds and sheets_listed(state, id) == 0
+    }
+  }
+
   match command {
     :found(job) => decide(edit state, statement_of(state, job), :found(job), person)
     :reprint(job) => decide(edit state, statement_of(state, job), :reprint(job), person)
     :withdraw(id) => decide(edit state, id, :withdraw, person)
-    :destroyed(job, _) => {
+    :destroyed(job, counted) => {
+      if counted is some(sheets)
+          and state.scrap.get(job) is some(scrap)
+          and scrap.sheets != sheets {
+        fail Rejection.count
+      }
+
       statement = state.statement(statement_of(state, job))
       if statement.fate.job()?.id == job { fail Rejection.not_scrap }
       state.note_destroyed(job, person)

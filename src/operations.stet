@@ -68,7 +68,7 @@ spec fn sheets_listed(state: State, job: JobId) -> Int { state.scrap.row(job)?.s
 
 // Returns the sheets that now have to be destroyed.
 pub fn run(edit state: State, command: Command, person: Person) -> List<Scrap> {
-  claim before State.note_destroyed(_, job, _) { command is :destroyed(id, _) and id == job }
+  claim before State.mark_destroyed(_, job, _) { command is :destroyed(id, _) and id == job }
 
   // Each decision leaves the statement as the person said, so one that's found isn't sent again.
   claim if succeeds {
@@ -119,7 +119,7 @@ pub fn run(edit state: State, command: Command, person: Person) -> List<Scrap> {
 
       statement = state.statement(statement_of(state, job))
       if statement.fate.job()?.id == job { fail Rejection.not_scrap }
-      state.note_destroyed(job, person)
+      state.mark_destroyed(job, person)
       state.scrap.remove(job)
       []
     }

@@ -14,7 +14,7 @@ pub type Rejection =
   | no_tray     // This connection hasn't named a tray.
   | ended       // The tray has been ended, and this statement wasn't in it.
   | tray_full   // The tray has too many statements.
-  | count       // The tray has another number of statements, or the scrap entry of sheets.
+  | count       // That isn't the tray's number of statements, or the scrap entry's of sheets.
   | too_thick   // The statement has more sheets than its tray declared.
   | replaced    // This printer has signed in again on another connection.
   | no_job      // There's no such job, or it's another printer's.

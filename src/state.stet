@@ -119,7 +119,8 @@ pub spec fn State.has_jammed(self, before: State, jam: Jam) -> Bool {
 
 pub fn State.is_destroyed(self, job: JobId) -> Bool { @jobs.get(job)?.is_destroyed == true }
 
-pub fn State.note_destroyed(edit self, job: JobId, person: Person) {
+// Marks the job for good, and tells the rules that this change is a person's DESTROYED.
+pub fn State.mark_destroyed(edit self, job: JobId, person: Person) {
   @destroyed.clear()
   @destroyed.put(job, person)
   _ = @jobs.update(job, record => { record.is_destroyed = true })

@@ -174,7 +174,7 @@ test "a destroyed job can't be disputed or forgotten, and one that counts can't 
   })
 
   for job in 1..=3 {
-    expect breaks("destroyed job", state => state.note_destroyed(job, "olga"))
+    expect breaks("destroyed job", state => state.mark_destroyed(job, "olga"))
   }
 }
 

@@ -1,17 +1,22 @@
 # Notes
 
 ## Open questions
-SPEC.md is a brief, so these were decided here. The owner may want them otherwise.
+None.
+
+## Decisions
+SPEC.md is a brief, and the owner has settled these.
 
 - **Does the producer know a tray's thickest envelope before it sends the tray?** Assumed so. It declares that and the tray's one stock first, so that a single printer can start on the tray while the rest is still arriving.
 - **Is a page a sheet?** Assumed so. A page's data holds both sides, and an envelope's thickness is its number of sheets.
 - **May a tray be split after a jam?** It has to be, since what's sealed can't be printed again. The rest moves on together, and the manifest says which printer has each envelope.
 - **Does "elsewhere" rule out the printer that jammed?** Only until it's cleared and dials in again. Otherwise a run with one capable printer could never end.
 - **Does a held statement need a person if its printer comes back and confirms it?** No, as its fate is then known. Only a person can have it printed again.
-- **May an envelope be mailed after it was named for destruction?** Yes, if its printer then reports it and a person finds it whole. Someone who shreds it by the old `DESTROY` line, without waiting for `OK`, loses that statement. The alternative is to refuse `FOUND` and always reprint, which mails it twice if nobody shreds it.
-- **Should `DESTROYED` say how many sheets?** It only names the job. So if a late report has just widened the entry from 1-1 to 1-3, it clears all three. A count would catch that, but changes the protocol.
-- **Should a printer that can't go on keep its tray?** It does, to keep the tray together. So if it has 256 statements held, the rest of the tray waits for a person or a hang-up, even while another printer is idle.
 - **Is the network trusted?** Assumed so. Every caller needs a token, but nothing is encrypted, on the wire or on disk.
+- **Are the producer's page sizes trusted?** Only for a page without a checksum, which `--require-checksums` refuses.
+- **May an envelope be mailed after it was named for destruction?** Yes, if its printer then reports it and a person finds it whole, until `DESTROYED` has got `OK` for it.
+- **Does `DESTROYED` say how many sheets?** Staff are told to give the count, but the form without one stays.
+- **Does a printer with 256 statements held keep its tray?** Yes, so the rest of the tray waits for a person or a hang-up, even while another printer is idle.
+- **How large are real statements?** Well under 1 MiB, so the sizing in README.md is enough.
 
 ## Rules that must always hold
 1. An envelope's pages all go to one printer, in order, with nobody else's pages among them.

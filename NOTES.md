@@ -31,19 +31,27 @@ SPEC.md is a brief, and the owner has settled these.
 10. The relay never agrees that a job is destroyed while its envelope may be the one that's mailed. Once it has agreed, that job is never held, disputed or counted as mailed, even after a restart.
 11. No page whose checksum is wrong ever reaches a printer.
 12. A `DESTROYED` with a count never takes more sheets off the scrap list than it counted.
+13. From when a stop is saved until it ends, no new job is made of that statement or tray, or for that printer.
+14. Stopping and resuming never change a statement's fate, or put a tray at two printers.
+15. A stopped statement never holds up the printing of the rest of its tray.
 
 ## Other rules
 PROTOCOL.md has each command's rules and the limits.
 
 - A page's checksum is compared before the newline after it is read, so a checked page of the wrong size gets `ERR checksum`, and not `ERR syntax`. A page that lacks a required checksum is refused before its content is read.
-- A free printer gets the oldest tray that it can do, going by the thickness that the tray declared, and gets its statements in the producer's order.
-- A printer stays with its tray until that's ended and all dealt, even if the producer pauses or the printer stops asking. To give a tray up, it hangs up.
+- A free printer gets the oldest tray that it can do, going by the thickness that the tray declared, and gets its statements in the producer's order, passing over any that are stopped.
+- A printer stays with its tray until that's ended and all dealt, even if the producer pauses or the printer stops asking. To give a tray up, it hangs up. A stop on either of them frees the tray once none of it is printing.
 - A tray that no connected printer can do waits, and doesn't hold up later trays until the buffer is full.
 - A held statement holds up its tray's manifest, but not the rest of the tray, unless its printer reaches the limit below.
-- A reprint goes to the printer that still has its tray, once that has been dealt all of the tray that it's on, or else to any that's capable.
+- A reprint goes to the printer that still has its tray, once that has been dealt all of the tray that it's on, or else to any that's capable. So does a statement or a tray that's resumed.
+- A printer that has moved on from a stopped open tray goes back to it if it's resumed while it's still that printer's. It first takes what's ready in its other trays, if the open one has nothing.
+- A stop survives redials and restarts, and ends by itself only when its statement is sealed or withdrawn, or its tray finishes.
+- The third jam that's counted against a statement stops it. Lifting its stop sets the count to zero, but a `RESUME` that finds no stop doesn't.
+- A stop on a printer whose token has since been removed is still listed, and can be lifted.
 - Reporting on a job holds any earlier one that the printer hasn't reported on.
 - A job that was destroyed under a build that kept no record of it can still be disputed. Sending `DESTROYED` again makes it final.
 - A printer with 256 statements printing or held gets no more until some are settled.
 - A printer that signs in again ends its old connection. That, or a restart of the relay, holds the jobs that it hadn't reported on.
-- Waiting, printing and held statements all count toward the buffer, by their pages' content alone, so empty pages never fill it. A statement that a printer is standing idle for is let in even when it's full.
+- Waiting, printing and held statements all count toward the buffer, stopped or not, by their pages' content alone, so empty pages never fill it. A statement that a printer is standing idle for is let in even when it's full.
+- No printer stands idle for a statement if its tray is stopped, is at a stopped printer, or is at one that has moved on and has other work. Nor does a stopped printer. Stopped statements don't count as work, so an open tray can take any number of them past the buffer's size.
 - A statement's pages are removed once it's sealed or withdrawn, and erased from the relay's files within a day. Its record is kept for good.

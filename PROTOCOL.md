@@ -62,7 +62,7 @@ A printer has four duties:
 
 ## An operator
 
-Every reply is a listing that begins `OK count`. `TRAYS`, `HELD` and `SCRAP` give 1,000 lines at most, so pass the last tray or job to get the next ones.
+Every reply is a listing that begins `OK count`. `TRAYS`, `HELD`, `SCRAP` and `STOPS` give 1,000 lines at most, so pass the last tray, job or stop to get the next ones.
 
 | Send | |
 |-|-|
@@ -75,7 +75,16 @@ Every reply is a listing that begins `OK count`. `TRAYS`, `HELD` and `SCRAP` giv
 | `WITHDRAW statement` | Takes a waiting or held statement out of the run for good, and lists anything to destroy. |
 | `SCRAP [after]` | Lists all the sheets that have yet to be destroyed. |
 | `DESTROYED job [sheets]` | Takes a job's sheets off that list. That's final: the job is never held, disputed or sealed again, and its statement keeps its fate. A job that's printing, held, disputed or sealed gets `ERR not_scrap`. `sheets` is 1 to 1,000, and if the list has a different number for the job, it gets `ERR count`. |
+| `STOP kind name` | Prevents new jobs for a `PRINTER`. Lists what it's too late for: its statements that are printing, held or disputed, by job number. Repeating it lists them afresh, and changes nothing. A printer name that has no token gets `ERR missing`. |
+| `RESUME kind name` | Lifts that one stop, if it's there, and gets `OK 0`. |
+| `STOPS [kind name]` | Lists the stops, as `kind name person`. They're sorted by kind and then name, bytewise. |
 
 A late report can overtake a `DESTROY` line, by putting its job in dispute or by naming more of its sheets. So collect what `SCRAP` names, send `DESTROYED` **with the count of sheets,** and **shred only after `OK`.** After `ERR count`, read `SCRAP` again and fetch the rest. Without a count, `DESTROYED` clears whatever the entry has come to name.
 
 A report on a job that's already destroyed lists all of its sheets again. Look for any that are left, and include those already shredded in the count.
+
+### Stops
+
+A stop only prevents new jobs, so reports, jams and decisions work as usual. It survives redials and restarts. A `NEXT` that's waiting is answered as soon as a stop or a resume makes work available to it.
+
+- **A printer** may sign in, report and ask, but gets no job. Each of its trays is free for others once none of that tray is printing. It can be stopped while it's away.

@@ -53,6 +53,7 @@ fn oldest_unclaimed(state: State, capability: Format) -> TrayName? {
 
 // The tray that has a statement for this printer now, if any.
 pub fn ready_tray(state: State, printer: Printer) -> TrayName? {
+  if state.is_stopped(:printer, printer.session.printer) { return none }
   name = try next_tray(state, printer)
   if state.tray(name).tally.waiting == 0 { return none }
   unconfirmed = state.statements.count_by(it => it.unconfirmed, printer.session.printer)
@@ -63,8 +64,11 @@ pub fn ready_tray(state: State, printer: Printer) -> TrayName? {
 pub fn is_awaited(state: State, name: TrayName) -> Bool {
   tray = state.tray(name)
   if tray.tally.waiting > 0 { return false }
-  tray.printer is not none or state.printers.all().values().any(printer => {
-    printer.capability.covers(tray.needs) and next_tray(state, printer) is none
+  if tray.printer is some(owner) { return not state.is_stopped(:printer, owner) }
+  state.printers.all().values().any(printer => {
+    printer.capability.covers(tray.needs)
+      and not state.is_stopped(:printer, printer.session.printer)
+      and next_tray(state, printer) is none
   })
 }
 

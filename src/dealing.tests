@@ -1,4 +1,4 @@
-import ./fixtures { add_printer, add_tray, fill, take_jobs }
+import ./fixtures { add_printer, add_tray, fill, resume, stop, take_jobs }
 import ./operations
 import ./recovery
 
@@ -78,4 +78,26 @@ test "a reprint goes to any capable printer, once its tray's printer has no more
   _ = recovery.record_report(edit state, north, 1, :unsure)
   _ = operations.run(edit state, :reprint(1), "olga")
   expect take_jobs(edit state, south) == ["ann"]
+}
+
+// ## Stops
+
+test "a stopped printer keeps only the trays that it's still printing, and goes on when resumed" {
+  var state = State()
+  add_tray(edit state, "t1", ["ann"])
+  fill(edit state, "t2", ["bob", "cy"])
+  north = add_printer(edit state, "north")
+  south = add_printer(edit state, "south")
+  expect take_jobs(edit state, north, most: 2) == ["ann", "bob"]
+  _ = stop(edit state, :printer, "north")
+  expect take_jobs(edit state, north) == [] and take_jobs(edit state, south) == []
+
+  resume(edit state, :printer, "north")
+  expect take_jobs(edit state, north) == ["cy"]
+  _ = recovery.record_report(edit state, north, 3, :sealed)
+  fill(edit state, "t2", ["di"])
+  expect take_jobs(edit state, south) == []
+  expect stop(edit state, :printer, "north")
+    == ["t1 1 ann 3 held 1 north", "t2 1 bob 3 held 2 north"]
+  expect take_jobs(edit state, south) == ["di"]
 }

@@ -3,8 +3,10 @@ import server/saved_state
 import ./cutter { Cutter, Envelope, Label, Page }
 import ./dealing
 import ./intake
+import ./operations
 import ./recovery
 import ./state { Session, State }
+import ./stops { Kind, Target }
 import ./terms { Format, Name, Sheets, StatementId, TrayName }
 
 // Each page is ten bytes.
@@ -62,6 +64,13 @@ pub fn take_jobs(edit state: State, session: Session, most: Int = 1_000) -> List
 
   ids
 }
+
+// Returns the lines for what it's too late for.
+pub fn stop(edit state: State, kind: Kind, name: Name) -> List<Text> {
+  operations.stop(edit state, Target { kind, name }, "olga", printers: [name])
+}
+
+pub fn resume(edit state: State, kind: Kind, name: Name) { state.lift_stop(Target { kind, name }) }
 
 // The name of the first rule that a change breaks.
 pub fn rule_broken_by(before: State, after: State) -> Text? {

@@ -1,5 +1,5 @@
 import codec
-import ./fixtures { add_printer, add_tray, envelope, envelope_of, fill, take_jobs }
+import ./fixtures { add_printer, add_tray, envelope, envelope_of, fill, resume, stop, take_jobs }
 import ./recovery
 
 test "a statement takes up room until it's sealed, and a repeat needs none" {
@@ -34,6 +34,27 @@ test "a buffer that's full of work that nobody can print doesn't starve the prin
   end_tray(edit state, "t2", 2)
   fill(edit state, "t3", [])
   expect submit(edit state, "t3", envelope("di"), buffer_bytes: 30) is :no_room
+}
+
+// Whether the tray's next statement would be let in to a full buffer.
+fn lets_in(state: State, tray: TrayName) -> Bool { has_room(state, tray, 1, buffer_bytes: 0) }
+
+test "nothing is let in for a stopped printer, or for another until the tray is free" {
+  var state = State()
+  fill(edit state, "t1", [])
+  north = add_printer(edit state, "north")
+  _ = stop(edit state, :printer, "north")
+  expect not lets_in(state, "t1")
+  resume(edit state, :printer, "north")
+  expect lets_in(state, "t1")
+
+  fill(edit state, "t1", ["ann"])
+  expect take_jobs(edit state, north) == ["ann"]
+  _ = add_printer(edit state, "south")
+  _ = stop(edit state, :printer, "north")
+  expect not lets_in(state, "t1")
+  _ = recovery.record_report(edit state, north, 1, :sealed)
+  expect lets_in(state, "t1")
 }
 
 // Every way to cut a few short texts into two or three pages.

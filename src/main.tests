@@ -801,6 +801,94 @@ test "time spent waiting for room doesn't count as the producer's silence" {
   })
 }
 
+// ## Stops
+
+// Here, every statement has two sheets of 5 bytes each.
+fn short_pages(id: Str) -> Text { "PAGE {id} 1 2 5\nfront\nPAGE {id} 2 2 5\nverso\n" }
+
+fn short_job(number: Int, tray: Str, position: Int, id: Str) -> Text {
+  "JOB {number} {tray} {position} {id} 2\n{short_pages(id)}"
+}
+
+fn expect_job(printer: Str, number: Int, tray: Str, position: Int, id: Str) {
+  expect send(printer, "NEXT\n") == short_job(number, tray, position, id)
+}
+
+fn send_tray(name: Str, ids: [Str]) {
+  run = "TRAY {name} a4 3\n{ids.map(id => short_pages(id)).join("")}END {ids.size}\n"
+  expect send("producer", run)
+    == "OK TRAY {name}\n{ids.map(id => "OK STATEMENT {id}\n").join("")}OK END {name}\n"
+}
+
+fn send_t_and_u() {
+  send_tray("t", ["ann", "bob", "cy"])
+  send_tray("u", ["dee"])
+}
+
+fn connect_all() {
+  connect_producer()
+  connect_operator("olga")
+  for name in ["north", "south"] { connect_printer(name, "a4 6") }
+}
+
+fn redial(printer: Str) {
+  scenarios.close(printer)
+  connect_printer(printer, "a4 6")
+}
+
+test "a stopped printer gets no job, and its tray moves once none of it is printing" {
+  with_relay(() => {
+    connect_all()
+    send_t_and_u()
+    expect_job("north", 1, "t", 1, "ann")
+    expect_job("north", 2, "t", 2, "bob")
+    expect send("olga", "STOP PRINTER north\n")
+      == "OK 2\nt 1 ann 2 printing 1 north\nt 2 bob 2 printing 2 north\n"
+    expect send("north", "NEXT\n") == ""
+    expect_job("south", 3, "u", 1, "dee")
+    expect send("south", "NEXT\n") == ""
+    expect send("north", "SEALED 1\n") == "OK SEALED 1\n"
+    expect receive("south") == ""
+    expect send("north", "UNSURE 2\n") == "OK HELD 2\n"
+    expect receive("south") == short_job(4, "t", 3, "cy")
+
+    send_tray("v", ["eve"])
+    redial("north")
+    expect send("north", "NEXT\n") == ""
+    expect send("olga", "RESUME PRINTER north\n") == "OK 0\n"
+    expect receive("north") == short_job(5, "v", 1, "eve")
+  })
+}
+
+test "stopping a printer between jobs hands its tray to one that's waiting" {
+  with_relay(() => {
+    connect_all()
+    send_tray("t", ["ann", "bob"])
+    expect_job("north", 1, "t", 1, "ann")
+    expect send("north", "SEALED 1\n") == "OK SEALED 1\n"
+    expect send("south", "NEXT\n") == ""
+    expect send("olga", "STOP PRINTER north\n") == "OK 0\n"
+    expect receive("south") == short_job(2, "t", 2, "bob")
+  })
+}
+
+test "a printer can be stopped while it's away, if it has a token, and the first person stays" {
+  with_relay(() => {
+    for name in ["olga", "omar"] { connect_operator(name) }
+    expect send("olga", "STOP PRINTER west\nSTOP PRINTER olga\n") == "OK 0\nERR missing\n"
+    expect send("omar", "STOP PRINTER west\nSTOP PRINTER north\n") == "OK 0\nOK 0\n"
+    expect send("olga", "STOPS\n") == "OK 2\nPRINTER north omar\nPRINTER west olga\n"
+
+    // A stop outlasts its printer's token.
+    send_sigterm()
+    start(["PRINTER_TOKENS=north:secret-token-of-north"])
+    scenarios.close("olga")
+    connect_operator("olga")
+    expect send("olga", "STOPS PRINTER north\n") == "OK 1\nPRINTER west olga\n"
+    expect send("olga", "RESUME PRINTER west\nSTOPS\n") == "OK 0\nOK 1\nPRINTER north omar\n"
+  })
+}
+
 // ## Privacy
 
 // All that's said to anyone but the printer that gets ann, in a run where her page has this

@@ -4,6 +4,7 @@ import ./recovery
 import ./rejection { Rejection }
 import ./state { Printer, Scrap, State }
 import ./statements { Decision, Fate }
+import ./stops { Stop, StopKey, Target }
 import ./terms { JobId, Person, Sheets, StatementId, TrayName }
 import ./trays { Tray }
 
@@ -14,6 +15,7 @@ pub type Query =
   | trays(after: TrayName?)
   | held(after: JobId?)
   | scrap(after: JobId?)
+  | stops(after: Target?)
   | tray(TrayName)
   | statement(StatementId)
 
@@ -35,6 +37,10 @@ pub fn answer(state: State, query: Query) -> Text {
       rows.map(row => statement_line(row.key(), row.value()))
     }
     :scrap(after) => state.scrap.all().after(after).limit(page_size).values().map(scrap_line)
+    :stops(after) => {
+      rows = state.stops.all().after(after.map(target => target.key())).limit(page_size)
+      rows.map(row => stop_line(row.key(), row.value()))
+    }
     :tray(name) => if state.trays.has(name) {
       tray_contents(state, name)
     } else {
@@ -56,6 +62,11 @@ fn tray_line(name: TrayName, tray: Tray) -> Text {
   "{name} {tray.needs.stock} {tray.needs.sheets} {stage} {tray.printer else "-"}"
     + " waiting={tally.waiting} printing={tally.printing} held={tally.held}"
     + " sealed={tally.sealed} withdrawn={tally.withdrawn}"
+}
+
+fn stop_line(key: StopKey, stop: Stop) -> Text {
+  (word, name) = key
+  "{word} {name} {stop.person}"
 }
 
 // The fate of the statement that this job was for.
@@ -137,4 +148,22 @@ fn decide(edit state: State, id: StatementId, decision: Decision, person: Person
   if decision is :found(_) { return [] }
   job = statement.fate.job_to_check() else return []
   [recovery.write_off(edit state, job, id, statement.submission.needs.sheets)]
+}
+
+// ## Stops
+
+// Returns a line for each statement that the stop is too late for, by job number. `printers` names
+// those that have a token.
+pub fn stop(edit state: State, target: Target, person: Person, printers: [Text]) -> List<Text> {
+  name = target.name
+  var affected = match target.kind {
+    :printer => {
+      if not printers.has(name) { fail Rejection.missing }
+      state.statements.all_with_key(it => it.unconfirmed, name).to_list()
+    }
+  }
+
+  state.add_stop(target, person)
+  affected.sort_by(((_, statement)) => statement.fate.job()?.id else panic("it has a job"))
+  affected.map(((id, statement)) => statement_line(id, statement))
 }

@@ -8,9 +8,11 @@ import ./operations { Command }
 import ./protocol { max_line_size }
 import ./rejection { Rejection }
 import ./state { database, Scrap, State }
+import ./stops { Target }
 import ./terms { Person }
 
-pub fn serve(edit connection: listener.Connection, person: Person) {
+// `printers` names those that have a token.
+pub fn serve(edit connection: listener.Connection, person: Person, printers: [Text]) {
   connection.idle_timeout = 30m  // Long enough to go and look through a tray.
   connection.send("OK\n")
   loop {
@@ -18,12 +20,12 @@ pub fn serve(edit connection: listener.Connection, person: Person) {
     line = connection.read_line(max_line_size)
 
     // Each command stands alone, so a mistake needn't end the session.
-    reply = respond(line, person) catch Rejection(reason) { "ERR {reason.name}\n" }
+    reply = respond(line, person, printers) catch Rejection(reason) { "ERR {reason.name}\n" }
     connection.send(reply)
   }
 }
 
-fn respond(line: [u8], person: Person) -> Text {
+fn respond(line: [u8], person: Person, printers: [Text]) -> Text {
   // What's carried out is the command on this line, in this person's name.
   claim before save_command(command, decider) {
     decider == person and last protocol.parse_operator_line(line) returned :command(command)
@@ -32,6 +34,11 @@ fn respond(line: [u8], person: Person) -> Text {
   match protocol.parse_operator_line(line) {
     :query(query) => store.read_state(database.state(), state => operations.answer(state, query))
     :command(command) => listing("OK", save_command(command, person).map(scrap_line))
+    :stop(target) => listing("OK", save_stop(target, person, printers))
+    :resume(target) => {
+      save_resume(target)
+      listing("OK", [])
+    }
     :ping => "PONG\n"
   }
 }
@@ -49,5 +56,21 @@ fn save_command(command: Command, person: Person) -> List<Scrap> {
   database.change(rules.no_caller(), (state, tx) => {
     tx.allow_when_full()
     operations.run(edit state, command, person)
+  })
+}
+
+// Returns the statements that it's too late for. They're read in the same change, so no job can
+// slip in between.
+fn save_stop(target: Target, person: Person, printers: [Text]) -> List<Text> {
+  database.change(rules.no_caller(), (state, tx) => {
+    tx.allow_when_full()
+    operations.stop(edit state, target, person, printers)
+  })
+}
+
+fn save_resume(target: Target) {
+  database.change(rules.no_caller(), (state, tx) => {
+    tx.allow_when_full()
+    state.lift_stop(target)
   })
 }

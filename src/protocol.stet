@@ -4,6 +4,7 @@ import ./operations { Command, Query }
 import ./rejection { Rejection }
 import ./state { LastSheet }
 import ./statements { Report }
+import ./stops { Kind, Target }
 import ./terms { Checksum, Format, JobId, Name, Sheets, TrayName }
 
 pub const max_line_size = 1_024
@@ -23,7 +24,7 @@ pub type ProducerLine =
 
 pub type PrinterLine = next | report(JobId, Report) | jam(LastSheet?) | ping
 
-pub type OperatorLine = query(Query) | command(Command) | ping
+pub type OperatorLine = query(Query) | command(Command) | stop(Target) | resume(Target) | ping
 
 pub fn parse_greeting(line: [u8]) -> Greeting {
   match words(line)[..] {
@@ -71,6 +72,8 @@ pub fn parse_operator_line(line: [u8]) -> OperatorLine {
     ["HELD", after] => :query(:held(parse_number(after)))
     ["SCRAP"] => :query(:scrap(none))
     ["SCRAP", after] => :query(:scrap(parse_number(after)))
+    ["STOPS"] => :query(:stops(none))
+    ["STOPS", kind, name] => :query(:stops(parse_target(kind, name)))
     ["TRAY", name] => :query(:tray(parse_name(name)))
     ["STATEMENT", id] => :query(:statement(parse_name(id)))
     ["FOUND", job] => :command(:found(parse_number(job)))
@@ -78,6 +81,8 @@ pub fn parse_operator_line(line: [u8]) -> OperatorLine {
     ["WITHDRAW", id] => :command(:withdraw(parse_name(id)))
     ["DESTROYED", job] => :command(:destroyed(parse_number(job), none))
     ["DESTROYED", job, sheets] => :command(:destroyed(parse_number(job), parse_sheets(sheets)))
+    ["STOP", kind, name] => :stop(parse_target(kind, name))
+    ["RESUME", kind, name] => :resume(parse_target(kind, name))
     ["PING"] => :ping
     else => fail Rejection.syntax
   }
@@ -107,4 +112,9 @@ fn parse_label(id: Str, number: Str, total: Str) -> Label {
 
 fn parse_format(stock: Str, sheets: Str) -> Format {
   Format { stock: parse_name(stock), sheets: parse_sheets(sheets) }
+}
+
+fn parse_target(word: Str, name: Str) -> Target {
+  kind = Kind.all.first_where(it => it.word == word) else fail Rejection.syntax
+  Target { kind, name: parse_name(name) }
 }

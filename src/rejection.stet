@@ -19,4 +19,4 @@ pub type Rejection =
   | replaced    // This printer has signed in again on another connection.
   | no_job      // There's no such job, or it's another printer's.
   | unfinished  // The tray has no manifest yet.
-  | missing     // There's no such tray or statement.
+  | missing     // There's no such tray, statement or printer.

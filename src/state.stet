@@ -5,7 +5,8 @@ import server/saved_state
 import server/store
 import ./cutter { Envelope }
 import ./statements { Job, Statement }
-import ./terms { Format, JobId, Person, PrinterName, Sheets, StatementId, Stock, TrayName }
+import ./stops { Kind, Stop, StopKey, Target }
+import ./terms { Format, JobId, Name, Person, PrinterName, Sheets, StatementId, Stock, TrayName }
 import ./trays { Tally, Tray }
 
 // One connection of one printer.
@@ -86,6 +87,7 @@ pub type State {
   pub open_tray: TrayName? = none,  // The one that the producer is filling.
   trays_finished: Int = 0,
   pub scrap: store.Table<JobId, Scrap> = store.Table(),  // Until a person has destroyed it.
+  pub readonly stops: store.Table<StopKey, Stop> = store.Table(),
 
   // These are only here to tell the rules why a change was made.
   jams: store.Table<PrinterName, Jam, store.Unsaved> = store.Table(),    // Each printer's latest.
@@ -136,7 +138,10 @@ pub fn State.tray(self, name: TrayName) -> Tray {
 pub fn State.edit_tray(edit self, name: TrayName, make_edit: fn(edit Tray)) {
   var tray = @tray(name)
   make_edit(edit tray)
-  if not tray.has_more_to_come() and tray.tally.printing == 0 { tray.printer = none }
+  if tray.tally.printing == 0 and tray.printer is some(printer) {
+    if not tray.has_more_to_come() or @is_stopped(:printer, printer) { tray.printer = none }
+  }
+
   if tray.stage is :ended and tray.is_complete() {
     @trays_finished += 1
     tray.stage = :finished(@trays_finished)
@@ -186,4 +191,28 @@ pub fn State.edit_statement<E>(
   })
 
   statement
+}
+
+// ## Stops
+
+pub fn State.is_stopped(self, kind: Kind, name: Name) -> Bool {
+  @stops.has(Target { kind, name }.key())
+}
+
+// A stop that's already there stays as it is.
+pub fn State.add_stop(edit self, target: Target, person: Person) {
+  if @stops.has(target.key()) { return }
+  @stops.insert(target.key(), Stop { person })
+  match target.kind {
+    :printer => {
+      for name in @trays.all_with_key(it => it.printer, target.name).keys() {
+        @edit_tray(name, _ => {})  // This frees it, unless some of it is printing.
+      }
+    }
+  }
+}
+
+pub fn State.lift_stop(edit self, target: Target) {
+  if not @stops.has(target.key()) { return }
+  @stops.remove(target.key())
 }

@@ -1,5 +1,5 @@
 // These break each of the store's rules on purpose.
-import ./fixtures { add_printer, add_tray, envelope, fill, rule_broken_by, take_jobs }
+import ./fixtures { add_printer, add_tray, envelope, fill, rule_broken_by, stop, take_jobs }
 import ./intake
 import ./operations
 import ./recovery
@@ -73,6 +73,12 @@ test "a job needs a waiting statement, and its tray's printer has to be capable"
       force_job(edit state, "di", "north")
     })
   }
+}
+
+test "a job can't be made for what's stopped" {
+  var stopped = busy_relay()
+  _ = stop(edit stopped, :printer, "north")
+  expect stopped.breaks("stopped", state => force_job(edit state, "di", "north"))
 }
 
 test "a tray can't leave a printer that's printing it" {

@@ -118,6 +118,12 @@ pub State is saved_state.Stored {
     )
     proved require kept_jobs_are_sound
 
+    stops_are_obeyed = after.jobs.all_changes(before.jobs, (_, was, now) => {
+      was is not none or (now is some(record) and not is_barred(before, record))
+    })
+
+    tx.guard_rule("nothing that's stopped gets a new job", stops_are_obeyed)
+
     jobs_are_fixed = after.jobs.all_changes(before.jobs, (id, was, now) => {
       if was is some(earlier) and now != was {
         now == JobRecord { ..earlier, is_destroyed: true } and after.destroyed.has(id)
@@ -283,6 +289,10 @@ fn is_sound_job(before: State, after: State, id: JobId, record: JobRecord) -> Bo
     and printer.capability.sheets >= was.submission.needs.sheets
     and tray.printer == record.printer
 }
+
+// ## Stops
+
+fn is_barred(state: State, record: JobRecord) -> Bool { state.is_stopped(:printer, record.printer) }
 
 // ## Destroyed jobs
 

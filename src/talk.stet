@@ -63,7 +63,7 @@ fn serve(edit connection: listener.Connection, access: Access, policy: Policy) {
     }
     :operator(token) => {
       person = sign_in(connection, token, access.operators)
-      operator_session.serve(edit connection, person)
+      operator_session.serve(edit connection, person, access.printers.names())
     }
   }
 }

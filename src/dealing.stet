@@ -28,6 +28,7 @@ fn next_tray(state: State, printer: Printer) -> TrayName? {
   own = state.trays.all_with_key(it => it.printer, printer.session.printer).keys()
   unfinished = own.filter(name => state.tray(name).has_more_to_come())
   if printer.last_tray is some(name) and unfinished.has(name) { return name }
+  if unfinished.first_where(it => state.tray(it).is_ready()) is some(name) { return name }
   if unfinished.first() is some(name) { return name }
   oldest_unclaimed(state, printer.capability)
 }
@@ -55,7 +56,7 @@ fn oldest_unclaimed(state: State, capability: Format) -> TrayName? {
 pub fn ready_tray(state: State, printer: Printer) -> TrayName? {
   if state.is_stopped(:printer, printer.session.printer) { return none }
   name = try next_tray(state, printer)
-  if state.tray(name).tally.waiting == 0 { return none }
+  if not state.tray(name).is_ready() { return none }
   unconfirmed = state.statements.count_by(it => it.unconfirmed, printer.session.printer)
   if unconfirmed < max_unconfirmed { name } else { none }
 }
@@ -63,8 +64,13 @@ pub fn ready_tray(state: State, printer: Printer) -> TrayName? {
 // Whether a printer would stand idle for want of this open tray's next statement.
 pub fn is_awaited(state: State, name: TrayName) -> Bool {
   tray = state.tray(name)
-  if tray.tally.waiting > 0 { return false }
-  if tray.printer is some(owner) { return not state.is_stopped(:printer, owner) }
+  if tray.is_stopped or tray.is_ready() { return false }
+  if tray.printer is some(owner) {
+    // It may have moved on to other work while the tray was stopped.
+    printer = state.printers.get(owner) else panic("a tray's printer is signed in")
+    return not state.is_stopped(:printer, owner) and next_tray(state, printer) == name
+  }
+
   state.printers.all().values().any(printer => {
     printer.capability.covers(tray.needs)
       and not state.is_stopped(:printer, printer.session.printer)

@@ -101,3 +101,57 @@ test "a stopped printer keeps only the trays that it's still printing, and goes 
     == ["t1 1 ann 3 held 1 north", "t2 1 bob 3 held 2 north"]
   expect take_jobs(edit state, south) == ["di"]
 }
+
+test "a stopped tray keeps its age, and stays its printer's only while some of it is printing" {
+  var state = State()
+  add_tray(edit state, "t1", ["ann", "bob", "cy"])
+  add_tray(edit state, "t2", ["di"])
+  north = add_printer(edit state, "north")
+  south = add_printer(edit state, "south")
+  expect take_jobs(edit state, north, most: 1) == ["ann"]
+  _ = stop(edit state, :tray, "t1")
+  expect state.tray("t1").printer == "north"
+  _ = recovery.record_report(edit state, north, 1, :unsure)
+  expect state.tray("t1").printer is none
+
+  resume(edit state, :tray, "t1")
+  expect take_jobs(edit state, south) == ["bob", "cy", "di"]
+}
+
+test "a printer that left an open tray takes its reprints before it goes back to wait for that" {
+  var state = State()
+  add_tray(edit state, "t2", ["ann", "bob"])
+  add_tray(edit state, "t3", ["cy"])
+  fill(edit state, "t1", ["di"])
+  north = add_printer(edit state, "north")
+  _ = stop(edit state, :tray, "t3")
+  expect take_jobs(edit state, north) == ["ann", "bob", "di"]
+  _ = stop(edit state, :tray, "t1")
+  resume(edit state, :tray, "t3")
+  expect take_jobs(edit state, north) == ["cy"]
+
+  resume(edit state, :tray, "t1")
+  _ = recovery.record_report(edit state, north, 1, :unsure)
+  _ = operations.run(edit state, :reprint(1), "olga")
+  expect take_jobs(edit state, north) == ["ann"]
+}
+
+test "a stop lists what it's too late for by job number, and not by name or position" {
+  var state = State()
+  add_tray(edit state, "t", ["ann", "bob", "cy", "di"])
+  add_tray(edit state, "t2", ["ed"])
+  north = add_printer(edit state, "north")
+  expect take_jobs(edit state, north, most: 3) == ["ann", "bob", "cy"]
+  _ = recovery.record_report(edit state, north, 2, :sealed)
+  _ = operations.run(edit state, :reprint(1), "olga")
+  expect take_jobs(edit state, north) == ["ann", "di", "ed"]
+
+  lines = [
+    "t 3 cy 3 printing 3 north",
+    "t 1 ann 3 printing 4 north olga",
+    "t 4 di 3 printing 5 north",
+  ]
+  expect stop(edit state, :tray, "t").join(", ") == lines.join(", ")
+  expect stop(edit state, :printer, "north").join(", ")
+    == "{lines.join(", ")}, t2 1 ed 3 printing 6 north"
+}

@@ -18,7 +18,8 @@ pub fn open_tray(edit state: State, name: TrayName, needs: Format) {
   }
 
   if state.open_tray is not none { fail Rejection.tray_open }
-  state.trays.insert(name, Tray { number: state.trays.size() + 1, needs })
+  is_stopped = state.is_stopped(:tray, name)
+  state.trays.insert(name, Tray { number: state.trays.size() + 1, needs, is_stopped })
   state.open_tray = name
 }
 

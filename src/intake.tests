@@ -57,6 +57,29 @@ test "nothing is let in for a stopped printer, or for another until the tray is 
   expect lets_in(state, "t1")
 }
 
+test "nothing is let in for a stopped tray, or while its printer is busy with the one it moved to" {
+  var state = State()
+  add_tray(edit state, "t1", ["ann", "bob"])
+  fill(edit state, "t2", [])
+  north = add_printer(edit state, "north")
+  for tray in ["t1", "t2"] { _ = stop(edit state, :tray, tray) }
+  expect not lets_in(state, "t2")
+  resume(edit state, :tray, "t2")
+  expect lets_in(state, "t2")
+
+  fill(edit state, "t2", ["cy"])
+  expect take_jobs(edit state, north) == ["cy"]
+  _ = stop(edit state, :tray, "t2")
+  expect not lets_in(state, "t2")
+
+  resume(edit state, :tray, "t1")
+  expect take_jobs(edit state, north, most: 1) == ["ann"]
+  resume(edit state, :tray, "t2")
+  expect not lets_in(state, "t2")
+  expect take_jobs(edit state, north) == ["bob"]
+  expect lets_in(state, "t2")
+}
+
 // Every way to cut a few short texts into two or three pages.
 fn small_statements() -> List<List<Text>> {
   var statements = List<List<Text>>()

@@ -836,6 +836,13 @@ fn redial(printer: Str) {
   connect_printer(printer, "a4 6")
 }
 
+fn crash_and_reconnect() {
+  power_loss()
+  start([])
+  for name in ["producer", "olga", "north", "south"] { scenarios.close(name) }
+  connect_all()
+}
+
 test "a stopped printer gets no job, and its tray moves once none of it is printing" {
   with_relay(() => {
     connect_all()
@@ -886,6 +893,57 @@ test "a printer can be stopped while it's away, if it has a token, and the first
     connect_operator("olga")
     expect send("olga", "STOPS PRINTER north\n") == "OK 1\nPRINTER west olga\n"
     expect send("olga", "RESUME PRINTER west\nSTOPS\n") == "OK 0\nOK 1\nPRINTER north omar\n"
+  })
+}
+
+test "a stopped tray has nothing dealt, even after a restart, until it's resumed" {
+  with_relay(() => {
+    connect_all()
+    send_t_and_u()
+    expect_job("north", 1, "t", 1, "ann")
+    expect send("olga", "STOP TRAY t\n") == "OK 1\nt 1 ann 2 printing 1 north\n"
+    expect_job("north", 2, "u", 1, "dee")
+    expect send("north", "SEALED 1\nSEALED 2\n") == "OK SEALED 1\nOK SEALED 2\n"
+    expect send("producer", "ACK u\n") == "MANIFEST u 1\nu 1 dee 2 sealed 2 north\nOK ACK u\n"
+
+    crash_and_reconnect()
+    expect send("south", "NEXT\n") == ""
+    expect send("olga", "STOPS\n") == "OK 1\nTRAY t olga\n"
+    expect send("olga", "RESUME TRAY t\n") == "OK 0\n"
+    expect receive("south") == short_job(3, "t", 2, "bob")
+  })
+}
+
+test "a printer moves on from a stopped open tray, which is still its own while it's printing" {
+  with_relay(() => {
+    connect_all()
+    send_tray("s", ["eve"])
+    expect send("olga", "STOP TRAY s\n") == "OK 0\n"
+    expect send("producer", "TRAY t a4 3\n{short_pages("ann")}") == "OK TRAY t\nOK STATEMENT ann\n"
+    expect_job("north", 1, "t", 1, "ann")
+    expect send("olga", "RESUME TRAY s\n") == "OK 0\n"
+    expect send("north", "NEXT\n") == ""
+    expect send("olga", "STOP TRAY t\n") == "OK 1\nt 1 ann 2 printing 1 north\n"
+    expect receive("north") == short_job(2, "s", 1, "eve")
+
+    expect send("producer", short_pages("bob")) == "OK STATEMENT bob\n"
+    expect send("olga", "RESUME TRAY t\n") == "OK 0\n"
+    expect send("south", "NEXT\n") == ""
+    expect_job("north", 3, "t", 2, "bob")
+  })
+}
+
+test "a tray can be stopped before it arrives, and the stop ends when it finishes" {
+  with_relay(() => {
+    connect_all()
+    expect send("olga", "STOP TRAY t\nSTOP TRAY u\nSTOPS\n")
+      == "OK 0\nOK 0\nOK 2\nTRAY t olga unseen\nTRAY u olga unseen\n"
+    send_t_and_u()
+    expect send("north", "NEXT\n") == ""
+    expect send("olga", "WITHDRAW dee\nSTOPS\n") == "OK 0\nOK 1\nTRAY t olga\n"
+    expect send("olga", "STOP TRAY u\n") == "ERR finished\n"
+    expect send("producer", "ACK u\n") == "MANIFEST u 1\nu 1 dee 2 withdrawn - - olga\nOK ACK u\n"
+    expect send("olga", "STOP TRAY u\nRESUME TRAY u\n") == "ERR finished\nOK 0\n"
   })
 }
 

@@ -3,8 +3,8 @@ import ./listings { listing, scrap_line, statement_line, tray_contents }
 import ./recovery
 import ./rejection { Rejection }
 import ./state { Printer, Scrap, State }
-import ./statements { Decision, Fate }
-import ./stops { Stop, StopKey, Target }
+import ./statements { Decision, Fate, Statement }
+import ./stops { kind_named, Stop, StopKey, Target }
 import ./terms { JobId, Person, Sheets, StatementId, TrayName }
 import ./trays { Tray }
 
@@ -39,7 +39,7 @@ pub fn answer(state: State, query: Query) -> Text {
     :scrap(after) => state.scrap.all().after(after).limit(page_size).values().map(scrap_line)
     :stops(after) => {
       rows = state.stops.all().after(after.map(target => target.key())).limit(page_size)
-      rows.map(row => stop_line(row.key(), row.value()))
+      rows.map(row => stop_line(state, row.key(), row.value()))
     }
     :tray(name) => if state.trays.has(name) {
       tray_contents(state, name)
@@ -64,9 +64,14 @@ fn tray_line(name: TrayName, tray: Tray) -> Text {
     + " sealed={tally.sealed} withdrawn={tally.withdrawn}"
 }
 
-fn stop_line(key: StopKey, stop: Stop) -> Text {
+fn stop_line(state: State, key: StopKey, stop: Stop) -> Text {
   (word, name) = key
-  "{word} {name} {stop.person}"
+  is_unseen = match (kind_named(word) else panic("a stop's key begins with its kind")) {
+    :printer => false
+    :tray => not state.trays.has(name)
+  }
+
+  "{word} {name} {stop.person}{if is_unseen { " unseen" } else { "" }}"
 }
 
 // The fate of the statement that this job was for.
@@ -156,14 +161,25 @@ fn decide(edit state: State, id: StatementId, decision: Decision, person: Person
 // those that have a token.
 pub fn stop(edit state: State, target: Target, person: Person, printers: [Text]) -> List<Text> {
   name = target.name
-  var affected = match target.kind {
-    :printer => {
-      if not printers.has(name) { fail Rejection.missing }
-      state.statements.all_with_key(it => it.unconfirmed, name).to_list()
+  match target.kind {
+    :printer => if not printers.has(name) { fail Rejection.missing }
+    :tray => if state.trays.get(name)?.stage is some(:finished(_) | :acknowledged) {
+      fail Rejection.finished
     }
   }
 
   state.add_stop(target, person)
-  affected.sort_by(((_, statement)) => statement.fate.job()?.id else panic("it has a job"))
-  affected.map(((id, statement)) => statement_line(id, statement))
+  unconfirmed_lines(state, target)
+}
+
+fn unconfirmed_lines(state: State, target: Target) -> List<Text> {
+  name = target.name
+  var rows: List<(StatementId, Statement)> = match target.kind {
+    :printer => state.statements.all_with_key(it => it.unconfirmed, name).to_list()
+    :tray => state.statements.all_by(it => it.tray).under(name).to_list()
+  }
+
+  rows.retain(((_, statement)) => statement.fate is :printing(_) | :held(_) | :disputed(_))
+  rows.sort_by(((_, statement)) => statement.fate.job()?.id else panic("those all have jobs"))
+  rows.map(((id, statement)) => statement_line(id, statement))
 }

@@ -4,7 +4,7 @@ import ./operations { Command, Query }
 import ./rejection { Rejection }
 import ./state { LastSheet }
 import ./statements { Report }
-import ./stops { Kind, Target }
+import ./stops { kind_named, Target }
 import ./terms { Checksum, Format, JobId, Name, Sheets, TrayName }
 
 pub const max_line_size = 1_024
@@ -115,6 +115,6 @@ fn parse_format(stock: Str, sheets: Str) -> Format {
 }
 
 fn parse_target(word: Str, name: Str) -> Target {
-  kind = Kind.all.first_where(it => it.word == word) else fail Rejection.syntax
+  kind = kind_named(word) else fail Rejection.syntax
   Target { kind, name: parse_name(name) }
 }

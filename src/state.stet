@@ -46,7 +46,7 @@ pub TrayIndexes is store.Indexes<TrayName, Tray> {
     if tray.stage is :finished(serial) { @finished.add(serial) }
     if tray.printer is some(printer) {
       @printer.add(printer)
-    } else if tray.tally.waiting > 0 {
+    } else if tray.is_ready() {
       @unclaimed.add((tray.needs.stock, tray.needs.sheets, tray.number))
     }
   }
@@ -145,6 +145,7 @@ pub fn State.edit_tray(edit self, name: TrayName, make_edit: fn(edit Tray)) {
   if tray.stage is :ended and tray.is_complete() {
     @trays_finished += 1
     tray.stage = :finished(@trays_finished)
+    if replace(edit tray.is_stopped, false) { @stops.remove(Target { kind: :tray, name }.key()) }
   }
 
   @trays.put(name, tray)
@@ -209,10 +210,19 @@ pub fn State.add_stop(edit self, target: Target, person: Person) {
         @edit_tray(name, _ => {})  // This frees it, unless some of it is printing.
       }
     }
+    :tray => if @trays.has(target.name) {
+      @edit_tray(target.name, it => { it.is_stopped = true })
+    }
   }
 }
 
 pub fn State.lift_stop(edit self, target: Target) {
   if not @stops.has(target.key()) { return }
   @stops.remove(target.key())
+  match target.kind {
+    :printer => {}
+    :tray => if @trays.has(target.name) {
+      @edit_tray(target.name, it => { it.is_stopped = false })
+    }
+  }
 }

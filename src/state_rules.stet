@@ -292,7 +292,10 @@ fn is_sound_job(before: State, after: State, id: JobId, record: JobRecord) -> Bo
 
 // ## Stops
 
-fn is_barred(state: State, record: JobRecord) -> Bool { state.is_stopped(:printer, record.printer) }
+fn is_barred(state: State, record: JobRecord) -> Bool {
+  statement = state.statements.get(record.statement) else return false
+  state.is_stopped(:printer, record.printer) or state.is_stopped(:tray, statement.submission.tray)
+}
 
 // ## Destroyed jobs
 

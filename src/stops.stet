@@ -4,6 +4,7 @@ import ./terms { Name, Person }
 // The word is both the protocol's and the first part of a stop's saved key.
 pub table Kind | word: Str {
   printer      | "PRINTER"
+  tray         | "TRAY"
 }
 
 pub data Target { kind: Kind, name: Name }
@@ -12,5 +13,7 @@ pub data Target { kind: Kind, name: Name }
 pub type StopKey = (Text, Name)
 
 pub fn Target.key(self) -> StopKey { (@kind.word, @name) }
+
+pub fn kind_named(word: Str) -> Kind? { Kind.all.first_where(kind => kind.word == word) }
 
 pub data Stop { person: Person }

@@ -35,10 +35,14 @@ pub data Tray {
   stage: Stage = :open,
   tally: Tally = Tally {},
   printer: PrinterName? = none,  // No other printer is sent any of it.
+  is_stopped: Bool = false,      // It has a stop. An index can only go by what's in the row.
 }
 
+// Whether any of it can be dealt now.
+pub fn Tray.is_ready(self) -> Bool { not @is_stopped and @tally.waiting > 0 }
+
 // Whether its printer should stay with it, so that no other tray's envelopes land among its own.
-pub fn Tray.has_more_to_come(self) -> Bool { @stage is :open or @tally.waiting > 0 }
+pub fn Tray.has_more_to_come(self) -> Bool { @is_ready() or (@stage is :open and not @is_stopped) }
 
 pub fn Tray.is_complete(self) -> Bool {
   @stage is not :open and @tally.sealed + @tally.withdrawn == @tally.total()

@@ -75,9 +75,9 @@ Every reply is a listing that begins `OK count`. `TRAYS`, `HELD`, `SCRAP` and `S
 | `WITHDRAW statement` | Takes a waiting or held statement out of the run for good, and lists anything to destroy. |
 | `SCRAP [after]` | Lists all the sheets that have yet to be destroyed. |
 | `DESTROYED job [sheets]` | Takes a job's sheets off that list. That's final: the job is never held, disputed or sealed again, and its statement keeps its fate. A job that's printing, held, disputed or sealed gets `ERR not_scrap`. `sheets` is 1 to 1,000, and if the list has a different number for the job, it gets `ERR count`. |
-| `STOP kind name` | Prevents new jobs for a `PRINTER` or a `TRAY`. Lists what it's too late for: its statements that are printing, held or disputed, by job number. Repeating it lists them afresh, and changes nothing. A printer name that has no token gets `ERR missing`, and a finished tray `ERR finished`. |
+| `STOP kind name` | Prevents new jobs for a `PRINTER`, a `STATEMENT` or a `TRAY`. Lists what it's too late for: the statements of that printer, name or tray that are printing, held or disputed, by job number. Repeating it lists them afresh, and changes nothing. A printer name that has no token gets `ERR missing`. A sealed or withdrawn statement, or a finished tray, gets `ERR finished`. |
 | `RESUME kind name` | Lifts that one stop, if it's there, and gets `OK 0`. |
-| `STOPS [kind name]` | Lists the stops, as `kind name person`, and then `unseen` for a tray that hasn't arrived. They're sorted by kind and then name, bytewise. |
+| `STOPS [kind name]` | Lists the stops, as `kind name person`, and then `unseen` for a tray or a statement that hasn't arrived. They're sorted by kind and then name, bytewise. |
 
 A late report can overtake a `DESTROY` line, by putting its job in dispute or by naming more of its sheets. So collect what `SCRAP` names, send `DESTROYED` **with the count of sheets,** and **shred only after `OK`.** After `ERR count`, read `SCRAP` again and fetch the rest. Without a count, `DESTROYED` clears whatever the entry has come to name.
 
@@ -85,9 +85,10 @@ A report on a job that's already destroyed lists all of its sheets again. Look f
 
 ### Stops
 
-A stop only prevents new jobs, so reports, jams and decisions work as usual. It survives redials and restarts. A `NEXT` that's waiting is answered as soon as a stop or a resume makes work available to it.
+A stop only prevents new jobs, so statements are accepted and listed as usual, and reports, jams and decisions still work. `REPRINT` leaves a stopped statement waiting and stopped. A stop survives redials and restarts. A `NEXT` that's waiting is answered as soon as a stop or a resume makes work available to it.
 
+- **A statement** is passed over. Its tray is dealt and let go as if it weren't there, but the manifest waits for it. Once resumed, it's dealt as a reprint is. It can be stopped before it arrives, and the stop ends when it's sealed or withdrawn.
 - **A tray** has nothing dealt, and its printer moves on to other work, even if the tray is open. It stays that printer's until none of it is printing, and is then free. It keeps its age. It can be stopped before it arrives, and the stop ends when it finishes.
 - **A printer** may sign in, report and ask, but gets no job. Each of its trays is free for others once none of that tray is printing. It can be stopped while it's away.
 
-Stopped work counts toward the buffer. A full one still lets in a statement that a printer is standing idle for, but never for a stopped printer or a stopped tray. So **a stopped open tray can keep the producer waiting,** with every later tray behind it, until it's resumed.
+Stopped work counts toward the buffer. A full one still lets in a statement that a printer is standing idle for, but never for a stopped printer or a stopped tray. So **a stopped open tray can keep the producer waiting,** with every later tray behind it, until it's resumed. An open tray with only stopped statements waiting counts as having none, so its next one, stopped or not, is let in for an idle printer.

@@ -155,3 +155,20 @@ test "a stop lists what it's too late for by job number, and not by name or posi
   expect stop(edit state, :printer, "north").join(", ")
     == "{lines.join(", ")}, t2 1 ed 3 printing 6 north"
 }
+
+test "a tray is let go as if its stopped statements weren't there, and they come back as reprints" {
+  var state = State()
+  add_tray(edit state, "t1", ["ann", "bob", "cy"])
+  add_tray(edit state, "t2", ["di", "ed"])
+  north = add_printer(edit state, "north")
+  south = add_printer(edit state, "south")
+  for id in ["ann", "cy"] { _ = stop(edit state, :statement, id) }
+  expect take_jobs(edit state, north, most: 2) == ["bob", "di"]
+  resume(edit state, :statement, "ann")
+  expect take_jobs(edit state, south) == []
+  expect take_jobs(edit state, north) == ["ed", "ann"]
+
+  _ = recovery.record_report(edit state, north, 4, :sealed)
+  resume(edit state, :statement, "cy")
+  expect take_jobs(edit state, south) == ["cy"]
+}

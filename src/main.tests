@@ -947,6 +947,109 @@ test "a tray can be stopped before it arrives, and the stop ends when it finishe
   })
 }
 
+test "a statement that's stopped before it arrives is passed over, and its manifest waits" {
+  with_relay(() => {
+    connect_all()
+    expect send("olga", "STOP STATEMENT bob\nSTOPS\n") == "OK 0\nOK 1\nSTATEMENT bob olga unseen\n"
+    send_t_and_u()
+    expect send("olga", "STOPS\n") == "OK 1\nSTATEMENT bob olga\n"
+    expect_job("north", 1, "t", 1, "ann")
+    expect_job("north", 2, "t", 3, "cy")
+    expect_job("north", 3, "u", 1, "dee")
+    for number in 1..=3 {
+      expect send("north", "SEALED {number}\n") == "OK SEALED {number}\n"
+    }
+
+    expect receive("producer") == "MANIFEST u 1\nu 1 dee 2 sealed 3 north\n"
+    expect send("olga", "TRAYS\n")
+      == "OK 1\nt a4 3 ended - waiting=1 printing=0 held=0 sealed=2 withdrawn=0\n"
+
+    expect send("olga", "WITHDRAW bob\nSTOPS\n") == "OK 0\nOK 0\n"
+    expect receive("producer") == """
+      MANIFEST t 3
+      t 1 ann 2 sealed 1 north
+      t 2 bob 2 withdrawn - - olga
+      t 3 cy 2 sealed 2 north
+
+      """
+    expect send("olga", "STOP STATEMENT bob\nSTOP STATEMENT ann\nSTOP TRAY t\n")
+      == "ERR finished\n".repeat(3)
+  })
+}
+
+test "stops overlap, and a reprint leaves a stopped statement stopped until it's settled" {
+  with_relay(() => {
+    connect_all()
+    send_t_and_u()
+    expect_job("north", 1, "t", 1, "ann")
+    expect send("north", "UNSURE 1\n") == "OK HELD 1\n"
+    expect send("olga", "STOP STATEMENT ann\nSTOP TRAY t\n")
+      == "OK 1\nt 1 ann 2 held 1 north\n".repeat(2)
+    expect send("olga", "REPRINT 1\n") == "OK 1\nDESTROY 1 north ann 1-2\n"
+    expect send("olga", "RESUME TRAY t\n") == "OK 0\n"
+    expect_job("north", 2, "t", 2, "bob")
+    expect_job("north", 3, "t", 3, "cy")
+    expect_job("north", 4, "u", 1, "dee")
+    expect send("olga", "STOPS\n") == "OK 1\nSTATEMENT ann olga\n"
+    expect send("north", "SEALED 1\n") == "OK HELD 1\n"
+    expect send("olga", "STOP STATEMENT ann\n") == "OK 1\nt 1 ann 2 disputed 1 north olga\n"
+    expect send("olga", "FOUND 1\nSTOPS\n") == "OK 0\nOK 0\n"
+  })
+}
+
+test "a NEXT that's waiting is answered when a statement is resumed" {
+  with_relay(() => {
+    connect_all()
+    send_tray("t", ["ann"])
+    expect send("olga", "STOP STATEMENT ann\n") == "OK 0\n"
+    expect send("north", "NEXT\n") == ""
+    expect send("olga", "RESUME STATEMENT ann\n") == "OK 0\n"
+    expect receive("north") == short_job(1, "t", 1, "ann")
+  })
+}
+
+test "stopped statements that fill the buffer don't hold up their tray, but a stopped tray does" {
+  scenarios.run(main, settings: relay_settings + ["--buffer-bytes", "10"], () => {
+    connect_operator("olga")
+    expect send("olga", "STOP STATEMENT ann\nSTOP STATEMENT bob\n") == "OK 0\nOK 0\n"
+    connect_printer("north", "a4 6")
+    expect send("north", "NEXT\n") == ""
+    open_tray()
+    for id in ["ann", "bob", "cy"] {
+      expect send("producer", short_pages(id)) == "OK STATEMENT {id}\n"
+    }
+
+    expect receive("north") == short_job(1, "t", 3, "cy")
+    expect send("olga", "STOP TRAY t\n") == "OK 1\nt 3 cy 2 printing 1 north\n"
+    expect send("north", "SEALED 1\nNEXT\n") == "OK SEALED 1\n"
+    expect send("producer", short_pages("dee")) == "WAIT dee\n"
+    expect send("olga", "RESUME TRAY t\n") == "OK 0\n"
+    expect receive("producer") == "OK STATEMENT dee\n"
+    expect receive("north") == short_job(2, "t", 4, "dee")
+  })
+}
+
+test "stops are listed by kind and then name, and a bad line stops nothing" {
+  with_relay(() => {
+    connect_all()
+    send_t_and_u()
+    expect send("olga", "STOP TRAY z\nSTOP TRAY u\nSTOP STATEMENT cy\nSTOP PRINTER south\n")
+      == "OK 0\n".repeat(4)
+    expect send("olga", "STOP PRINTER nroth\nRESUME PRINTER nroth\n") == "ERR missing\nOK 0\n"
+    for line in ["STOP t", "STOP JOB 1", "STOPS TRAY", "STOP tray t", "RESUME JOB a/b"] {
+      expect send("olga", "{line}\n") == "ERR syntax\n"
+    }
+
+    expect send("olga", "STOP TRAY a/b\nRESUME TRAY a/b\nSTOPS TRAY a/b\n") == "ERR bad\n".repeat(3)
+    expect send("north", "RESUME PRINTER south\n") == "ERR syntax\n"
+
+    trays = "TRAY u olga\nTRAY z olga unseen\n"
+    expect send("olga", "STOPS\n") == "OK 4\nPRINTER south olga\nSTATEMENT cy olga\n{trays}"
+    expect send("olga", "STOPS STATEMENT cy\n") == "OK 2\n{trays}"
+    expect send("olga", "STOPS TRAY a\n") == "OK 2\n{trays}"
+  })
+}
+
 // ## Privacy
 
 // All that's said to anyone but the printer that gets ann, in a run where her page has this
@@ -966,6 +1069,8 @@ fn overheard(content: Str) -> List<Text> {
       expect send("north", "{line}\n").contains(content) == (line == "NEXT")
       heard.push(send("olga", "PRINTERS\nTRAYS\nTRAY t1\nSTATEMENT ann\nHELD\nSCRAP\n"))
       heard.push(send("olga", "FOUND 2\nDESTROYED 1\nNEXT\nSTATEMENT bob\nWITHDRAW bob\n"))
+      heard.push(send("olga", "STOP STATEMENT ann\nSTOP TRAY t1\nSTOP PRINTER north\nSTOPS\n"))
+      heard.push(send("olga", "RESUME STATEMENT ann\nRESUME TRAY t1\nRESUME PRINTER north\n"))
       heard.push(send("south", "NEXT\n"))
     }
 

@@ -68,6 +68,7 @@ fn stop_line(state: State, key: StopKey, stop: Stop) -> Text {
   (word, name) = key
   is_unseen = match (kind_named(word) else panic("a stop's key begins with its kind")) {
     :printer => false
+    :statement => not state.statements.has(name)
     :tray => not state.trays.has(name)
   }
 
@@ -163,6 +164,7 @@ pub fn stop(edit state: State, target: Target, person: Person, printers: [Text])
   name = target.name
   match target.kind {
     :printer => if not printers.has(name) { fail Rejection.missing }
+    :statement => if state.statements.get(name)?.fate.is_final() == true { fail Rejection.finished }
     :tray => if state.trays.get(name)?.stage is some(:finished(_) | :acknowledged) {
       fail Rejection.finished
     }
@@ -176,6 +178,7 @@ fn unconfirmed_lines(state: State, target: Target) -> List<Text> {
   name = target.name
   var rows: List<(StatementId, Statement)> = match target.kind {
     :printer => state.statements.all_with_key(it => it.unconfirmed, name).to_list()
+    :statement => state.statements.get_all([name])
     :tray => state.statements.all_by(it => it.tray).under(name).to_list()
   }
 

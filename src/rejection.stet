@@ -19,5 +19,5 @@ pub type Rejection =
   | replaced    // This printer has signed in again on another connection.
   | no_job      // There's no such job, or it's another printer's.
   | unfinished  // The tray has no manifest yet.
-  | finished    // The tray is finished, so there's nothing to stop.
+  | finished    // The statement is sealed or withdrawn, or the tray is finished.
   | missing     // There's no such tray, statement or printer.

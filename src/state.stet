@@ -54,7 +54,7 @@ pub TrayIndexes is store.Indexes<TrayName, Tray> {
 
 pub data StatementIndexes {
   tray: store.Index<(TrayName, Size)>,
-  waiting: store.Index<(TrayName, Size)>,
+  waiting: store.Index<(TrayName, Size)>,  // Those that can be dealt, so none that's stopped.
   printing: store.Index<(PrinterName, JobId)>,
   held: store.Index<JobId>,
   buffered: store.Index<Int>,  // Adds up the bytes of the pages that are kept, all under the key 0.
@@ -67,7 +67,7 @@ pub StatementIndexes is store.Indexes<StatementId, Statement> {
     @tray.add(place)
     if not statement.fate.is_final() { @buffered.add_amount(0, statement.submission.bytes) }
     match statement.fate {
-      :waiting => @waiting.add(place)
+      :waiting => if not statement.is_stopped { @waiting.add(place) }
       :printing(job) => {
         @printing.add((job.printer, job.id))
         @unconfirmed.add(job.printer)
@@ -169,26 +169,33 @@ pub spec fn State.kept_pages(self, id: StatementId) -> Envelope? { @envelopes.ro
 pub fn State.buffered_bytes(self) -> Size { @statements.sum_by(it => it.buffered, 0) }
 
 pub fn State.add_statement(edit self, take statement: Statement, take envelope: Envelope) {
-  @edit_tray(statement.submission.tray, tray => tray.tally.add(statement.fate, 1))
   id = copy envelope.id
+  if @is_stopped(:statement, id) { statement.stop() }
+  @edit_tray(statement.submission.tray, tray => tray.tally.add(statement, 1))
   @statements.insert(id, statement)
   @envelopes.insert(id, envelope)
 }
 
-// Edits a statement, keeps its tray's tally in step, and returns it as it is afterward.
+// Edits a statement, keeps its stop and its tray's tally in step, and returns it as it is
+// afterward.
 pub fn State.edit_statement<E>(
   edit self,
   id: StatementId,
   make_edit: fn(edit Statement) fails E,
 ) -> Statement fails E {
-  var statement = @statement(id)
-  earlier_fate = statement.fate
+  earlier = @statement(id)
+  var statement = copy earlier
   make_edit(edit statement)
+  if statement.is_stopped and statement.fate.is_final() {
+    statement.resume()
+    @stops.remove(Target { kind: :statement, name: id }.key())
+  }
+
   @statements.put(id, statement)
   if statement.fate.is_final() { @envelopes.remove(id) }
   @edit_tray(statement.submission.tray, tray => {
-    tray.tally.add(earlier_fate, -1)
-    tray.tally.add(statement.fate, 1)
+    tray.tally.add(earlier, -1)
+    tray.tally.add(statement, 1)
   })
 
   statement
@@ -204,14 +211,16 @@ pub fn State.is_stopped(self, kind: Kind, name: Name) -> Bool {
 pub fn State.add_stop(edit self, target: Target, person: Person) {
   if @stops.has(target.key()) { return }
   @stops.insert(target.key(), Stop { person })
+  name = target.name
   match target.kind {
     :printer => {
-      for name in @trays.all_with_key(it => it.printer, target.name).keys() {
-        @edit_tray(name, _ => {})  // This frees it, unless some of it is printing.
+      for tray in @trays.all_with_key(it => it.printer, name).keys() {
+        @edit_tray(tray, _ => {})  // This frees it, unless some of it is printing.
       }
     }
-    :tray => if @trays.has(target.name) {
-      @edit_tray(target.name, it => { it.is_stopped = true })
+    :statement => if @statements.has(name) { _ = @edit_statement(name, it => it.stop()) }
+    :tray => if @trays.has(name) {
+      @edit_tray(name, it => { it.is_stopped = true })
     }
   }
 }
@@ -219,10 +228,12 @@ pub fn State.add_stop(edit self, target: Target, person: Person) {
 pub fn State.lift_stop(edit self, target: Target) {
   if not @stops.has(target.key()) { return }
   @stops.remove(target.key())
+  name = target.name
   match target.kind {
     :printer => {}
-    :tray => if @trays.has(target.name) {
-      @edit_tray(target.name, it => { it.is_stopped = false })
+    :statement => if @statements.has(name) { _ = @edit_statement(name, it => it.resume()) }
+    :tray => if @trays.has(name) {
+      @edit_tray(name, it => { it.is_stopped = false })
     }
   }
 }

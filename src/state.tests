@@ -76,7 +76,7 @@ test "a job needs a waiting statement, and its tray's printer has to be capable"
 }
 
 test "a job can't be made for what's stopped" {
-  (kind, name) = each([(Kind.printer, "north"), (Kind.tray, "t1")])
+  (kind, name) = each([(Kind.printer, "north"), (Kind.statement, "di"), (Kind.tray, "t1")])
   var stopped = busy_relay()
   _ = stop(edit stopped, kind, name)
   expect stopped.breaks("stopped", state => force_job(edit state, "di", "north"))

@@ -294,7 +294,9 @@ fn is_sound_job(before: State, after: State, id: JobId, record: JobRecord) -> Bo
 
 fn is_barred(state: State, record: JobRecord) -> Bool {
   statement = state.statements.get(record.statement) else return false
-  state.is_stopped(:printer, record.printer) or state.is_stopped(:tray, statement.submission.tray)
+  state.is_stopped(:printer, record.printer)
+    or state.is_stopped(:statement, record.statement)
+    or state.is_stopped(:tray, statement.submission.tray)
 }
 
 // ## Destroyed jobs

@@ -41,6 +41,8 @@ pub type Statement {
   pub readonly position: Size,  // Its place in the tray, from 1.
   pub readonly fate: Fate = :waiting,
   pub readonly decided_by: List<Person> = [],  // Who made each decision about it.
+  // It has a stop. An index can only go by what's in the row.
+  pub readonly is_stopped: Bool = false,
 }
   // Sealed is sealed for good, and so is withdrawn.
   claim every method {
@@ -65,6 +67,7 @@ pub fn Statement.new(submission: Submission, position: Size) -> Statement {
 
 pub fn Statement.deal(edit self, job: Job, capability: Format) {
   if @fate is not :waiting { panic("only a statement that's waiting can be dealt") }
+  if @is_stopped { panic("a statement that's stopped can't be dealt") }
   if not capability.covers(@submission.needs) { panic("the printer can't do this statement") }
   @fate = :printing(job)
 }
@@ -80,6 +83,10 @@ pub fn Statement.take_back(edit self) {
   if @fate is not :printing(_) { panic("only a statement that's printing can be taken back") }
   @fate = :waiting
 }
+
+pub fn Statement.stop(edit self) { @is_stopped = true }
+
+pub fn Statement.resume(edit self) { @is_stopped = false }
 
 // What a printer can say of a job.
 pub type Report = sealed | unsure

@@ -4,6 +4,7 @@ import ./terms { Name, Person }
 // The word is both the protocol's and the first part of a stop's saved key.
 pub table Kind | word: Str {
   printer      | "PRINTER"
+  statement    | "STATEMENT"
   tray         | "TRAY"
 }
 

@@ -1,5 +1,5 @@
 // One postal tray.
-import ./statements { Fate }
+import ./statements { Statement }
 import ./terms { Format, PrinterName }
 
 pub type Stage =
@@ -15,11 +15,15 @@ pub data Tally {
   held: Size = 0,
   sealed: Size = 0,
   withdrawn: Size = 0,
+  passed_over: Size = 0,  // Those of the waiting that are stopped.
 }
 
-pub fn Tally.add(edit self, fate: Fate, change: Int) {
-  match fate {
-    :waiting => @waiting += change
+pub fn Tally.add(edit self, statement: Statement, change: Int) {
+  match statement.fate {
+    :waiting => {
+      @waiting += change
+      if statement.is_stopped { @passed_over += change }
+    }
     :printing(_) => @printing += change
     :held(_) | :disputed(_) => @held += change
     :sealed(_) => @sealed += change
@@ -39,7 +43,7 @@ pub data Tray {
 }
 
 // Whether any of it can be dealt now.
-pub fn Tray.is_ready(self) -> Bool { not @is_stopped and @tally.waiting > 0 }
+pub fn Tray.is_ready(self) -> Bool { not @is_stopped and @tally.waiting > @tally.passed_over }
 
 // Whether its printer should stay with it, so that no other tray's envelopes land among its own.
 pub fn Tray.has_more_to_come(self) -> Bool { @is_ready() or (@stage is :open and not @is_stopped) }

@@ -91,4 +91,6 @@ A stop only prevents new jobs, so statements are accepted and listed as usual, a
 - **A tray** has nothing dealt, and its printer moves on to other work, even if the tray is open. It stays that printer's until none of it is printing, and is then free. It keeps its age. It can be stopped before it arrives, and the stop ends when it finishes.
 - **A printer** may sign in, report and ask, but gets no job. Each of its trays is free for others once none of that tray is printing. It can be stopped while it's away.
 
+**Three jams stop a statement,** with `-` as the person, unless it has a stop already. A jam counts against it when `JAM job sheet` names its job, `sheet` is at least 1, and that jam takes the job back. Counts add up across printers and restarts, and lifting the statement's stop sets its count to zero. The jam's reply doesn't mention the stop, so watch `STOPS`.
+
 Stopped work counts toward the buffer. A full one still lets in a statement that a printer is standing idle for, but never for a stopped printer or a stopped tray. So **a stopped open tray can keep the producer waiting,** with every later tray behind it, until it's resumed. An open tray with only stopped statements waiting counts as having none, so its next one, stopped or not, is let in for an idle printer.

@@ -4,11 +4,13 @@ import random
 import ./dealing
 import ./fixtures { add_printer, envelope, rule_broken_by }
 import ./intake
+import ./listings { listing }
 import ./manifests
 import ./operations
 import ./recovery
 import ./state { LastSheet, Scrap, Session, State }
 import ./statements { Report }
+import ./stops { Target }
 import ./terms { Format, JobId, PrinterName, StatementId, TrayName }
 
 // What became of one job.
@@ -50,6 +52,8 @@ data Mailroom {
   trays: List<List<StatementId>> = [],
   sheets: Map<StatementId, Size> = Map(),
   withdrawn: Set<StatementId> = Set(),
+  stops: Map<Target, Text> = Map(),  // Who made each.
+  jams: Map<StatementId, Int> = Map(),
   paper: Map<JobId, Paper> = Map(),
   manifests: List<manifests.Manifest> = [],
   seen: Set<Rarity> = Set(),
@@ -241,6 +245,9 @@ fn Mailroom.jam(edit self, at: Size, knows_where: Bool) {
     paper = @paper[job]
     is_printing = @relay.statement(paper.statement).fate is :printing(it) and it.id == job
     if is_printing { @paper[job].is_given_up = true }
+    if is_printing and last is some(point) and point.job == job and point.sheet > 0 {
+      @count_jam(paper.statement)
+    }
   }
 
   spoiled = recovery.record_jam(edit @relay, session, last)
@@ -359,6 +366,36 @@ fn Mailroom.withdraw(edit self) {
   @take_scrap(spoiled)
 }
 
+// ## Stops
+
+fn Mailroom.count_jam(edit self, id: StatementId) {
+  @jams.increment(id)
+  target = Target { kind: :statement, name: id }
+  if @jams[id] == 3 and not @stops.has(target) { @stops[target] = "-" }
+}
+
+fn Mailroom.is_finished(self, target: Target) -> Bool {
+  match target.kind {
+    :printer => false
+    :statement => @is_settled(target.name)
+    :tray => @manifests.any(manifest => manifest.text.starts_with("MANIFEST {target.name} "))
+  }
+}
+
+fn Mailroom.resume(edit self, target: Target) {
+  @relay.lift_stop(target)
+  if @stops.swap_remove(target) is not none and target.kind is :statement { @jams[target.name] = 0 }
+}
+
+fn Mailroom.read_stops(edit self) {
+  for target in @stops.keys() {
+    if @is_finished(target) { @stops.swap_remove(target) }
+  }
+
+  lines = @stops.map((target, person) => "{target.kind.word} {target.name} {person}")
+  expect operations.answer(@relay, :stops(none)) == listing("OK", lines.sorted())
+}
+
 // ## Runs
 
 table Event            | weight: Size {
@@ -417,10 +454,19 @@ fn Mailroom.step(edit self, event: Event, at: Size) {
   @take_manifests()
 }
 
-// Works with no more mishaps until every tray has its manifest.
+fn Mailroom.is_passed_over(self, id: StatementId) -> Bool {
+  @stops.has(Target { kind: :statement, name: id })
+}
+
+// Works with no more mishaps until every tray has its manifest. A statement that's stopped is only
+// resumed once all the others are settled, so it mustn't hold them up.
 fn Mailroom.finish(edit self) {
   @step(:end_tray, 0)
   for _ in 0..200 {
+    if @sheets.keys().all(id => @is_settled(id) or @is_passed_over(id)) {
+      for target in @stops.keys() { @resume(target) }
+    }
+
     for at in 0..@machines.size {
       for event in [Event.fetch, :seal] { @step(event, at) }
     }
@@ -440,6 +486,7 @@ fn random_run(seed: u64) -> Set<Rarity> {
     event = events[room.rng.below(events.size)]
     at = room.rng.below(room.machines.size)
     room.step(event, at)
+    room.read_stops()
   }
 
   room.finish()

@@ -1050,6 +1050,33 @@ test "stops are listed by kind and then name, and a bad line stops nothing" {
   })
 }
 
+test "a statement's third jam stops it, counting across printers and restarts" {
+  with_relay(() => {
+    connect_all()
+    send_t_and_u()
+    jams = [("north", "JAM 1 1"), ("south", "JAM 2 0"), ("north", "JAM"), ("south", "JAM 4 2")]
+    for at, (printer, line) in jams {
+      expect_job(printer, at + 1, "t", 1, "ann")
+      expect send(printer, "{line}\n").starts_with("OK JAM")
+      redial(printer)
+    }
+
+    expect send("olga", "STOPS\n") == "OK 0\n"
+    crash_and_reconnect()
+    expect_job("north", 5, "t", 1, "ann")
+    expect_job("north", 6, "t", 2, "bob")
+    expect send("north", "JAM 5 1\n") == "OK JAM 1\nDESTROY 5 north ann 1-1\n"
+    expect send("olga", "STOP STATEMENT ann\nSTOPS\n") == "OK 0\nOK 1\nSTATEMENT ann -\n"
+    expect_job("south", 7, "t", 2, "bob")
+
+    expect send("olga", "RESUME STATEMENT ann\n") == "OK 0\n"
+    expect_job("south", 8, "t", 1, "ann")
+    expect send("south", "SEALED 7\nJAM 8 1\n")
+      == "OK SEALED 7\nOK JAM 1\nDESTROY 8 south ann 1-1\n"
+    expect send("olga", "STOPS\n") == "OK 0\n"
+  })
+}
+
 // ## Privacy
 
 // All that's said to anyone but the printer that gets ann, in a run where her page has this

@@ -72,7 +72,7 @@ fn stop_line(state: State, key: StopKey, stop: Stop) -> Text {
     :tray => not state.trays.has(name)
   }
 
-  "{word} {name} {stop.person}{if is_unseen { " unseen" } else { "" }}"
+  "{word} {name} {stop.person else "-"}{if is_unseen { " unseen" } else { "" }}"
 }
 
 // The fate of the statement that this job was for.

@@ -3,6 +3,7 @@ import ./dealing
 import ./rejection { Rejection }
 import ./state { Jam, keeps_trays, LastSheet, Printer, Scrap, Session, State }
 import ./statements { Fate, Job, Report }
+import ./stops { Target }
 import ./terms { Format, JobId, PrinterName, Sheets, StatementId }
 
 // A printer that restarts may dial in before its old connection is seen to be dead, so a new
@@ -162,6 +163,8 @@ pub fn write_off(edit state: State, job: Job, statement: StatementId, sheets: Sh
 
 // ## Jams
 
+const jams_to_stop = 3
+
 // How many of a job's sheets may exist. If the printer can't say how far it got, they all may.
 fn sheets_begun(job: JobId, sheets: Sheets, last: LastSheet?) -> Size {
   require if last is some(point) and point.job == job { point.sheet <= sheets }
@@ -225,6 +228,12 @@ spec fn keeps_scrap(before: State, after: State) -> Bool {
   }
 }
 
+// Without a limit, a statement that jams every printer would be dealt first again for ever.
+fn count_jam(edit state: State, id: StatementId) {
+  statement = state.edit_statement(id, it => it.count_jam())
+  if statement.jams >= jams_to_stop { state.add_stop(Target { kind: :statement, name: id }, none) }
+}
+
 // Takes back every job that the printer hasn't reported on, signs it out, and returns the sheets
 // to destroy.
 pub fn record_jam(edit state: State, session: Session, last: LastSheet?) -> List<Scrap> {
@@ -237,8 +246,12 @@ pub fn record_jam(edit state: State, session: Session, last: LastSheet?) -> List
 
   if not dealing.is_signed_in(state, session) { fail Rejection.replaced }
   if last is some(point) {
-    statement = state.statement(statement_of_own_job(state, session, point.job))
+    id = statement_of_own_job(state, session, point.job)
+    statement = state.statement(id)
     if point.sheet > statement.submission.needs.sheets { fail Rejection.bad }
+    if point.sheet >= 1 and statement.fate is :printing(job) and job.id == point.job {
+      count_jam(edit state, id)
+    }
   }
 
   state.note_jam(Jam { session, last })

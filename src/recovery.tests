@@ -1,4 +1,5 @@
-import ./fixtures { add_printer, add_tray, take_jobs }
+import ./fixtures { add_printer, add_tray, resume, stop, take_jobs }
+import ./operations
 
 // North has jobs 1 to 4, for ann, bob, cy and di, and ed is waiting. Each has three sheets.
 fn busy_printer() -> (State, Session) {
@@ -79,4 +80,78 @@ test "the end of a printer's old session doesn't disturb its new one" {
   north_again = add_printer(edit state, "north", session_id: "second")
   sign_out(edit state, north)
   expect take_jobs(edit state, north_again) == ["ed"]
+}
+
+// ## Three jams
+
+test "a jam counts only against the statement whose job it names, has begun and takes back" {
+  cases: List<(LastSheet?, Str)> = [
+    (none, ""),
+    (LastSheet { job: 1, sheet: 1 }, ""),  // Ann is sealed.
+    (LastSheet { job: 2, sheet: 1 }, ""),  // Bob is held.
+    (LastSheet { job: 3, sheet: 0 }, ""),
+    (LastSheet { job: 3, sheet: 1 }, "cy"),
+    (LastSheet { job: 4, sheet: 3 }, "di"),
+  ]
+  for (last, counted) in cases {
+    var (state, north) = busy_printer()
+    _ = record_report(edit state, north, 1, :sealed)
+    _ = record_report(edit state, north, 2, :unsure)
+    _ = record_jam(edit state, north, last)
+    for (id, statement) in state.statements.all().to_list() {
+      expect statement.jams == if id == counted { 1 } else { 0 }
+    }
+  }
+}
+
+// North dials in and takes ann. It then does `meanwhile`, and jams at her first sheet.
+fn jam_ann(edit state: State, meanwhile: fn(edit State)) {
+  north = add_printer(edit state, "north")
+  expect take_jobs(edit state, north) == ["ann"]
+  meanwhile(edit state)
+  _ = record_jam(edit state, north, LastSheet { job: state.jobs.size(), sheet: 1 })
+}
+
+fn jammed_twice() -> State {
+  var state = State()
+  add_tray(edit state, "t1", ["ann"])
+  for _ in 0..2 {
+    jam_ann(edit state, _ => {})
+  }
+
+  state
+}
+
+fn stops_listed(state: State) -> Text { operations.answer(state, :stops(none)) }
+
+test "a jam that names a statement's earlier job doesn't count, though it takes back its latest" {
+  var state = jammed_twice()
+  north = add_printer(edit state, "north")
+  expect take_jobs(edit state, north) == ["ann"]
+  _ = record_jam(edit state, north, LastSheet { job: 2, sheet: 1 })
+  expect stops_listed(state) == "OK 0\n"
+}
+
+test "only lifting the statement's own stop sets its count to zero" {
+  var state = jammed_twice()
+  resume(edit state, :statement, "ann")
+  _ = stop(edit state, :tray, "t1")
+  resume(edit state, :tray, "t1")
+  jam_ann(edit state, _ => {})
+  expect stops_listed(state) == "OK 1\nSTATEMENT ann -\n"
+
+  resume(edit state, :statement, "ann")
+  for _ in 0..2 {
+    jam_ann(edit state, _ => {})
+  }
+
+  expect stops_listed(state) == "OK 0\n"
+  jam_ann(edit state, _ => {})
+  expect stops_listed(state) == "OK 1\nSTATEMENT ann -\n"
+}
+
+test "the third jam leaves a person's stop as it is" {
+  var state = jammed_twice()
+  jam_ann(edit state, it => { _ = stop(edit it, :statement, "ann") })
+  expect stops_listed(state) == "OK 1\nSTATEMENT ann olga\n"
 }

@@ -208,7 +208,7 @@ pub fn State.is_stopped(self, kind: Kind, name: Name) -> Bool {
 }
 
 // A stop that's already there stays as it is.
-pub fn State.add_stop(edit self, target: Target, person: Person) {
+pub fn State.add_stop(edit self, target: Target, person: Person?) {
   if @stops.has(target.key()) { return }
   @stops.insert(target.key(), Stop { person })
   name = target.name

@@ -43,6 +43,7 @@ pub type Statement {
   pub readonly decided_by: List<Person> = [],  // Who made each decision about it.
   // It has a stop. An index can only go by what's in the row.
   pub readonly is_stopped: Bool = false,
+  pub readonly jams: Size = 0,  // Those counted against it since it was last resumed.
 }
   // Sealed is sealed for good, and so is withdrawn.
   claim every method {
@@ -86,7 +87,12 @@ pub fn Statement.take_back(edit self) {
 
 pub fn Statement.stop(edit self) { @is_stopped = true }
 
-pub fn Statement.resume(edit self) { @is_stopped = false }
+pub fn Statement.resume(edit self) {
+  @is_stopped = false
+  @jams = 0
+}
+
+pub fn Statement.count_jam(edit self) { @jams += 1 }
 
 // What a printer can say of a job.
 pub type Report = sealed | unsure

@@ -17,4 +17,5 @@ pub fn Target.key(self) -> StopKey { (@kind.word, @name) }
 
 pub fn kind_named(word: Str) -> Kind? { Kind.all.first_where(kind => kind.word == word) }
 
-pub data Stop { person: Person }
+// It has no person if it came of a statement's jams.
+pub data Stop { person: Person? }

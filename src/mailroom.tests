@@ -4,14 +4,14 @@ import random
 import ./dealing
 import ./fixtures { add_printer, envelope, rule_broken_by }
 import ./intake
-import ./listings { listing }
+import ./listings { listing, statement_line }
 import ./manifests
 import ./operations
 import ./recovery
 import ./state { LastSheet, Scrap, Session, State }
 import ./statements { Report }
-import ./stops { Target }
-import ./terms { Format, JobId, PrinterName, StatementId, TrayName }
+import ./stops { Kind, Target }
+import ./terms { Format, JobId, Name, PrinterName, StatementId, TrayName }
 
 // What became of one job.
 data Paper {
@@ -70,6 +70,10 @@ type Rarity =
   | destroy_line_overtaken
   | destroy_line_widened
   | destroyed_reported_before_reprint
+  | stop_too_late
+  | stopped_on_arrival
+  | stop_ended_by_itself
+  | passed_over
 
 fn Mailroom.flip(edit self) -> Bool { @rng.below(2) == 0 }
 
@@ -104,6 +108,7 @@ fn Mailroom.produce(edit self) {
   if intake.submit(edit @relay, "t{index}", envelope(id, sheets), buffer_bytes: 200) is :accepted {
     @trays[index].push(id)
     @sheets[id] = sheets
+    if @is_stopped(:statement, id) { @seen.add(:stopped_on_arrival) }
   }
 }
 
@@ -161,8 +166,16 @@ fn Mailroom.disconnect(edit self, at: Size) {
 fn Mailroom.fetch(edit self, at: Size) {
   machine = @machines[at]
   session = machine.session else return @dial(at)
-  dispatch = dealing.deal(edit @relay, session) else return
+  dispatch = dealing.deal(edit @relay, session) else return @expect_no_work(machine)
   (id, tray) = (dispatch.envelope.id, dispatch.tray)
+  expect not @is_stopped(:printer, machine.name)
+  expect not @is_stopped(:tray, tray) and not @is_stopped(:statement, id)
+  for earlier in @contents(tray)[..dispatch.position - 1] {
+    if @relay.statement(earlier).fate is not :waiting { continue }
+    expect @is_stopped(:statement, earlier)
+    @seen.add(:passed_over)
+  }
+
   expect dispatch.envelope == envelope(id, @sheets[id])
   expect @sheets[id] <= machine.capability.sheets
   expect @relay.tray(tray).needs.stock == machine.capability.stock
@@ -368,6 +381,89 @@ fn Mailroom.withdraw(edit self) {
 
 // ## Stops
 
+fn Mailroom.is_stopped(self, kind: Kind, name: Name) -> Bool { @stops.has(Target { kind, name }) }
+
+fn Mailroom.contents(self, tray: TrayName) -> List<StatementId> {
+  @trays.get(tray.trim_prefix("t").to_int() else panic("trays are numbered")) else []
+}
+
+fn Mailroom.has_work(self, tray: TrayName) -> Bool {
+  not @is_stopped(:tray, tray)
+    and @contents(tray)
+      .any(id => @relay.statement(id).fate is :waiting and not @is_stopped(:statement, id))
+}
+
+// A printer only goes without if it's stopped, it's staying with the open tray, or all the work
+// that it could do is another printer's.
+fn Mailroom.expect_no_work(self, machine: Machine) {
+  if @is_stopped(:printer, machine.name) { return }
+  if @relay.open_tray is some(open)
+      and @relay.tray(open).printer == machine.name
+      and not @is_stopped(:tray, open) {
+    expect not @has_work(open)
+    return
+  }
+
+  for (name, tray) in @relay.trays.all().to_list() {
+    if not @has_work(name) or not machine.capability.covers(tray.needs) { continue }
+    expect tray.printer is some(other) and other != machine.name
+  }
+}
+
+// A tray that isn't printing is only kept for a printer that can go on with it.
+fn Mailroom.expect_trays_are_let_go(self) {
+  for (name, tray) in @relay.trays.all().to_list() {
+    printer = tray.printer else continue
+    if tray.tally.printing > 0 { continue }
+    expect not @is_stopped(:printer, printer) and not @is_stopped(:tray, name)
+    expect tray.stage is :open or @has_work(name)
+  }
+}
+
+// The tray or the statement may be one that has yet to arrive.
+fn Mailroom.pick_target(edit self, at: Size) -> Target {
+  tray = max(@trays.size - @rng.below(4), 0)
+  match @rng.below(4) {
+    0 => Target { kind: :printer, name: @machines[at].name }
+    1 => Target { kind: :tray, name: "t{tray}" }
+    else => Target { kind: :statement, name: "s{tray}-{@rng.below(@contents("t{tray}").size + 1)}" }
+  }
+}
+
+fn Mailroom.add_stop(edit self, at: Size) {
+  target = @pick_target(at)
+  printers: List<Text> = @machines.map(machine => machine.name)
+  if @is_finished(target) {
+    expect operations.stop(edit @relay, target, "olga", printers) fails :finished
+    return
+  }
+
+  var too_late = List<Text>()
+  for job, paper in @paper {
+    name = match target.kind {
+      :printer => paper.printer
+      :statement => paper.statement
+      :tray => paper.tray
+    }
+
+    statement = @relay.statement(paper.statement)
+    if name == target.name and statement.fate.job()?.id == job and not paper.is_mailed {
+      too_late.push(statement_line(paper.statement, statement))
+      @seen.add(:stop_too_late)
+    }
+  }
+
+  expect operations.stop(edit @relay, target, "olga", printers) == too_late
+  if not @stops.has(target) { @stops[target] = "olga" }
+}
+
+// Now and then, there's no such stop.
+fn Mailroom.resume_any(edit self, at: Size) {
+  known = if @rng.below(4) > 0 { @rng.choice(@stops.keys()) } else { none }
+  target = known else @pick_target(at)
+  @resume(target)
+}
+
 fn Mailroom.count_jam(edit self, id: StatementId) {
   @jams.increment(id)
   target = Target { kind: :statement, name: id }
@@ -389,10 +485,21 @@ fn Mailroom.resume(edit self, target: Target) {
 
 fn Mailroom.read_stops(edit self) {
   for target in @stops.keys() {
-    if @is_finished(target) { @stops.swap_remove(target) }
+    if not @is_finished(target) { continue }
+    @stops.swap_remove(target)
+    @seen.add(:stop_ended_by_itself)
   }
 
-  lines = @stops.map((target, person) => "{target.kind.word} {target.name} {person}")
+  lines = @stops.map((target, person) => {
+    has_arrived = match target.kind {
+      :printer => true
+      :statement => @sheets.has(target.name)
+      :tray => @relay.trays.has(target.name)
+    }
+
+    "{target.kind.word} {target.name} {person}{if has_arrived { "" } else { " unseen" }}"
+  })
+
   expect operations.answer(@relay, :stops(none)) == listing("OK", lines.sorted())
 }
 
@@ -418,6 +525,8 @@ table Event            | weight: Size {
   shred                | 1
   shred_any            | 3
   shred_counted        | 3
+  stop                 | 4
+  resume               | 5
 }
 
 fn Mailroom.step(edit self, event: Event, at: Size) {
@@ -448,22 +557,24 @@ fn Mailroom.step(edit self, event: Event, at: Size) {
     :shred => return @shred()
     :shred_any => @shred_any()
     :shred_counted => return @shred_counted(at)
+    :stop => @add_stop(at)
+    :resume => @resume_any(at)
   }
 
   expect rule_broken_by(before, @relay) is none
   @take_manifests()
 }
 
-fn Mailroom.is_passed_over(self, id: StatementId) -> Bool {
-  @stops.has(Target { kind: :statement, name: id })
-}
-
 // Works with no more mishaps until every tray has its manifest. A statement that's stopped is only
 // resumed once all the others are settled, so it mustn't hold them up.
 fn Mailroom.finish(edit self) {
+  for target in @stops.keys() {
+    if target.kind is not :statement { @resume(target) }
+  }
+
   @step(:end_tray, 0)
   for _ in 0..200 {
-    if @sheets.keys().all(id => @is_settled(id) or @is_passed_over(id)) {
+    if @sheets.keys().all(id => @is_settled(id) or @is_stopped(:statement, id)) {
       for target in @stops.keys() { @resume(target) }
     }
 
@@ -478,15 +589,18 @@ fn Mailroom.finish(edit self) {
   panic("the run is stuck")
 }
 
-// Returns the corners that it reached.
-fn random_run(seed: u64) -> Set<Rarity> {
-  events = Event.all.flat_map(event => List.filled(event.weight, event))
+// Returns the corners that it reached. People's stops leave less to go wrong with the paper, so
+// each seed is run with and without them.
+fn random_run(seed: u64, people_stop: Bool) -> Set<Rarity> {
+  kinds = Event.all.filter(event => people_stop or event is not :stop | :resume)
+  events = kinds.flat_map(event => List.filled(event.weight, event))
   var room = Mailroom { rng: random.new(seed) }
   for _ in 0..300 {
     event = events[room.rng.below(events.size)]
     at = room.rng.below(room.machines.size)
     room.step(event, at)
     room.read_stops()
+    room.expect_trays_are_let_go()
   }
 
   room.finish()
@@ -503,14 +617,19 @@ fn random_run(seed: u64) -> Set<Rarity> {
 }
 
 test "whatever happens, each statement is mailed once or withdrawn, and no stray sheet is left" {
-  _ = random_run(u64(each(0..200)))
+  _ = random_run(u64(each(0..200)), people_stop: each(false, true))
 }
 
 // `stet test --for 5m` keeps drawing seeds for this one.
-test "the same holds for other seeds" (seed: u64) { _ = random_run(seed) }
+test "the same holds for other seeds" (seed: u64, people_stop: Bool) {
+  _ = random_run(seed, people_stop)
+}
 
 test "the random runs reach every corner" {
   var seen = Set<Rarity>()
-  for seed in 0..10 { seen.add_all(random_run(u64(seed))) }
+  for seed in 0..10 {
+    for people_stop in [false, true] { seen.add_all(random_run(u64(seed), people_stop)) }
+  }
+
   expect Rarity.all.filter(rarity => not seen.has(rarity)) == []
 }

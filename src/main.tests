@@ -1077,6 +1077,42 @@ test "a statement's third jam stops it, counting across printers and restarts" {
   })
 }
 
+test "when a stop races with a NEXT, there's no job, or else the stop lists it" {
+  (target, slower) =
+    (each("PRINTER north", "STATEMENT ann", "TRAY t"), each("nobody", "olga", "north"))
+  with_relay(() => {
+    connect_all()
+    send_tray("t", ["ann"])
+    calls = [("olga", "STOP {target}\n"), ("north", "NEXT\n")]
+    replies = simulate(only: [], () => tasks.map(calls, ((name, line)) => {
+      if name == slower { wait(50ms) }
+      send(name, line)
+    }))
+
+    expect replies == ["OK 0\n", ""]
+      or replies == ["OK 1\nt 1 ann 2 printing 1 north\n", short_job(1, "t", 1, "ann")]
+    expect receive("north") == ""
+  })
+}
+
+test "whatever fails, a STOP that got OK lasts, and what's listed as stopped isn't dealt" {
+  target = each("PRINTER north", "STATEMENT ann", "TRAY t")
+  with_relay(() => {
+    connect_producer()
+    send_tray("t", ["ann"])
+    connect_operator("omar")
+    reply = simulate(() => send("omar", "STOP {target}\n"))
+
+    power_loss()
+    start([])
+    connect_operator("olga")
+    was_saved = send("olga", "STOPS\n") == "OK 1\n{target} omar\n"
+    expect was_saved or not reply.starts_with("OK")
+    connect_printer("north")
+    expect send("north", "NEXT\n") == if was_saved { "" } else { short_job(1, "t", 1, "ann") }
+  })
+}
+
 // ## Privacy
 
 // All that's said to anyone but the printer that gets ann, in a run where her page has this

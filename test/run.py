@@ -68,6 +68,10 @@ class Client:
     def listing(self, heading):
         return [self.words() for _ in range(int(heading[-1]))]
 
+    def ask(self, line):
+        self.send(line)
+        return self.listing(self.words())
+
 
 def pages(statement, sheets, size, has_checksums=False):
     def page(number):
@@ -108,6 +112,42 @@ def print_one_tray(tray, count, sheets, page_size):
     assert [line[2] for line in producer.listing(producer.words())] == statements
     producer.send(f"ACK {tray}")
     assert producer.words() == ["OK", "ACK", tray]
+
+
+def stop_fullest_tray():
+    """All but its last 256 statements are stopped before they arrive, and overfill the buffer."""
+    statements = [f"{i:05}".ljust(64, "x") for i in range(10_000)]
+    stopped, rest = statements[:-256], statements[-256:]
+    operator = Client("OPERATOR", "olga")
+    for statement in stopped:
+        assert operator.ask(f"STOP STATEMENT {statement}") == []
+
+    printer = Client("PRINTER", "north", "a4 1")
+    printer.send("\n".join(["NEXT"] * 257))
+    producer = Client("PRODUCER", "producer")
+    producer.send("TRAY t a4 1")
+    assert producer.words() == ["OK", "TRAY", "t"]
+    for statement in statements:
+        producer.socket.sendall(pages(statement, 1, 10))
+        assert producer.words() == ["OK", "STATEMENT", statement]
+        if statement in rest:
+            assert printer.words()[4] == statement
+            printer.read(len(pages(statement, 1, 10)))
+
+    for target in ["TRAY t", "PRINTER north"]:
+        assert [line[2] for line in operator.ask(f"STOP {target}")] == rest
+
+    listed = operator.ask("STOPS")
+    while page := operator.ask(f"STOPS {listed[-1][0]} {listed[-1][1]}"):
+        assert len(page) <= 1_000
+        listed += page
+    assert [line[1] for line in listed] == ["north", *stopped, "t"]
+
+    printer.send("SEALED 1")
+    assert printer.words() == ["OK", "SEALED", "1"]
+    for target in [f"STATEMENT {stopped[-1]}", "TRAY t", "PRINTER north"]:
+        assert operator.ask(f"RESUME {target}") == []
+    assert printer.words()[4] == stopped[-1]
 
 
 def refuse_largest_pages():
@@ -195,6 +235,9 @@ class Run:
                 client.send(f"{'FOUND' if job in self.sealed else 'REPRINT'} {job}")
                 client.listing(client.words())
                 self.counts["HELD"] += 1
+            for kind, name, person in client.ask("STOPS"):
+                assert (kind, person) == ("STATEMENT", "-")  # By chance, it jammed three times.
+                client.ask(f"RESUME STATEMENT {name}")
             time.sleep(0.1)
 
 
@@ -239,6 +282,8 @@ with Relay("--data", "largest"):
     timed("the largest pages", print_one_tray, "heavy", 3, 1, 16 << 20)
     timed("the thickest envelopes", print_one_tray, "thick", 3, 1_000, (16 << 20) // 1_000)
     timed("the fullest tray", print_one_tray, "full", 10_000, 1, 100)
+with Relay("--data", "stopped", "--buffer-bytes", "0"):
+    timed("the fullest tray, stopped", stop_fullest_tray)
 with Relay("--data", "strict", "--require-checksums"):
     timed("the largest pages, damaged or unchecked", refuse_largest_pages)
 timed("a whole run", whole_run)

@@ -97,7 +97,8 @@ pub fn deal(edit state: State, session: Session) -> Dispatch? {
   job = Job { id: state.jobs.size() + 1, printer: session.printer }
   state.jobs.insert(job.id, JobRecord { statement: id, printer: job.printer })
   statement = state.edit_statement(id, it => it.deal(job, printer.capability))
-  state.edit_tray(statement.submission.tray, it => { it.printer = job.printer })
+  if statement.submission.tray != tray { panic("the index has only this tray's under its name") }
+  state.edit_tray(tray, it => { it.printer = job.printer })
   state.printers.put(job.printer, Printer { ..printer, last_tray: tray })
 
   Dispatch { job: job.id, tray, position: statement.position, envelope: state.pages(id) }

@@ -32,6 +32,8 @@ claim never uses state.State.note_jam except [recovery.record_jam]
 claim never uses recovery.record_jam except [printer_session.save_jam]
 claim never uses printer_session.save_jam except [printer_session.serve]
 claim never uses state.State.mark_destroyed except [operations.run]
+claim never uses state.State.lift_stop except [operator_session.save_resume]
+claim never uses operator_session.save_resume except [operator_session.respond]
 claim never uses statements.Statement.decide except [operations.run]
 claim never uses operations.run except [operator_session.save_command]
 claim never uses operator_session.save_command except [operator_session.respond]

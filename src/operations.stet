@@ -2,7 +2,7 @@
 import ./listings { listing, scrap_line, statement_line, tray_contents }
 import ./recovery
 import ./rejection { Rejection }
-import ./state { Printer, Scrap, State }
+import ./state { moves_no_paper, Printer, Scrap, State }
 import ./statements { Decision, Fate, Statement }
 import ./stops { kind_named, Stop, StopKey, Target }
 import ./terms { JobId, Person, Sheets, StatementId, TrayName }
@@ -161,6 +161,10 @@ fn decide(edit state: State, id: StatementId, decision: Decision, person: Person
 // Returns a line for each statement that the stop is too late for, by job number. `printers` names
 // those that have a token.
 pub fn stop(edit state: State, target: Target, person: Person, printers: [Text]) -> List<Text> {
+  claim if succeeds and (old state).stages_are_right() { state.stops.row(target.key()) is not none }
+  claim if fails or (old state).stops.row(target.key()) is not none { identical(state, old state) }
+  claim moves_no_paper(old state, state)
+
   name = target.name
   match target.kind {
     :printer => if not printers.has(name) { fail Rejection.missing }

@@ -31,6 +31,14 @@ fn respond(line: [u8], person: Person, printers: [Text]) -> Text {
     decider == person and last protocol.parse_operator_line(line) returned :command(command)
   }
 
+  claim before save_stop(target, stopper, _) {
+    stopper == person and last protocol.parse_operator_line(line) returned :stop(target)
+  }
+
+  claim before save_resume(target) {
+    last protocol.parse_operator_line(line) returned :resume(target)
+  }
+
   match protocol.parse_operator_line(line) {
     :query(query) => store.read_state(database.state(), state => operations.answer(state, query))
     :command(command) => listing("OK", save_command(command, person).map(scrap_line))
@@ -62,6 +70,11 @@ fn save_command(command: Command, person: Person) -> List<Scrap> {
 // Returns the statements that it's too late for. They're read in the same change, so no job can
 // slip in between.
 fn save_stop(target: Target, person: Person, printers: [Text]) -> List<Text> {
+  claim if succeeds {
+    saved_state.Database<State>.change<List<Text>>(_, _) returned result
+      and operations.stop(_, target, person, _) returned result
+  }
+
   database.change(rules.no_caller(), (state, tx) => {
     tx.allow_when_full()
     operations.stop(edit state, target, person, printers)
@@ -69,6 +82,8 @@ fn save_stop(target: Target, person: Person, printers: [Text]) -> List<Text> {
 }
 
 fn save_resume(target: Target) {
+  claim before State.lift_stop(_, lifted) { lifted == target }
+
   database.change(rules.no_caller(), (state, tx) => {
     tx.allow_when_full()
     state.lift_stop(target)

@@ -1,7 +1,7 @@
 // Accounts for the jobs that a printer was given, as it reports on them or goes away.
 import ./dealing
 import ./rejection { Rejection }
-import ./state { Jam, keeps_trays, LastSheet, Printer, Scrap, Session, State }
+import ./state { Jam, keeps_stops, keeps_trays, LastSheet, Printer, Scrap, Session, State }
 import ./statements { Fate, Job, Report }
 import ./stops { Target }
 import ./terms { Format, JobId, PrinterName, Sheets, StatementId }
@@ -15,6 +15,8 @@ pub fn sign_in(edit state: State, session: Session, capability: Format) {
 
 // Holds the jobs that the printer hasn't reported on, and frees the rest of its trays for others.
 pub fn sign_out(edit state: State, session: Session) {
+  claim keeps_stops(old state, state)
+
   if not dealing.is_signed_in(state, session) { return }
   hold(edit state, printing_at(state, session.printer))
 
@@ -24,6 +26,7 @@ pub fn sign_out(edit state: State, session: Session) {
 fn remove_printer(edit state: State, printer: PrinterName) {
   for name in state.trays.all_with_key(it => it.printer, printer).keys() {
     invariant keeps_trays(old state, state)
+    invariant keeps_stops(old state, state)
 
     state.edit_tray(name, tray => { tray.printer = none })
   }
@@ -38,6 +41,7 @@ fn hold(edit state: State, ids: [StatementId]) {
   for id in ids {
     invariant only_printing_changed(old state, state)
     invariant keeps_trays(old state, state)
+    invariant keeps_stops(old state, state)
     invariant every other: StatementId {
       if (old state).statements.row(other)?.fate is some(:printing(job)) {
         state.statements.row(other) is some(now)
@@ -242,6 +246,7 @@ pub fn record_jam(edit state: State, session: Session, last: LastSheet?) -> List
   claim spoiled_are_listed(old state, state, session.printer, last)
   claim keeps_scrap(old state, state)
   claim keeps_trays(old state, state)
+  claim keeps_stops(old state, state)
   claim if succeeds { state.has_jammed(old state, Jam { session, last }) }
 
   if not dealing.is_signed_in(state, session) { fail Rejection.replaced }
@@ -258,6 +263,7 @@ pub fn record_jam(edit state: State, session: Session, last: LastSheet?) -> List
   var spoiled = List<Scrap>()
   for id in printing_at(state, session.printer) {
     invariant keeps_trays(old state, state)
+    invariant keeps_stops(old state, state)
 
     :printing(job) =
       state.statement(id).fate else panic("the index has only those that are printing")

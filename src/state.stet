@@ -92,6 +92,7 @@ pub type State {
   // These are only here to tell the rules why a change was made.
   jams: store.Table<PrinterName, Jam, store.Unsaved> = store.Table(),    // Each printer's latest.
   destroyed: store.Table<JobId, Person, store.Unsaved> = store.Table(),  // The latest job alone.
+  resumed: store.Table<StopKey, Stop, store.Unsaved> = store.Table(),    // The latest stop alone.
 
   // These are kept for good, so that a statement that's sent in again is recognized.
   pub readonly statements: store.Table<StatementId, Statement, store.OnDisk, StatementIndexes> =
@@ -215,6 +216,9 @@ pub fn State.add_stop(edit self, target: Target, person: Person?) {
   match target.kind {
     :printer => {
       for tray in @trays.all_with_key(it => it.printer, name).keys() {
+        invariant keeps_trays(old self, self)
+        invariant keeps_stops(old self, self)
+
         @edit_tray(tray, _ => {})  // This frees it, unless some of it is printing.
       }
     }
@@ -225,8 +229,21 @@ pub fn State.add_stop(edit self, target: Target, person: Person?) {
   }
 }
 
+// This tells the rules that the change is a person's RESUME.
 pub fn State.lift_stop(edit self, target: Target) {
-  if not @stops.has(target.key()) { return }
+  claim @stops.row(target.key()) is none
+  claim if (old self).stages_are_right() {
+    every key: StopKey {
+      key == target.key() or @stops.row(key) == (old @stops).row(key)
+    }
+  }
+
+  claim if (old @stops).row(target.key()) is none { identical(self, old self) }
+  claim moves_no_paper(old self, self)
+
+  stop = @stops.get(target.key()) else return
+  @resumed.clear()
+  @resumed.put(target.key(), stop)
   @stops.remove(target.key())
   name = target.name
   match target.kind {

@@ -1,5 +1,5 @@
 // These break each of the store's rules on purpose.
-import ./fixtures { add_printer, add_tray, envelope, fill, rule_broken_by, stop, take_jobs }
+import ./fixtures { add_printer, add_tray, envelope, fill, resume, rule_broken_by, stop, take_jobs }
 import ./intake
 import ./operations
 import ./recovery
@@ -80,6 +80,19 @@ test "a job can't be made for what's stopped" {
   var stopped = busy_relay()
   _ = stop(edit stopped, kind, name)
   expect stopped.breaks("stopped", state => force_job(edit state, "di", "north"))
+}
+
+test "a stop can't be dropped or changed, but only lifted" {
+  var stopped = busy_relay()
+  target = each([
+    Target { kind: :printer, name: "north" },
+    Target { kind: :statement, name: "di" },
+    Target { kind: :tray, name: "t1" },
+  ])
+  _ = stop(edit stopped, target.kind, target.name)
+  expect broken_rule(stopped, state => resume(edit state, target.kind, target.name)) is none
+  expect stopped.breaks("stop lasts", state => state.stops.remove(target.key()))
+  expect stopped.breaks("stop lasts", state => state.stops.put(target.key(), Stop { person: none }))
 }
 
 test "a tray can't leave a printer that's printing it" {

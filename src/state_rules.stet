@@ -124,6 +124,12 @@ pub State is saved_state.Stored {
 
     tx.guard_rule("nothing that's stopped gets a new job", stops_are_obeyed)
 
+    stops_last = after.stops.all_changes(before.stops, (key, was, now) => {
+      was is none or (now is none and (after.resumed.has(key) or is_over(after, key)))
+    })
+
+    tx.guard_rule("a stop lasts until it's lifted, or what it stops is finished", stops_last)
+
     jobs_are_fixed = after.jobs.all_changes(before.jobs, (id, was, now) => {
       if was is some(earlier) and now != was {
         now == JobRecord { ..earlier, is_destroyed: true } and after.destroyed.has(id)
@@ -206,6 +212,9 @@ pub State is saved_state.Stored {
       proved require if before.tallies_are_right() { after.tallies_are_right() }
       proved require if before.stages_are_right() { after.stages_are_right() }
       proved require if before.mails_nothing_destroyed() { after.mails_nothing_destroyed() }
+      proved require if before.stops_are_marked() { after.stops_are_marked() }
+      proved require if before.stops_are_marked() { stops_are_obeyed }
+      proved require stops_last
     }
   }
 }
@@ -299,6 +308,55 @@ fn is_barred(state: State, record: JobRecord) -> Bool {
     or state.is_stopped(:tray, statement.submission.tray)
 }
 
+fn is_over(state: State, key: StopKey) -> Bool {
+  (word, name) = key
+  (word == Kind.statement.word
+      and state.statements.get(name)?.fate is some(:sealed(_) | :withdrawn))
+    or (word == Kind.tray.word
+      and state.trays.get(name)?.stage is some(:finished(_) | :acknowledged))
+}
+
+// Dealing goes by the marks in the rows, and they agree with the stops that STOPS lists.
+pub spec fn State.stops_are_marked(self) -> Bool {
+  statements_agree = every id: StatementId {
+    if @statements.row(id) is some(statement) {
+      statement.is_stopped == (@stops.row((Kind.statement.word, id)) is not none)
+    }
+  }
+
+  statements_agree and every name: TrayName {
+    if @trays.row(name) is some(tray) {
+      tray.is_stopped == (@stops.row((Kind.tray.word, name)) is not none)
+    }
+  }
+}
+
+pub proof fn stops_start_right() { claim State {}.stops_are_marked() }
+
+// What a loop that settles no statement has to keep true for the rule that stops last.
+pub spec fn keeps_stops(before: State, after: State) -> Bool {
+  every key: StopKey {
+    after.stops.row(key) == before.stops.row(key)
+      or (before.stops.row(key) is none and key.0 != Kind.tray.word)
+      or (after.stops.row(key) is none
+        and key.0 == Kind.tray.word
+        and after.trays.row(key.1)?.stage is some(:finished(_) | :acknowledged))
+  }
+}
+
+// No statement's fate changes, and no tray changes hands, except to be freed when none is printing.
+pub spec fn moves_no_paper(before: State, after: State) -> Bool {
+  fates_stay = every id: StatementId {
+    after.statements.row(id)?.fate == before.statements.row(id)?.fate
+  }
+
+  fates_stay and every name: TrayName {
+    now = after.trays.row(name)
+    now?.printer == before.trays.row(name)?.printer
+      or (now?.printer is none and now?.tally.printing == 0)
+  }
+}
+
 // ## Destroyed jobs
 
 // Any job that is or may be counted as mailed is its statement's own, and hasn't been destroyed.
@@ -330,11 +388,16 @@ spec fn share(statement: Statement, tray: TrayName, column: Column) -> Int {
   if statement.submission.tray == tray and own == column { 1 } else { 0 }
 }
 
+spec fn dealable_share(statement: Statement, tray: TrayName) -> Int {
+  if statement.is_stopped { 0 } else { share(statement, tray, :waiting) }
+}
+
 // Each tray's tally counts its statements, and a tray that doesn't exist has none.
 spec fn State.tallies_are_right(self) -> Bool {
   every name: TrayName {
     tally = @trays.row(name)?.tally else Tally {}
     tally.waiting == @statements.sum(it => share(it, name, :waiting))
+      and tally.waiting - tally.passed_over == @statements.sum(it => dealable_share(it, name))
       and tally.printing == @statements.sum(it => share(it, name, :printing))
       and tally.held == @statements.sum(it => share(it, name, :held))
       and tally.sealed == @statements.sum(it => share(it, name, :sealed))
@@ -342,7 +405,7 @@ spec fn State.tallies_are_right(self) -> Bool {
   }
 }
 
-spec fn State.stages_are_right(self) -> Bool {
+pub spec fn State.stages_are_right(self) -> Bool {
   every name: TrayName {
     if @trays.row(name) is some(tray) { suits_stage(tray) }
   }
@@ -367,6 +430,21 @@ pub proof fn finished_tray_is_settled(state: State, id: StatementId) {
     row_is_in_sum(state, id, it => share(it, name, :held))
     row_is_in_sum(state, id, it => share(it, name, :sealed))
     row_is_in_sum(state, id, it => share(it, name, :withdrawn))
+  }
+}
+
+// However many of a tray's statements are stopped, it's ready while any other is waiting.
+pub proof fn stopped_statements_hold_up_no_tray(state: State, id: StatementId) {
+  require state.tallies_are_right() and state.stops_are_marked()
+  claim if state.statements.row(id) is some(statement)
+      and statement.fate is :waiting
+      and state.stops.row((Kind.statement.word, id)) is none
+      and state.stops.row((Kind.tray.word, statement.submission.tray)) is none {
+    state.trays.row(statement.submission.tray) is some(tray) and tray.is_ready()
+  }
+
+  if state.statements.row(id) is some(statement) {
+    row_is_in_sum(state, id, it => dealable_share(it, statement.submission.tray))
   }
 }
 

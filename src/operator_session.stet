@@ -39,6 +39,13 @@ fn respond(line: [u8], person: Person, printers: [Text]) -> Text {
     last protocol.parse_operator_line(line) returned :resume(target)
   }
 
+  // There's no reply to a STOP without its change.
+  claim if succeeds {
+    after protocol.parse_operator_line(_) returned :stop(target) {
+      save_stop(target, _, _) returned _
+    }
+  }
+
   match protocol.parse_operator_line(line) {
     :query(query) => store.read_state(database.state(), state => operations.answer(state, query))
     :command(command) => listing("OK", save_command(command, person).map(scrap_line))

@@ -1,7 +1,7 @@
 # Notes
 
 ## Open questions
-None.
+- **What if a statement comes back to a tray whose printer is too thin for it,** by `REPRINT` or `RESUME`? Assumed that the printer passes over it and finishes the rest, since it only mustn't *start* on such a tray. The tray is then freed for a thicker printer, once none of it is printing. The other choice is to stop at once, which keeps the producer's order but leaves thin statements waiting beside an idle printer.
 
 ## Decisions
 SPEC.md is a brief, and the owner has settled these.
@@ -34,16 +34,19 @@ SPEC.md is a brief, and the owner has settled these.
 13. From when a stop is saved until it ends, no new job is made of that statement or tray, or for that printer.
 14. Stopping and resuming never change a statement's fate, or put a tray at two printers.
 15. A stopped statement never holds up the printing of the rest of its tray.
+16. Stops and the limit of 256 aside, a free, ended tray never waits while a printer that can take it is asking for work and has no tray to stay with.
+17. An open tray never goes to a printer that's thinner than it declared.
 
 ## Other rules
 PROTOCOL.md has each command's rules and the limits.
 
 - A page's checksum is compared before the newline after it is read, so a checked page of the wrong size gets `ERR checksum`, and not `ERR syntax`. A page that lacks a required checksum is refused before its content is read.
-- A free printer gets the oldest tray that it can do, going by the thickness that the tray declared, and gets its statements in the producer's order, passing over any that are stopped.
-- A printer stays with its tray until that's ended and all dealt, even if the producer pauses or the printer stops asking. To give a tray up, it hangs up. A stop on either of them frees the tray once none of it is printing.
+- A free printer gets the oldest tray that it can take. An open tray goes by the thickness that it declared, and an ended one by its thickest waiting statement that isn't stopped, even if an earlier build accepted it.
+- A printer gets a tray's statements in the producer's order, passing over any that are stopped, or that have come back and are too thick for it.
+- A printer stays with its tray until that's ended and it has been dealt all that it can fill, even if the producer pauses or the printer stops asking. To give a tray up, it hangs up. A stop on either of them frees the tray once none of it is printing.
 - A tray that no connected printer can do waits, and doesn't hold up later trays until the buffer is full.
 - A held statement holds up its tray's manifest, but not the rest of the tray, unless its printer reaches the limit below.
-- A reprint goes to the printer that still has its tray, once that has been dealt all of the tray that it's on, or else to any that's capable. So does a statement or a tray that's resumed.
+- A reprint goes to the printer that still has its tray, if that can fill it, once it has been dealt all of the tray that it's on. Otherwise it goes to any that can take the tray when that's free. So does a statement or a tray that's resumed.
 - A printer that has moved on from a stopped open tray goes back to it if it's resumed while it's still that printer's. It first takes what's ready in its other trays, if the open one has nothing.
 - A stop survives redials and restarts, and ends by itself only when its statement is sealed or withdrawn, or its tray finishes.
 - The third jam that's counted against a statement stops it. Lifting its stop sets the count to zero, but a `RESUME` that finds no stop doesn't.

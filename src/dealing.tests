@@ -1,4 +1,4 @@
-import ./fixtures { add_printer, add_tray, fill, resume, stop, take_jobs }
+import ./fixtures { add_mixed_tray, add_printer, add_tray, fill, resume, stop, take_jobs }
 import ./operations
 import ./recovery
 
@@ -171,4 +171,26 @@ test "a tray is let go as if its stopped statements weren't there, and they come
   _ = recovery.record_report(edit state, north, 4, :sealed)
   resume(edit state, :statement, "cy")
   expect take_jobs(edit state, south) == ["cy"]
+}
+
+// ## What's left of a tray
+
+test "a free, ended tray knows the thickest statement that it has left to deal" {
+  var state = State()
+  add_mixed_tray(edit state, "t", [("ann", 7), ("bob", 1), ("cy", 8), ("di", 6)])
+  add_mixed_tray(edit state, "t2", [("ed", 9)])
+  expect state.tray("t").thickest_left == 8
+  _ = operations.run(edit state, :withdraw("cy"), "olga")
+  expect state.tray("t").thickest_left == 7
+  _ = stop(edit state, :statement, "ann")
+  expect state.tray("t").thickest_left == 6
+  resume(edit state, :statement, "ann")
+  expect state.tray("t").thickest_left == 7
+
+  north = add_printer(edit state, "north", sheets: 9)
+  expect take_jobs(edit state, north, most: 1) == ["ann"]
+  recovery.sign_out(edit state, north)
+  expect state.tray("t").thickest_left == 6
+  _ = operations.run(edit state, :reprint(1), "olga")
+  expect state.tray("t").thickest_left == 7
 }

@@ -43,6 +43,16 @@ pub fn add_tray(
   intake.end_tray(edit state, tray, state.tray(tray).tally.total())
 }
 
+// Adds an ended a4 tray that declares 9 sheets, whatever its statements have.
+pub fn add_mixed_tray(edit state: State, tray: TrayName, contents: [(Str, Sheets)]) {
+  fill(edit state, tray, [], sheets: 9)
+  for (id, sheets) in contents {
+    _ = intake.submit(edit state, tray, envelope(id, sheets), buffer_bytes: 1 << 30)
+  }
+
+  intake.end_tray(edit state, tray, contents.size)
+}
+
 pub fn add_printer(
   edit state: State,
   name: Name,

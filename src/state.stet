@@ -55,6 +55,7 @@ pub TrayIndexes is store.Indexes<TrayName, Tray> {
 pub data StatementIndexes {
   tray: store.Index<(TrayName, Size)>,
   waiting: store.Index<(TrayName, Size)>,  // Those that can be dealt, so none that's stopped.
+  waiting_by_sheets: store.Index<(TrayName, Sheets, Size)>,  // The same, thinnest first.
   printing: store.Index<(PrinterName, JobId)>,
   held: store.Index<JobId>,
   buffered: store.Index<Int>,  // Adds up the bytes of the pages that are kept, all under the key 0.
@@ -67,7 +68,10 @@ pub StatementIndexes is store.Indexes<StatementId, Statement> {
     @tray.add(place)
     if not statement.fate.is_final() { @buffered.add_amount(0, statement.submission.bytes) }
     match statement.fate {
-      :waiting => if not statement.is_stopped { @waiting.add(place) }
+      :waiting => if not statement.is_stopped {
+        @waiting.add(place)
+        @waiting_by_sheets.add((place.0, statement.submission.needs.sheets, place.1))
+      }
       :printing(job) => {
         @printing.add((job.printer, job.id))
         @unconfirmed.add(job.printer)
@@ -149,7 +153,15 @@ pub fn State.edit_tray(edit self, name: TrayName, make_edit: fn(edit Tray)) {
     if replace(edit tray.is_stopped, false) { @stops.remove(Target { kind: :tray, name }.key()) }
   }
 
+  tray.thickest_left = if tray.is_left_over() { @thickest_waiting(name) } else { none }
   @trays.put(name, tray)
+}
+
+fn State.thickest_waiting(self, name: TrayName) -> Sheets {
+  waiting = @statements.all_by(it => it.waiting_by_sheets).under(name)
+  [thickest] = waiting.reversed().limit(1).values()
+    else panic("the tray's tally says that a statement is waiting")
+  thickest.submission.needs.sheets
 }
 
 // ## Statements

@@ -1,6 +1,6 @@
 // One postal tray.
 import ./statements { Statement }
-import ./terms { Format, PrinterName }
+import ./terms { Format, PrinterName, Sheets }
 
 pub type Stage =
   | open
@@ -38,12 +38,16 @@ pub data Tray {
   needs: Format,  // Its stock, and the thickest envelope that it may hold.
   stage: Stage = :open,
   tally: Tally = Tally {},
-  printer: PrinterName? = none,  // No other printer is sent any of it.
-  is_stopped: Bool = false,      // It has a stop. An index can only go by what's in the row.
+  printer: PrinterName? = none,   // No other printer is sent any of it.
+  is_stopped: Bool = false,       // It has a stop. An index can only go by what's in the row.
+  thickest_left: Sheets? = none,  // Of the statements that can be dealt, while it's left over.
 }
 
 // Whether any of it can be dealt now.
 pub fn Tray.is_ready(self) -> Bool { not @is_stopped and @tally.waiting > @tally.passed_over }
+
+// Whether it's ended, and needs a printer for what's left of it.
+pub fn Tray.is_left_over(self) -> Bool { @stage is :ended and @printer is none and @is_ready() }
 
 // Whether its printer should stay with it, so that no other tray's envelopes land among its own.
 pub fn Tray.has_more_to_come(self) -> Bool { @is_ready() or (@stage is :open and not @is_stopped) }

@@ -17,6 +17,7 @@ import ./recovery
 import ./state { database }
 import ./statements
 import ./talk
+import ./upgrade
 
 // There's only one way for a page to get into an envelope, so none can miss its check.
 claim never uses cutter.Cutter.add except [producer_session.Producer.handle]
@@ -76,6 +77,9 @@ fn main() {
   data: Path = options.data?.path() else "data"
   with saved_state.Store = saved_state_disk.open_in(database, data),
       Presence = presence.OpenSessions() {
-    database.upkeep().run(() => run_listener(options.listen, access, policy))
+    database.upkeep().run(() => {
+      upgrade.measure_old_trays()
+      run_listener(options.listen, access, policy)
+    })
   }
 }

@@ -157,6 +157,24 @@ pub fn State.edit_tray(edit self, name: TrayName, make_edit: fn(edit Tray)) {
   @trays.put(name, tray)
 }
 
+// Applies `edit_tray`'s rules to trays that haven't themselves changed.
+pub fn State.refresh_trays(edit self, names: [TrayName]) {
+  for name in names {
+    invariant keeps_trays(old self, self)
+    invariant keeps_stops(old self, self)
+
+    @edit_tray(name, _ => {})
+  }
+}
+
+// Those that were saved by a build that didn't keep `thickest_left`.
+pub fn State.unmeasured_trays(self) -> List<TrayName> {
+  @trays.all_by(it => it.unclaimed).keys().filter(name => {
+    tray = @tray(name)
+    tray.is_left_over() and tray.thickest_left is none
+  })
+}
+
 fn State.thickest_waiting(self, name: TrayName) -> Sheets {
   waiting = @statements.all_by(it => it.waiting_by_sheets).under(name)
   [thickest] = waiting.reversed().limit(1).values()
@@ -226,14 +244,8 @@ pub fn State.add_stop(edit self, target: Target, person: Person?) {
   @stops.insert(target.key(), Stop { person })
   name = target.name
   match target.kind {
-    :printer => {
-      for tray in @trays.all_with_key(it => it.printer, name).keys() {
-        invariant keeps_trays(old self, self)
-        invariant keeps_stops(old self, self)
-
-        @edit_tray(tray, _ => {})  // This frees it, unless some of it is printing.
-      }
-    }
+    // This frees each of its trays, unless some of that is printing.
+    :printer => @refresh_trays(@trays.all_with_key(it => it.printer, name).keys())
     :statement => if @statements.has(name) { _ = @edit_statement(name, it => it.stop()) }
     :tray => if @trays.has(name) {
       @edit_tray(name, it => { it.is_stopped = true })

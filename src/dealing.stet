@@ -4,7 +4,7 @@ import ./cutter { Envelope }
 import ./rejection { Rejection }
 import ./state { JobRecord, Printer, Session, State }
 import ./statements { Job }
-import ./terms { Format, JobId, Sheets, TrayName }
+import ./terms { Format, JobId, Sheets, StatementId, TrayName }
 
 // The most statements that one printer may have printing or held. Without a limit, a printer that
 // keeps losing its connection could leave a whole run to be checked by hand.
@@ -26,7 +26,7 @@ pub fn printer_for(state: State, session: Session) -> Printer {
 // The tray that a printer works on next. If that's open, it may have nothing waiting yet.
 fn next_tray(state: State, printer: Printer) -> TrayName? {
   own = state.trays.all_with_key(it => it.printer, printer.session.printer).keys()
-  unfinished = own.filter(name => state.tray(name).has_more_to_come())
+  unfinished = own.filter(name => state.has_more_for(printer, name, state.tray(name)))
   if printer.last_tray is some(name) and unfinished.has(name) { return name }
   if unfinished.first_where(it => state.tray(it).is_ready()) is some(name) { return name }
   if unfinished.first() is some(name) { return name }
@@ -46,7 +46,7 @@ fn oldest_unclaimed(state: State, capability: Format) -> TrayName? {
       .keys()
     name = found.first() else break
     candidates.push(name)
-    thinnest = state.tray(name).needs.sheets + 1
+    thinnest = state.tray(name).sheets_to_start() + 1
   }
 
   candidates.min_by(name => state.tray(name).number)
@@ -78,6 +78,32 @@ pub fn is_awaited(state: State, name: TrayName) -> Bool {
   })
 }
 
+// The first of a tray's waiting statements that this printer can fill.
+fn next_statement(state: State, tray: TrayName, capability: Format) -> StatementId {
+  [(first, statement)] = state.statements.all_by(it => it.waiting).under(tray).limit(1).to_list()
+    else panic("the tray's tally says that a statement is waiting")
+  if capability.covers(statement.submission.needs) { return first }
+
+  // That one came back after the printer had started. Thousands may have, so this reads only the
+  // first of each thickness that fits.
+  var candidates = List<(Size, StatementId)>()
+  var thinnest = 1
+  while Sheets.of(thinnest) is some(sheets) {
+    found = state.statements
+      .all_by(it => it.waiting_by_sheets)
+      .from((tray, sheets))
+      .through((tray, capability.sheets))
+      .limit(1)
+      .to_list()
+    (id, candidate) = found.first() else break
+    candidates.push((candidate.position, id))
+    thinnest = candidate.submission.needs.sheets + 1
+  }
+
+  (_, id) = candidates.min() else panic("a printer only stays with a tray that it can go on with")
+  id
+}
+
 // Gives the printer its next job. Save this change before sending any of it.
 pub fn deal(edit state: State, session: Session) -> Dispatch? {
   // What's sent is a new job of this printer's, with the pages that are kept for its statement.
@@ -91,8 +117,7 @@ pub fn deal(edit state: State, session: Session) -> Dispatch? {
 
   printer = printer_for(state, session)
   tray = try ready_tray(state, printer)
-  [id] = state.statements.all_by(it => it.waiting).under(tray).limit(1).keys()
-    else panic("the tray's tally says that a statement is waiting")
+  id = next_statement(state, tray, printer.capability)
 
   job = Job { id: state.jobs.size() + 1, printer: session.printer }
   state.jobs.insert(job.id, JobRecord { statement: id, printer: job.printer })

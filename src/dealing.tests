@@ -194,3 +194,50 @@ test "a free, ended tray knows the thickest statement that it has left to deal" 
   _ = operations.run(edit state, :reprint(1), "olga")
   expect state.tray("t").thickest_left == 7
 }
+
+test "a printer passes over what comes back too thick, and lets the tray go when it's done" {
+  comes_back = each("reprint", "resume")
+  var state = State()
+  add_mixed_tray(edit state, "t", [("ann", 7), ("bob", 1), ("cy", 6), ("di", 2), ("ed", 6)])
+  add_mixed_tray(edit state, "t2", [("flo", 1)])
+  if comes_back == "resume" {
+    _ = stop(edit state, :statement, "ann")
+  } else {
+    lost = add_printer(edit state, "north", sheets: 9, session_id: "lost")
+    expect take_jobs(edit state, lost, most: 1) == ["ann"]
+  }
+
+  north = add_printer(edit state, "north", sheets: 9)
+  south = add_printer(edit state, "south", sheets: 6)
+  expect take_jobs(edit state, south, most: 1) == ["bob"]
+  bob = state.jobs.size()
+  if comes_back == "resume" {
+    resume(edit state, :statement, "ann")
+  } else {
+    _ = operations.run(edit state, :reprint(1), "olga")
+  }
+
+  _ = recovery.record_report(edit state, south, bob, :sealed)
+  expect state.tray("t").printer == "south"
+  expect take_jobs(edit state, south) == ["cy", "di", "ed", "flo"]
+  for job in (bob + 1)..=(bob + 3) {
+    expect take_jobs(edit state, north) == []
+    _ = recovery.record_report(edit state, south, job, :sealed)
+  }
+
+  expect take_jobs(edit state, south) == []
+  expect take_jobs(edit state, north) == ["ann"]
+}
+
+test "a thin printer that has finished a tray's thin statements is idle for the open tray" {
+  var state = State()
+  add_mixed_tray(edit state, "t", [("ann", 9), ("bob", 1)])
+  fill(edit state, "t2", [])
+  south = add_printer(edit state, "south", sheets: 6)
+  expect is_awaited(state, "t2")
+  _ = stop(edit state, :statement, "ann")
+  expect not is_awaited(state, "t2")
+  expect take_jobs(edit state, south) == ["bob"]
+  resume(edit state, :statement, "ann")
+  expect is_awaited(state, "t2")
+}

@@ -2,7 +2,7 @@
 // at what goes in the mail.
 import random
 import ./dealing
-import ./fixtures { add_printer, envelope, rule_broken_by }
+import ./fixtures { add_mixed_tray, add_printer, envelope, rule_broken_by, stop }
 import ./intake
 import ./listings { listing, statement_line }
 import ./manifests
@@ -11,7 +11,7 @@ import ./recovery
 import ./state { LastSheet, Scrap, Session, State }
 import ./statements { Report }
 import ./stops { Kind, Target }
-import ./terms { Format, JobId, Name, PrinterName, StatementId, TrayName }
+import ./terms { Format, JobId, Name, PrinterName, Sheets, StatementId, TrayName }
 
 // What became of one job.
 data Paper {
@@ -74,6 +74,8 @@ type Rarity =
   | stopped_on_arrival
   | stop_ended_by_itself
   | passed_over
+  | started_by_thinner
+  | came_back_too_thick
 
 fn Mailroom.flip(edit self) -> Bool { @rng.below(2) == 0 }
 
@@ -109,6 +111,24 @@ fn Mailroom.produce(edit self) {
     @trays[index].push(id)
     @sheets[id] = sheets
     if @is_stopped(:statement, id) { @seen.add(:stopped_on_arrival) }
+  }
+}
+
+// Ended trays that declare more than any printer can fill. Their first statements are too thick for
+// the thin printer, and may be stopped, so that they come back once it has started.
+fn Mailroom.add_backlog(edit self, people_stop: Bool) {
+  for index in 0..4 {
+    ids: List<StatementId> = List.filled_by(5, at => "s{index}-{at}")
+    for at, id in ids {
+      @sheets[id] = if at == 0 { 3 } else { 1 + @rng.below(2) }
+    }
+
+    add_mixed_tray(edit @relay, "t{index}", ids.map(id => (id[..], Sheets(@sheets[id]))))
+    @trays.push(ids)
+    if people_stop and @flip() {
+      _ = stop(edit @relay, :statement, ids[0])
+      @stops[Target { kind: :statement, name: ids[0] }] = "olga"
+    }
   }
 }
 
@@ -166,14 +186,27 @@ fn Mailroom.disconnect(edit self, at: Size) {
 fn Mailroom.fetch(edit self, at: Size) {
   machine = @machines[at]
   session = machine.session else return @dial(at)
+  own = @tray_names().filter(name => @relay.tray(name).printer == machine.name)
+  should_stay = own.any(name => @should_stay(machine, name))
+  oldest = @oldest_to_take(machine)
   dispatch = dealing.deal(edit @relay, session) else return @expect_no_work(machine)
   (id, tray) = (dispatch.envelope.id, dispatch.tray)
+  expect if should_stay { own.has(tray) } else { tray == oldest }
+  if not machine.capability.covers(@relay.tray(tray).needs) {
+    expect @relay.open_tray != tray
+    @seen.add(:started_by_thinner)
+  }
+
   expect not @is_stopped(:printer, machine.name)
   expect not @is_stopped(:tray, tray) and not @is_stopped(:statement, id)
   for earlier in @contents(tray)[..dispatch.position - 1] {
     if @relay.statement(earlier).fate is not :waiting { continue }
-    expect @is_stopped(:statement, earlier)
-    @seen.add(:passed_over)
+    if @is_stopped(:statement, earlier) {
+      @seen.add(:passed_over)
+    } else {
+      expect own.has(tray) and @sheets[earlier] > machine.capability.sheets
+      @seen.add(:came_back_too_thick)
+    }
   }
 
   expect dispatch.envelope == envelope(id, @sheets[id])
@@ -387,26 +420,48 @@ fn Mailroom.contents(self, tray: TrayName) -> List<StatementId> {
   @trays.get(tray.trim_prefix("t").to_int() else panic("trays are numbered")) else []
 }
 
-fn Mailroom.has_work(self, tray: TrayName) -> Bool {
-  not @is_stopped(:tray, tray)
-    and @contents(tray)
-      .any(id => @relay.statement(id).fate is :waiting and not @is_stopped(:statement, id))
+// Oldest first.
+fn Mailroom.tray_names(self) -> List<TrayName> { List.filled_by(@trays.size, at => "t{at}") }
+
+// The thickness of each of a tray's statements that could be dealt now.
+fn Mailroom.work(self, tray: TrayName) -> List<Size> {
+  if @is_stopped(:tray, tray) { return [] }
+  @contents(tray)
+    .filter(id => @relay.statement(id).fate is :waiting and not @is_stopped(:statement, id))
+    .map(id => @sheets[id])
 }
 
-// A printer only goes without if it's stopped, it's staying with the open tray, or all the work
-// that it could do is another printer's.
+fn Mailroom.has_work_for(self, machine: Machine, tray: TrayName) -> Bool {
+  @work(tray).any(sheets => sheets <= machine.capability.sheets)
+}
+
+fn Mailroom.should_stay(self, machine: Machine, tray: TrayName) -> Bool {
+  @has_work_for(machine, tray) or (@relay.open_tray == tray and not @is_stopped(:tray, tray))
+}
+
+fn Mailroom.oldest_to_take(self, machine: Machine) -> TrayName? {
+  @tray_names().first_where(name => {
+    tray = @relay.tray(name)
+    if tray.printer is not none or tray.needs.stock != machine.capability.stock { return false }
+    thickest = @work(name).max() else return false
+    machine.capability.sheets >= if @relay.open_tray == name { tray.needs.sheets } else { thickest }
+  })
+}
+
+// A printer only goes without if it's stopped, it's staying with the open tray, or there's no
+// tray that it can take or go on with.
 fn Mailroom.expect_no_work(self, machine: Machine) {
   if @is_stopped(:printer, machine.name) { return }
   if @relay.open_tray is some(open)
       and @relay.tray(open).printer == machine.name
       and not @is_stopped(:tray, open) {
-    expect not @has_work(open)
+    expect @work(open) == []
     return
   }
 
-  for (name, tray) in @relay.trays.all().to_list() {
-    if not @has_work(name) or not machine.capability.covers(tray.needs) { continue }
-    expect tray.printer is some(other) and other != machine.name
+  expect @oldest_to_take(machine) is none
+  for name in @tray_names() {
+    expect @relay.tray(name).printer != machine.name or not @has_work_for(machine, name)
   }
 }
 
@@ -416,7 +471,8 @@ fn Mailroom.expect_trays_are_let_go(self) {
     printer = tray.printer else continue
     if tray.tally.printing > 0 { continue }
     expect not @is_stopped(:printer, printer) and not @is_stopped(:tray, name)
-    expect tray.stage is :open or @has_work(name)
+    machine = @machines.first_where(it => it.name == printer) else panic("it's one of these")
+    expect @should_stay(machine, name)
   }
 }
 
@@ -591,10 +647,11 @@ fn Mailroom.finish(edit self) {
 
 // Returns the corners that it reached. People's stops leave less to go wrong with the paper, so
 // each seed is run with and without them.
-fn random_run(seed: u64, people_stop: Bool) -> Set<Rarity> {
+fn random_run(seed: u64, people_stop: Bool, has_backlog: Bool = false) -> Set<Rarity> {
   kinds = Event.all.filter(event => people_stop or event is not :stop | :resume)
   events = kinds.flat_map(event => List.filled(event.weight, event))
   var room = Mailroom { rng: random.new(seed) }
+  if has_backlog { room.add_backlog(people_stop) }
   for _ in 0..300 {
     event = events[room.rng.below(events.size)]
     at = room.rng.below(room.machines.size)
@@ -620,15 +677,23 @@ test "whatever happens, each statement is mailed once or withdrawn, and no stray
   _ = random_run(u64(each(0..200)), people_stop: each(false, true))
 }
 
+test "the same holds with a backlog that printers can only take for what's left of it" {
+  _ = random_run(u64(each(0..40)), people_stop: each(false, true), has_backlog: true)
+}
+
 // `stet test --for 5m` keeps drawing seeds for this one.
-test "the same holds for other seeds" (seed: u64, people_stop: Bool) {
-  _ = random_run(seed, people_stop)
+test "the same holds for other seeds" (seed: u64, people_stop: Bool, has_backlog: Bool) {
+  _ = random_run(seed, people_stop, has_backlog)
 }
 
 test "the random runs reach every corner" {
   var seen = Set<Rarity>()
   for seed in 0..10 {
     for people_stop in [false, true] { seen.add_all(random_run(u64(seed), people_stop)) }
+  }
+
+  for seed in 0..3 {
+    seen.add_all(random_run(u64(seed), people_stop: true, has_backlog: true))
   }
 
   expect Rarity.all.filter(rarity => not seen.has(rarity)) == []

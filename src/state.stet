@@ -47,7 +47,7 @@ pub TrayIndexes is store.Indexes<TrayName, Tray> {
     if tray.printer is some(printer) {
       @printer.add(printer)
     } else if tray.is_ready() {
-      @unclaimed.add((tray.needs.stock, tray.needs.sheets, tray.number))
+      @unclaimed.add((tray.needs.stock, tray.sheets_to_start(), tray.number))
     }
   }
 }
@@ -139,12 +139,24 @@ pub fn State.tray(self, name: TrayName) -> Tray {
   @trays.get(name) else panic("a tray is never removed")
 }
 
+// Whether the tray's printer should stay with it. One that's thinner than the tray declared may be
+// left with only reprints or resumed statements that it can't fill.
+pub fn State.has_more_for(self, printer: Printer, name: TrayName, tray: Tray) -> Bool {
+  if printer.capability.covers(tray.needs) { return tray.has_more_to_come() }
+  if tray.stage is not :ended or not tray.is_ready() { return false }
+  waiting = @statements.all_by(it => it.waiting_by_sheets).under(name)
+  waiting.through((name, printer.capability.sheets)).limit(1).count() > 0
+}
+
 // Edits a tray. It then lets go of a printer that has no more to do for it, and finishes if it can.
 pub fn State.edit_tray(edit self, name: TrayName, make_edit: fn(edit Tray)) {
   var tray = @tray(name)
   make_edit(edit tray)
-  if tray.tally.printing == 0 and tray.printer is some(printer) {
-    if not tray.has_more_to_come() or @is_stopped(:printer, printer) { tray.printer = none }
+  if tray.tally.printing == 0 and tray.printer is some(owner) {
+    printer = @printers.get(owner) else panic("a tray's printer is signed in")
+    if not @has_more_for(printer, name, tray) or @is_stopped(:printer, owner) {
+      tray.printer = none
+    }
   }
 
   if tray.stage is :ended and tray.is_complete() {

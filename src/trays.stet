@@ -49,6 +49,11 @@ pub fn Tray.is_ready(self) -> Bool { not @is_stopped and @tally.waiting > @tally
 // Whether it's ended, and needs a printer for what's left of it.
 pub fn Tray.is_left_over(self) -> Bool { @stage is :ended and @printer is none and @is_ready() }
 
+// The thickness that a printer has to be able to fill to start on it.
+pub fn Tray.sheets_to_start(self) -> Sheets {
+  if @stage is :ended and @thickest_left is some(sheets) { sheets } else { @needs.sheets }
+}
+
 // Whether its printer should stay with it, so that no other tray's envelopes land among its own.
 pub fn Tray.has_more_to_come(self) -> Bool { @is_ready() or (@stage is :open and not @is_stopped) }
 

@@ -2,13 +2,16 @@
 // statements in order.
 import ./cutter { Envelope }
 import ./rejection { Rejection }
-import ./state { JobRecord, Printer, Session, State }
+import ./state { band_width, JobRecord, Printer, Session, State }
 import ./statements { Job }
 import ./terms { Format, JobId, Sheets, StatementId, TrayName }
 
 // The most statements that one printer may have printing or held. Without a limit, a printer that
 // keeps losing its connection could leave a whole run to be checked by hand.
 const max_unconfirmed = 256
+
+// How many of a tray's statements are tried one by one, before they're searched by thickness.
+const max_read_in_order = 16
 
 // What a printer is sent for one job.
 pub data Dispatch { job: JobId, tray: TrayName, position: Size, envelope: Envelope }
@@ -33,10 +36,17 @@ fn next_tray(state: State, printer: Printer) -> TrayName? {
   oldest_unclaimed(state, printer.capability)
 }
 
-// This reads only the oldest tray of each thickness, so a long backlog doesn't slow it down.
+// This reads only the oldest tray of each band that the printer can fill all of, and then of each
+// thickness that's left, so a long backlog doesn't slow it down.
 fn oldest_unclaimed(state: State, capability: Format) -> TrayName? {
   var candidates = List<TrayName>()
-  var thinnest = 1
+  whole_bands = capability.sheets / band_width
+  for band in 0..whole_bands {
+    trays = state.trays.all_by(it => it.unclaimed_by_band).under((capability.stock, band))
+    if trays.limit(1).keys().first() is some(name) { candidates.push(name) }
+  }
+
+  var thinnest = max(whole_bands * band_width, 1)
   while Sheets.of(thinnest) is some(sheets) {
     found = state.trays
       .all_by(it => it.unclaimed)
@@ -80,12 +90,12 @@ pub fn is_awaited(state: State, name: TrayName) -> Bool {
 
 // The first of a tray's waiting statements that this printer can fill.
 fn next_statement(state: State, tray: TrayName, capability: Format) -> StatementId {
-  [(first, statement)] = state.statements.all_by(it => it.waiting).under(tray).limit(1).to_list()
-    else panic("the tray's tally says that a statement is waiting")
-  if capability.covers(statement.submission.needs) { return first }
+  for row in state.statements.all_by(it => it.waiting).under(tray).limit(max_read_in_order) {
+    if capability.covers(row.value().submission.needs) { return row.key() }
+  }
 
-  // That one came back after the printer had started. Thousands may have, so this reads only the
-  // first of each thickness that fits.
+  // Those came back after the printer had started. Thousands may have, so this reads only the first
+  // of each thickness that fits.
   var candidates = List<(Size, StatementId)>()
   var thinnest = 1
   while Sheets.of(thinnest) is some(sheets) {

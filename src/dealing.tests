@@ -1,4 +1,5 @@
-import ./fixtures { add_mixed_tray, add_printer, add_tray, fill, resume, stop, take_jobs }
+import ./fixtures { add_mixed_tray, add_printer, add_tray, envelope, fill, resume, stop, take_jobs }
+import ./intake
 import ./operations
 import ./recovery
 
@@ -240,4 +241,35 @@ test "a thin printer that has finished a tray's thin statements is idle for the 
   expect take_jobs(edit state, south) == ["bob"]
   resume(edit state, :statement, "ann")
   expect is_awaited(state, "t2")
+}
+
+test "a printer of any thickness takes just the trays that it can fill, oldest first" {
+  thicknesses: List<Sheets> = [64, 1, 1_000, 33, 31, 992, 63, 32, 2, 991, 65, 31, 999, 64]
+  var backlog = State()
+  for at, sheets in thicknesses {
+    fill(edit backlog, "t{at}", [], sheets: 1_000)
+    _ = intake.submit(edit backlog, "t{at}", envelope("s{at}", sheets), buffer_bytes: 1 << 30)
+    intake.end_tray(edit backlog, "t{at}", 1)
+  }
+
+  for most in thicknesses + [30, 34, 62, 96, 993] {
+    var state = copy backlog
+    north = add_printer(edit state, "north", sheets: most)
+    fitting = List.filled_by(thicknesses.size, at => at).filter(at => thicknesses[at] <= most)
+    expect take_jobs(edit state, north) == fitting.map(at => "s{at}")
+  }
+}
+
+test "however many statements come back too thick, the rest are dealt in the producer's order" {
+  count = each(max_read_in_order - 1, max_read_in_order, max_read_in_order + 1)
+  thick: List<StatementId> = List.filled_by(count, at => "thick{at}")
+  thin: List<(Str, Sheets)> = [("ed", 1), ("di", 6), ("cy", 2), ("bob", 6), ("ann", 1)]
+  var state = State()
+  for id in thick { _ = stop(edit state, :statement, id) }
+  add_mixed_tray(edit state, "t", thick.map(id => (id[..], Sheets(7))) + thin)
+  add_mixed_tray(edit state, "t2", [("flo", 1)])
+  south = add_printer(edit state, "south", sheets: 6)
+  expect take_jobs(edit state, south, most: 1) == ["ed"]
+  for id in thick { resume(edit state, :statement, id) }
+  expect take_jobs(edit state, south) == ["di", "cy", "bob", "ann", "flo"]
 }

@@ -33,9 +33,13 @@ pub data LastSheet { job: JobId, sheet: Size }
 // A printer's word that it has stopped, and where, if it knows.
 pub data Jam { session: Session, last: LastSheet? }
 
+// Thicknesses are grouped in bands of this many, so that a search needn't try each one.
+pub const band_width = 32
+
 pub data TrayIndexes {
   printer: store.Index<PrinterName>,
   unclaimed: store.Index<(Stock, Sheets, Int)>,  // Those that need a printer, by number.
+  unclaimed_by_band: store.Index<(Stock, Int, Int)>,
   unfinished: store.Index<TrayName>,
   finished: store.Index<Int>,
 }
@@ -47,7 +51,9 @@ pub TrayIndexes is store.Indexes<TrayName, Tray> {
     if tray.printer is some(printer) {
       @printer.add(printer)
     } else if tray.is_ready() {
-      @unclaimed.add((tray.needs.stock, tray.sheets_to_start(), tray.number))
+      sheets = tray.sheets_to_start()
+      @unclaimed.add((tray.needs.stock, sheets, tray.number))
+      @unclaimed_by_band.add((tray.needs.stock, sheets / band_width, tray.number))
     }
   }
 }

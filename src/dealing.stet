@@ -4,7 +4,7 @@ import ./cutter { Envelope }
 import ./rejection { Rejection }
 import ./state { band_width, JobRecord, Printer, Session, State }
 import ./statements { Job }
-import ./terms { Format, JobId, Sheets, StatementId, TrayName }
+import ./terms { Format, JobId, Sheets, StatementId, Stock, TrayName }
 
 // The most statements that one printer may have printing or held. Without a limit, a printer that
 // keeps losing its connection could leave a whole run to be checked by hand.
@@ -26,44 +26,103 @@ pub fn printer_for(state: State, session: Session) -> Printer {
   printer
 }
 
+spec fn suits_if_open(state: State, printer: Printer, name: TrayName) -> Bool {
+  state.trays.row(name) is some(tray)
+    and (tray.stage is not :open or printer.capability.sheets >= tray.needs.sheets)
+}
+
 // The tray that a printer works on next. If that's open, it may have nothing waiting yet.
 fn next_tray(state: State, printer: Printer) -> TrayName? {
-  own = state.trays.all_with_key(it => it.printer, printer.session.printer).keys()
-  unfinished = own.filter(name => state.has_more_for(printer, name, state.tray(name)))
+  claim if result is some(name) { suits_if_open(state, printer, name) }
+
+  // It's only left without a tray if there's none that it can take.
+  claim if result is none {
+    every other: TrayName {
+      not is_on_offer(state, other, printer.capability.stock, 0, printer.capability.sheets)
+    }
+  }
+
+  var unfinished = List<TrayName>()
+  for name in state.trays.all_with_key(it => it.printer, printer.session.printer).keys() {
+    invariant every kept in unfinished { suits_if_open(state, printer, kept) }
+
+    if state.has_more_for(printer, name, state.tray(name)) { unfinished.push(name) }
+  }
+
   if printer.last_tray is some(name) and unfinished.has(name) { return name }
   if unfinished.first_where(it => state.tray(it).is_ready()) is some(name) { return name }
   if unfinished.first() is some(name) { return name }
   oldest_unclaimed(state, printer.capability)
 }
 
+// Whether a tray is free and ready, has this stock, and takes from `low` to `high` sheets to start.
+spec fn is_on_offer(state: State, name: TrayName, stock: Stock, low: Int, high: Int) -> Bool {
+  tray = state.trays.row(name) else return false
+  sheets = match (tray.stage, tray.thickest_left) {
+    (:ended, some(left)) => left
+    else => tray.needs.sheets
+  }
+
+  tray.printer is none and tray.is_ready() and tray.needs.stock == stock and low <= sheets <= high
+}
+
+spec fn number_of(state: State, name: TrayName) -> Int { state.trays.row(name)?.number else 0 }
+
+// It's the oldest of the trays on offer in that range, and it's only none if there are none.
+spec fn is_oldest(state: State, found: TrayName?, stock: Stock, low: Int, high: Int) -> Bool {
+  is_sound = if found is some(name) { is_on_offer(state, name, stock, low, high) } else { true }
+  is_sound and every other: TrayName {
+    if is_on_offer(state, other, stock, low, high) {
+      found is some(name) and number_of(state, name) <= number_of(state, other)
+    }
+  }
+}
+
 // This reads only the oldest tray of each band that the printer can fill all of, and then of each
 // thickness that's left, so a long backlog doesn't slow it down.
 fn oldest_unclaimed(state: State, capability: Format) -> TrayName? {
-  var candidates = List<TrayName>()
+  claim is_oldest(state, result, capability.stock, 0, capability.sheets)
+
+  stock = capability.stock
   whole_bands = capability.sheets / band_width
+  var oldest: TrayName? = none
   for band in 0..whole_bands {
-    trays = state.trays.all_by(it => it.unclaimed_by_band).under((capability.stock, band))
-    if trays.limit(1).keys().first() is some(name) { candidates.push(name) }
+    invariant is_oldest(state, oldest, stock, 0, band * band_width - 1)
+
+    oldest = older(state, oldest, oldest_in_band(state, stock, band))
   }
 
-  var thinnest = max(whole_bands * band_width, 1)
-  while Sheets.of(thinnest) is some(sheets) {
-    found = state.trays
-      .all_by(it => it.unclaimed)
-      .from((capability.stock, sheets))
-      .through((capability.stock, capability.sheets))
-      .limit(1)
-      .keys()
-    name = found.first() else break
-    candidates.push(name)
-    thinnest = state.tray(name).sheets_to_start() + 1
+  for sheets in max(whole_bands * band_width, 1)..(capability.sheets + 1) {
+    invariant is_oldest(state, oldest, stock, 0, sheets - 1)
+
+    oldest = older(state, oldest, oldest_of_thickness(state, stock, sheets))
   }
 
-  candidates.min_by(name => state.tray(name).number)
+  oldest
+}
+
+fn oldest_in_band(state: State, stock: Stock, band: Size) -> TrayName? {
+  claim is_oldest(state, result, stock, band * band_width, (band + 1) * band_width - 1)
+
+  state.trays.all_by(it => it.unclaimed_by_band).under((stock, band)).limit(1).keys().first()
+}
+
+fn oldest_of_thickness(state: State, stock: Stock, sheets: Sheets) -> TrayName? {
+  claim is_oldest(state, result, stock, sheets, sheets)
+
+  state.trays.all_by(it => it.unclaimed).under((stock, sheets)).limit(1).keys().first()
+}
+
+fn older(state: State, one: TrayName?, other: TrayName?) -> TrayName? {
+  first = one else return other
+  second = other else return one
+  if state.tray(first).number <= state.tray(second).number { one } else { other }
 }
 
 // The tray that has a statement for this printer now, if any.
 pub fn ready_tray(state: State, printer: Printer) -> TrayName? {
+  claim if result is some(name) { suits_if_open(state, printer, name) }
+
   if state.is_stopped(:printer, printer.session.printer) { return none }
   name = try next_tray(state, printer)
   if not state.tray(name).is_ready() { return none }

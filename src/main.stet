@@ -53,6 +53,9 @@ data Options is cli.Cli {
 }
 
 fn run_listener(address: net.Address, access: talk.Access, policy: Policy) {
+  claim before listener.serve { upgrade.measure_old_trays returned _ }
+
+  upgrade.measure_old_trays()
   has_listened = listener.serve(
     address.host,
     address.port,
@@ -77,9 +80,6 @@ fn main() {
   data: Path = options.data?.path() else "data"
   with saved_state.Store = saved_state_disk.open_in(database, data),
       Presence = presence.OpenSessions() {
-    database.upkeep().run(() => {
-      upgrade.measure_old_trays()
-      run_listener(options.listen, access, policy)
-    })
+    database.upkeep().run(() => run_listener(options.listen, access, policy))
   }
 }

@@ -38,7 +38,7 @@ pub const band_width = 32
 
 pub data TrayIndexes {
   printer: store.Index<PrinterName>,
-  unclaimed: store.Index<(Stock, Sheets, Int)>,  // Those that need a printer, by number.
+  unclaimed: store.Index<(Stock, Int, Int)>,  // Those that need a printer, by number.
   unclaimed_by_band: store.Index<(Stock, Int, Int)>,
   unfinished: store.Index<TrayName>,
   finished: store.Index<Int>,
@@ -148,6 +148,8 @@ pub fn State.tray(self, name: TrayName) -> Tray {
 // Whether the tray's printer should stay with it. One that's thinner than the tray declared may be
 // left with only reprints or resumed statements that it can't fill.
 pub fn State.has_more_for(self, printer: Printer, name: TrayName, tray: Tray) -> Bool {
+  claim if result and tray.stage is :open { printer.capability.sheets >= tray.needs.sheets }
+
   if printer.capability.covers(tray.needs) { return tray.has_more_to_come() }
   if tray.stage is not :ended or not tray.is_ready() { return false }
   waiting = @statements.all_by(it => it.waiting_by_sheets).under(name)

@@ -75,6 +75,16 @@ test "a job needs a waiting statement, and its tray's printer has to be capable"
   }
 }
 
+test "a printer that's thinner than a tray declared can only have a job of it once it's ended" {
+  var relay = busy_relay()
+  fill(edit relay, "t2", [], sheets: 4)
+  _ = intake.submit(edit relay, "t2", envelope("ed"), buffer_bytes: 1 << 30)
+  _ = relay.trays.update("t2", tray => { tray.printer = "south" })
+  expect relay.breaks("thinner", state => force_job(edit state, "ed", "south"))
+  intake.end_tray(edit relay, "t2", 1)
+  expect broken_rule(relay, state => force_job(edit state, "ed", "south")) is none
+}
+
 test "a job can't be made for what's stopped" {
   (kind, name) = each([(Kind.printer, "north"), (Kind.statement, "di"), (Kind.tray, "t1")])
   var stopped = busy_relay()

@@ -118,6 +118,16 @@ pub State is saved_state.Stored {
     )
     proved require kept_jobs_are_sound
 
+    open_trays_fit = after.jobs.all_changes(before.jobs, (_, was, now) => {
+      was is not none or (now is some(record) and not is_too_thin(before, record))
+    })
+
+    kept_open_trays_fit = tx.keeps_rule(
+      "an open tray never goes to a printer that's thinner than it declared",
+      open_trays_fit,
+    )
+    proved require kept_open_trays_fit
+
     stops_are_obeyed = after.jobs.all_changes(before.jobs, (_, was, now) => {
       was is not none or (now is some(record) and not is_barred(before, record))
     })
@@ -297,6 +307,13 @@ fn is_sound_job(before: State, after: State, id: JobId, record: JobRecord) -> Bo
     and printer.capability.stock == was.submission.needs.stock
     and printer.capability.sheets >= was.submission.needs.sheets
     and tray.printer == record.printer
+}
+
+fn is_too_thin(state: State, record: JobRecord) -> Bool {
+  statement = state.statements.get(record.statement) else return false
+  tray = state.trays.get(statement.submission.tray) else return false
+  printer = state.printers.get(record.printer) else return false
+  tray.stage is :open and printer.capability.sheets < tray.needs.sheets
 }
 
 // ## Stops

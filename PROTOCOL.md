@@ -53,6 +53,13 @@ Each sending of a statement is a *job*, with a new number. Mark it on the paper,
 | `UNSURE job` | `OK HELD job` | It may or may not be. |
 | `JAM job sheet` or `JAM` | `OK JAM count`, listing what to destroy | The printer has stopped, and that's the last sheet that it began (0 if it stopped just before that job). Without one, every sheet that it was sent and hasn't reported on is named. |
 
+A printer that's looking for a tray gets the oldest free one that it can take. That has to have its stock, and:
+
+- **An open tray** goes by the thickness that it declared.
+- **An ended tray** goes by the thickest of its waiting statements, leaving out any that are stopped. `TRAYS` still shows what it declared, and a producer that returns to it still has to give that.
+
+A `NEXT` that's waiting is answered as soon as there's such a tray. Its statements come in the producer's order. If `REPRINT` or `RESUME` brings back one that's too thick for the tray's printer, that printer passes over it and finishes the rest. The tray is then free for a thicker one, once none of it is printing.
+
 A printer has four duties:
 
 1. **Report every envelope that is or may be sealed before `JAM`.** A jam says that none of this connection's other jobs is sealed or ever will be, and they're all sent out again. The relay then hangs up. Dial in again when the jam is cleared.

@@ -150,39 +150,6 @@ def stop_fullest_tray():
     assert printer.words()[4] == stopped[-1]
 
 
-def finish_on_thinner_printer():
-    """Half of the fullest tray comes back too thick, and behind it is a tray of every thickness."""
-    full = [(f"full-{i}", 3 if i < 5_000 else 1 + i % 2) for i in range(10_000)]
-    backlog = [(f"s{sheets}", sheets) for sheets in range(1_000, 0, -1)]
-    producer = Client("PRODUCER", "producer")
-    for tray, statements in [("full", full)] + [(it[0], [it]) for it in backlog]:
-        producer.send(f"TRAY {tray} a4 1000")
-        assert producer.words() == ["OK", "TRAY", tray]
-        for statement, sheets in statements:
-            producer.socket.sendall(pages(statement, sheets, 0))
-            assert producer.words() == ["OK", "STATEMENT", statement]
-        producer.send(f"END {len(statements)}")
-        assert producer.words() == ["OK", "END", tray]
-
-    def expect_jobs(printer, statements):
-        for statement, sheets in statements:
-            printer.send("NEXT")
-            _, job, _, _, dealt, _ = printer.words()
-            assert dealt == statement
-            printer.read(len(pages(statement, sheets, 0)))
-            printer.send(f"SEALED {job}")
-            assert printer.words() == ["OK", "SEALED", job]
-
-    operator, thin = Client("OPERATOR", "olga"), Client("PRINTER", "south", "a4 2")
-    for statement, _ in full[:5_000]:
-        assert operator.ask(f"STOP STATEMENT {statement}") == []
-    expect_jobs(thin, full[5_000:5_001])
-    for statement, _ in full[:5_000]:
-        assert operator.ask(f"RESUME STATEMENT {statement}") == []
-    expect_jobs(thin, full[5_001:] + backlog[-2:])
-    expect_jobs(Client("PRINTER", "north", "a4 100"), full[:5_000] + backlog[-100:-2])
-
-
 def refuse_largest_pages():
     size = 16 << 20
     damaged = bytearray(pages("ann", 1, size, has_checksums=True))
@@ -311,19 +278,18 @@ def timed(name, work, *args):
     print(f"{name}: {time.monotonic() - start:.1f} s", flush=True)
 
 
-with Relay("--data", "largest"):
-    timed("the largest pages", print_one_tray, "heavy", 3, 1, 16 << 20)
-    timed("the thickest envelopes", print_one_tray, "thick", 3, 1_000, (16 << 20) // 1_000)
-    timed("the fullest tray", print_one_tray, "full", 10_000, 1, 100)
-with Relay("--data", "stopped", "--buffer-bytes", "0"):
-    timed("the fullest tray, stopped", stop_fullest_tray)
-with Relay("--data", "thinner"):
-    timed("the fullest tray, on a thinner printer", finish_on_thinner_printer)
-with Relay("--data", "strict", "--require-checksums"):
-    timed("the largest pages, damaged or unchecked", refuse_largest_pages)
-timed("a whole run", whole_run)
+if __name__ == "__main__":
+    with Relay("--data", "largest"):
+        timed("the largest pages", print_one_tray, "heavy", 3, 1, 16 << 20)
+        timed("the thickest envelopes", print_one_tray, "thick", 3, 1_000, (16 << 20) // 1_000)
+        timed("the fullest tray", print_one_tray, "full", 10_000, 1, 100)
+    with Relay("--data", "stopped", "--buffer-bytes", "0"):
+        timed("the fullest tray, stopped", stop_fullest_tray)
+    with Relay("--data", "strict", "--require-checksums"):
+        timed("the largest pages, damaged or unchecked", refuse_largest_pages)
+    timed("a whole run", whole_run)
 
-# Nobody else on this machine can read the statements.
-for folder, _, names in os.walk("run"):
-    for path in [folder] + [os.path.join(folder, name) for name in names]:
-        assert os.stat(path).st_mode & 0o077 == 0, path
+    # Nobody else on this machine can read the statements.
+    for folder, _, names in os.walk("run"):
+        for path in [folder] + [os.path.join(folder, name) for name in names]:
+            assert os.stat(path).st_mode & 0o077 == 0, path

@@ -1,7 +1,7 @@
 # Notes
 
 ## Open questions
-- **What if a statement comes back to a tray whose printer is too thin for it,** by `REPRINT` or `RESUME`? Assumed that the printer passes over it and finishes the rest, since it only mustn't *start* on such a tray. The tray is then freed for a thicker printer, once none of it is printing. The other choice is to stop at once, which keeps the producer's order but leaves thin statements waiting beside an idle printer.
+None.
 
 ## Decisions
 SPEC.md is a brief, and the owner has settled these.
@@ -17,6 +17,7 @@ SPEC.md is a brief, and the owner has settled these.
 - **Does `DESTROYED` say how many sheets?** Staff are told to give the count, but the form without one stays.
 - **Does a printer with 256 statements held keep its tray?** Yes, so the rest of the tray waits for a person or a hang-up, even while another printer is idle.
 - **How large are real statements?** Well under 1 MiB, so the sizing in README.md is enough.
+- **What if a statement comes back to a tray whose printer is too thin for it,** by `REPRINT` or `RESUME`? The printer passes over it and finishes the rest. The tray is then freed for a thicker printer, once none of it is printing.
 
 ## Rules that must always hold
 1. An envelope's pages all go to one printer, in order, with nobody else's pages among them.

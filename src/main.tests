@@ -801,6 +801,81 @@ test "time spent waiting for room doesn't count as the producer's silence" {
   })
 }
 
+// ## One producer at a time
+
+fn page(id: Str, content: Str = "ten bytes.") -> Text {
+  "PAGE {id} 1 1 {content.size}\n{content}\n"
+}
+
+// Ann fills the buffer, and the producer is kept waiting with bob, whose page is "old".
+fn with_bob_waiting(scenario: fn()) {
+  scenarios.run(main, settings: relay_settings + ["--buffer-bytes", "10"], () => {
+    connect_producer()
+    expect send("producer", "TRAY t a4 1\n{page("ann")}{page("bob", "old")}")
+      == "OK TRAY t\nOK STATEMENT ann\nWAIT bob\n"
+    scenario()
+  })
+}
+
+test "a correction is printed, and not the statement that the producer abandoned in WAIT" {
+  delay = 100ms * each(0..=10)
+  with_bob_waiting(() => {
+    reconnect_producer()
+    expect send("producer", "TRAY t a4 1\n{page("bob", "new")}") == "OK TRAY t\nWAIT bob\n"
+    wait(delay)
+    connect_printer("north", "a4 9")
+    expect send("north", "NEXT\n") == "JOB 1 t 1 ann 1\n{page("ann")}"
+    expect receive("producer") == "OK STATEMENT bob\n"
+    expect send("north", "NEXT\n") == "JOB 2 t 2 bob 1\n{page("bob", "new")}"
+  })
+}
+
+test "a producer that signs in ends the earlier one, and can leave out what that had in WAIT" {
+  with_bob_waiting(() => {
+    expect send("stranger", "PRODUCER guess\n") == "ERR denied\n"
+    wait(15s)
+    expect receive("producer") == "WAIT bob\n"
+
+    connect_producer("second")
+    reply = write_bytes("producer", "", 1s)
+    expect reply.bytes() == "ERR replaced\n" and reply.is_closed()
+
+    connect_printer("north", "a4 9")
+    expect send("north", "NEXT\n") == "JOB 1 t 1 ann 1\n{page("ann")}"
+    expect send("north", "SEALED 1\nNEXT\n") == "OK SEALED 1\n"
+    connect_operator("olga")
+    expect send("olga", "STATEMENT bob\n") == "ERR missing\n"
+    expect send("second", "TRAY t a4 1\nEND 1\n")
+      == "OK TRAY t\nOK END t\nMANIFEST t 1\nt 1 ann 1 sealed 1 north\n"
+  })
+}
+
+// The manifest is more than the network holds, so the relay is still sending it when room is made.
+test "a producer that redials in WAIT isn't left waiting as a long manifest falls due" {
+  long_tray = "r".repeat(64)
+  scenarios.run(main, settings: relay_settings + ["--buffer-bytes", "20"], () => {
+    connect_producer()
+    _ = send("producer", "TRAY {long_tray} a4 1\n")
+    for number in 1..=500 { _ = send("producer", page(number.zero_pad(64), "")) }
+    _ = send("producer", "END 500\nTRAY s a4 1\n{page("ann")}END 1\nTRAY t a4 9\n{page("bob")}")
+    for name in ["south", "west"] { connect_printer(name, "a4 6") }
+    _ = send("south", "NEXT\n")
+    for number in 1..500 { _ = send("south", "SEALED {number}\nNEXT\n") }
+    expect send("west", "NEXT\n") == "JOB 501 s 1 ann 1\n{page("ann")}"
+
+    expect send("producer", page("cy")) == "WAIT cy\n"
+    reconnect_producer()
+    expect send("producer", "TRAY t a4 9\n{page("cy")}END 2\n") == "OK TRAY t\nWAIT cy\n"
+    expect send("south", "SEALED 500\nNEXT\n") == "OK SEALED 500\n"
+    expect send("west", "SEALED 501\n") == "OK SEALED 501\n"
+
+    replies = receive("producer")
+    expect replies.lines().filter(line => not line.contains(" sealed "))
+      == ["MANIFEST {long_tray} 500", "MANIFEST s 1", "OK STATEMENT cy", "OK END t"]
+    expect receive("south") == "JOB 502 t 1 bob 1\n{page("bob")}"
+  })
+}
+
 // ## Stops
 
 // Here, every statement has two sheets of 5 bytes each.

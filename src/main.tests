@@ -876,6 +876,63 @@ test "a producer that redials in WAIT isn't left waiting as a long manifest fall
   })
 }
 
+// It has each kind of line that changes the records. Tray s is empty, so it finishes at once.
+const every_step = "TRAY s a4 1\nEND 0\nACK s\nTRAY t a4 2\n{short_pages("ann")}END 1\n"
+
+fn records() -> Text { send("olga", "TRAYS\nTRAY s\nTRAY t\n") }
+
+test "wherever a producer has got to when another signs in, it's ended and changes nothing more" {
+  (cut, goes_on) = (each(0..=every_step.size), each(true, false))
+  with_relay(() => {
+    connect_operator("olga")
+    connect_producer()
+    _ = send("producer", every_step[..cut])
+    manifests = send("second", "PRODUCER secret-token-of-producer\n")
+    at_sign_in = records()
+
+    reply = write_bytes("producer", if goes_on { every_step[cut..] } else { "" }, 1s)
+    expect records() == at_sign_in
+    expect send("third", "PRODUCER secret-token-of-producer\n") == manifests
+    expect reply.bytes() == "ERR replaced\n" and reply.is_closed()
+  })
+}
+
+test "when a sign-in races with a producer's stream, just what was confirmed before it stands" {
+  delay = 250ms * each(0..8)
+  ids = ["ann", "bob", "cy", "dee", "eve", "fay"]
+  with_relay(() => {
+    connect_operator("olga")
+    open_tray()
+    set_disk_fault(:slow(300ms))
+    early = write_bytes("producer", ids.map(id => page(id)).join(""), 1ms).bytes().utf8_lossy()
+    wait(delay)
+    expect write_bytes("second", "PRODUCER secret-token-of-producer\n", 5s).bytes() == "OK\n"
+    at_sign_in = send("olga", "TRAY t\n")
+
+    wait(10s)
+    expect send("olga", "TRAY t\n") == at_sign_in
+    kept = ids.filter(id => at_sign_in.contains(id))
+    expect early + receive("producer")
+      == "{kept.map(id => "OK STATEMENT {id}\n").join("")}ERR replaced\n"
+  })
+}
+
+test "a failing disk doesn't end a producer's turn, or keep it from signing in for its manifests" {
+  fault = each(scenarios.DiskFault.full, :error)
+  with_relay(() => {
+    connect_producer()
+    expect send("producer", "TRAY s a4 1\nEND 0\n") == "OK TRAY s\nOK END s\nMANIFEST s 0\n"
+    set_disk_fault(fault)
+    expect send("second", "PRODUCER secret-token-of-producer\n") == "OK\nMANIFEST s 0\n"
+    connect_operator("olga")
+    expect send("olga", "STOP TRAY t\n") == "ERR down\n"
+    expect send("third", "PRODUCER secret-token-of-producer\n") == "OK\nMANIFEST s 0\n"
+    set_disk_fault(:ok)
+    wait(5s)
+    expect send("third", "ACK s\n") == "OK ACK s\n"
+  })
+}
+
 // ## Stops
 
 // Here, every statement has two sheets of 5 bytes each.

@@ -37,11 +37,14 @@ SPEC.md is a brief, and the owner has settled these.
 15. A stopped statement never holds up the printing of the rest of its tray.
 16. Stops and the limit of 256 aside, a free, ended tray never waits while a printer that can take it is asking for work and has no tray to stay with.
 17. An open tray never goes to a printer that's thinner than it declared.
+18. Once a producer has signed in, no earlier producer's connection changes anything.
+19. A producer is never kept waiting for a statement that's already accepted.
 
 ## Other rules
 PROTOCOL.md has each command's rules and the limits.
 
 - A page's checksum is compared before the newline after it is read, so a checked page of the wrong size gets `ERR checksum`, and not `ERR syntax`. A page that lacks a required checksum is refused before its content is read.
+- A producer can sign in while the disk is full, but gets `ERR down` while a failed write may yet turn out to be saved.
 - A free printer gets the oldest tray that it can take. An open tray goes by the thickness that it declared, and an ended one by its thickest waiting statement that isn't stopped, even if an earlier build accepted it.
 - A printer gets a tray's statements in the producer's order, passing over any that are stopped, or that have come back and are too thick for it.
 - A printer stays with its tray until that's ended and it has been dealt all that it can fill, even if the producer pauses or the printer stops asking. To give a tray up, it hangs up. A stop on either of them frees the tray once none of it is printing.

@@ -26,6 +26,8 @@ The first describes a statement. Its fate is `waiting`, `printing`, `held`, `dis
 
 ## The producer
 
+**There's one producer at a time.** One that signs in ends any earlier one's connection, which gets `ERR replaced`. Once the new one has its `OK`, nothing more that the old one sent takes effect, including a statement in `WAIT`. What took effect before that stands. A failed sign-in replaces nobody.
+
 | Send | Reply | |
 |-|-|-|
 | `TRAY name stock sheets` | `OK TRAY name` | Opens a tray, or returns to one. `sheets` is its thickest envelope. Only one tray can be open. |
@@ -37,7 +39,7 @@ The first describes a statement. Its fate is `waiting`, `printing`, `held`, `dis
 
 The producer needn't wait for replies, but has to keep reading them. These can come between them:
 
-- `WAIT statement`: the buffer is full. The relay keeps that statement, takes no more lines until it fits, and repeats this every 15 seconds.
+- `WAIT statement`: the buffer is full. The relay keeps that statement, takes no more lines until it fits, and repeats this every 15 seconds. Hanging up doesn't take the statement back, so it may still be accepted until the producer signs in again.
 - `MANIFEST name count`, listing a tray's statements, once it's ended and they're all sealed or withdrawn. It's sent on each new connection until it's acknowledged.
 
 After a lost connection, name the tray again and resend from the first statement that wasn't confirmed, or from any earlier one. **Tray and statement names are remembered for good,** so put the run's date in them. A resent statement is checked too, and is a duplicate if its pages are the same, with or without checksums. The same name with other pages or in another tray gets `ERR conflict`.

@@ -200,9 +200,10 @@ test "whatever fails, a statement or an end that was confirmed is still there af
 test "whatever fails while two connections send the same statement, it's printed once" {
   with_relay(() => {
     names = ["first", "second"]
-    for name in names { connect_producer(name) }
     run = "TRAY t1 a4 3\n{pages("ann", 2)}"
-    var replies = simulate(() => tasks.map(names, name => send(name, run)))
+    var replies = simulate(() => tasks.map(names, name => {
+      send(name, "PRODUCER secret-token-of-producer\n{run}")
+    }))
 
     power_loss()
     start([])
@@ -906,7 +907,8 @@ test "when a sign-in races with a producer's stream, just what was confirmed bef
     set_disk_fault(:slow(300ms))
     early = write_bytes("producer", ids.map(id => page(id)).join(""), 1ms).bytes().utf8_lossy()
     wait(delay)
-    expect write_bytes("second", "PRODUCER secret-token-of-producer\n", 5s).bytes() == "OK\n"
+    expect write_bytes("second", "PRODUCER secret-token-of-producer\nPING\n", 5s).bytes()
+      == "OK\nPONG\n"
     at_sign_in = send("olga", "TRAY t\n")
 
     wait(10s)
@@ -917,7 +919,7 @@ test "when a sign-in races with a producer's stream, just what was confirmed bef
   })
 }
 
-test "a failing disk doesn't end a producer's turn, or keep it from signing in for its manifests" {
+test "a failing disk replaces no producer, and only bars a sign-in while a write is in doubt" {
   fault = each(scenarios.DiskFault.full, :error)
   with_relay(() => {
     connect_producer()
@@ -926,10 +928,41 @@ test "a failing disk doesn't end a producer's turn, or keep it from signing in f
     expect send("second", "PRODUCER secret-token-of-producer\n") == "OK\nMANIFEST s 0\n"
     connect_operator("olga")
     expect send("olga", "STOP TRAY t\n") == "ERR down\n"
-    expect send("third", "PRODUCER secret-token-of-producer\n") == "OK\nMANIFEST s 0\n"
+    expect send("third", "PRODUCER secret-token-of-producer\n")
+      == if fault is :full { "OK\nMANIFEST s 0\n" } else { "ERR down\n" }
     set_disk_fault(:ok)
     wait(5s)
-    expect send("third", "ACK s\n") == "OK ACK s\n"
+    expect send(if fault is :full { "third" } else { "second" }, "ACK s\n") == "OK ACK s\n"
+  })
+}
+
+test "a producer that falls silent partway through a page is disconnected after a minute" {
+  sent = each(0..=3)
+  with_relay(() => {
+    open_tray()
+    expect send("producer", "PAGE ann 1 1 3\n") == ""
+    for _ in 0..sent {
+      wait(50s)
+      expect send("producer", "x") == ""
+    }
+
+    wait(55s)
+    expect receive("producer") == ""
+    wait(5s)
+    expect receive("producer") == "BYE idle\n"
+  })
+}
+
+test "a page that's arriving at shutdown is still taken" {
+  cut = each(0..=3)
+  with_relay(() => {
+    open_tray()
+    expect send("producer", "PAGE ann 1 1 3\n{"Ann"[..cut]}") == ""
+    tasks.all(send_sigterm, () => {
+      wait(500ms)
+      expect send("producer", "Ann"[cut..]) == ""
+      expect send("producer", "\n") == "OK STATEMENT ann\nBYE shutdown\n"
+    })
   })
 }
 

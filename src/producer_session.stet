@@ -1,5 +1,6 @@
 // The producer's connection. Each step is confirmed only once it's on disk.
 import crc
+import uuid
 import server/listener
 import server/rules
 import server/saved_state
@@ -9,7 +10,7 @@ import ./intake { Receipt }
 import ./manifests
 import ./protocol { max_line_size, ProducerLine }
 import ./rejection { Rejection }
-import ./state { database, State }
+import ./state { database, ProducerSession, State }
 import ./terms { Checksum, TrayName }
 
 const wait_reminder = 15s
@@ -18,6 +19,7 @@ const shutdown_check = 500ms
 pub data Policy { buffer_bytes: Size, require_checksums: Bool }
 
 type Producer {
+  session: ProducerSession,
   policy: Policy,
   stream: Cutter = Cutter(),
   tray: TrayName? = none,  // The one that its pages are for.
@@ -28,20 +30,20 @@ pub fn serve(edit connection: listener.Connection, policy: Policy) {
   // A statement is only confirmed once a change that took it has been saved.
   claim before listener.Connection.send(_, reply) {
     if reply.starts_with("OK STATEMENT") {
-      last save_statement(_, envelope, _) returned :accepted
+      last save_statement(_, _, envelope, _) returned :accepted
         and reply == "OK STATEMENT {envelope.id}\n"
     }
   }
 
   claim before listener.Connection.send(_, reply) {
     if reply.starts_with("OK DUPLICATE") {
-      last save_statement(_, envelope, _) returned :duplicate
+      last save_statement(_, _, envelope, _) returned :duplicate
         and reply == "OK DUPLICATE {envelope.id}\n"
     }
   }
 
   // What's saved is what was cut from the stream.
-  claim before save_statement(_, envelope, _) {
+  claim before save_statement(_, _, envelope, _) {
     last Cutter.add returned some(whole) and identical(whole, envelope)
   }
 
@@ -50,15 +52,46 @@ pub fn serve(edit connection: listener.Connection, policy: Policy) {
     handler.policy == policy and last protocol.parse_producer_line returned line
   }
 
-  var producer = Producer { policy }
+  // Every change goes through `save`, which refuses a producer that has been replaced.
+  claim never uses saved_state.Database.change except [sign_in, save]
+
+  var producer = Producer { session: sign_in(), policy }
   connection.send("OK\n")
   loop {
     producer.send_manifests(edit connection)
     connection.mark_idle()
-    news = database.watch(state => producer.is_owed_manifest(state))
-    line = connection.read_line_or(max_line_size, news.key, () => news.is_due()) else continue
-    producer.handle(edit connection, protocol.parse_producer_line(line))
+    news = database.watch(state => producer.has_news(state))
+    input = connection.read_line_or(max_line_size, news.key, () => news.is_due())
+    fail_if_replaced(database.state(), producer.session)
+    if input is some(line) {
+      producer.handle(edit connection, protocol.parse_producer_line(line))
+    }
   }
+}
+
+// This is a change to the store, so each of an earlier producer's is saved before it, or refused.
+fn sign_in() -> ProducerSession {
+  session = ProducerSession { id: "{uuid.v4(Random.bytes(16))}" }
+  database.change(rules.no_caller(), (state, tx) => {
+    tx.allow_when_full()
+    state.replace_producer(session)
+  })
+
+  session
+}
+
+fn fail_if_replaced(state: State, session: ProducerSession) {
+  if not state.is_producer(session) { fail Rejection.replaced }
+}
+
+inline fn save<T: Copy + Owned>(
+  session: ProducerSession,
+  make_edit: fn(edit State) -> T fails Rejection,
+) -> T {
+  database.change(rules.no_caller(), (state, _) => {
+    fail_if_replaced(state, session)
+    make_edit(edit state)
+  })
 }
 
 fn Producer.handle(edit self, edit connection: listener.Connection, line: ProducerLine) {
@@ -66,7 +99,7 @@ fn Producer.handle(edit self, edit connection: listener.Connection, line: Produc
   claim before Cutter.add(_, page) {
     line is :page(label, size, _)
       and page.label == label
-      and last read_content(_, size, _) returned page.content
+      and last read_content(_, _, size, _) returned page.content
   }
 
   // No page whose checksum is wrong goes into an envelope, nor one that lacks a required checksum.
@@ -81,7 +114,7 @@ fn Producer.handle(edit self, edit connection: listener.Connection, line: Produc
   match line {
     :tray(_, _) | :end(_) if not @stream.is_between_statements() => fail Rejection.order
     :tray(name, needs) => {
-      database.change(rules.no_caller(), (state, _) => intake.open_tray(edit state, name, needs))
+      save(@session, state => intake.open_tray(edit state, name, needs))
       @tray = name
       connection.send("OK TRAY {name}\n")
     }
@@ -89,16 +122,16 @@ fn Producer.handle(edit self, edit connection: listener.Connection, line: Produc
       tray = @tray else fail Rejection.no_tray
       if not @stream.has_room_for(bytes) { fail Rejection.too_large }
       if checksum is none and @policy.require_checksums { fail Rejection.checksum }
-      page = Page { label, content: read_content(edit connection, bytes, checksum) }
+      page = Page { label, content: read_content(edit connection, @session, bytes, checksum) }
       if @stream.add(page) is some(envelope) { @submit(edit connection, tray, envelope) }
     }
     :end(count) => {
       tray = @tray.take() else fail Rejection.no_tray
-      database.change(rules.no_caller(), (state, _) => intake.end_tray(edit state, tray, count))
+      save(@session, state => intake.end_tray(edit state, tray, count))
       connection.send("OK END {tray}\n")
     }
     :acknowledge(tray) => {
-      database.change(rules.no_caller(), (state, _) => manifests.acknowledge(edit state, tray))
+      save(@session, state => manifests.acknowledge(edit state, tray))
       connection.send("OK ACK {tray}\n")
     }
     :ping => connection.send("PONG\n")
@@ -109,6 +142,7 @@ fn Producer.handle(edit self, edit connection: listener.Connection, line: Produc
 // only caught if no newline follows.
 fn read_content(
   edit connection: listener.Connection,
+  session: ProducerSession,
   bytes: Size,
   checksum: Checksum?,
 ) -> List<u8> {
@@ -116,10 +150,26 @@ fn read_content(
     result.size == bytes and connection.consumed == old connection.consumed + result + ['\n']
   }
 
+  wait_for_input(edit connection, session, bytes)
   content = connection.read_exact(bytes)
   if checksum is some(expected) and crc.crc32(0, content) != expected { fail Rejection.checksum }
+  wait_for_input(edit connection, session, 1)
   if connection.read_exact(1) != "\n" { fail Rejection.syntax }
   content
+}
+
+// Waits until this many bytes can be read. A read alone wouldn't notice that a producer has been
+// replaced partway through a page.
+fn wait_for_input(edit connection: listener.Connection, session: ProducerSession, bytes: Size) {
+  while connection.buffered_size() < bytes {
+    news = database.watch(state => not state.is_producer(session))
+    timeout = connection.idle_timeout
+    match connection.wait_for_more_input_or(news.key, timeout, () => news.is_due()) {
+      :input => {}
+      :condition_met => fail_if_replaced(database.state(), session)
+      :timed_out => fail listener.EndReason.idle
+    }
+  }
 }
 
 fn Producer.submit(
@@ -129,7 +179,7 @@ fn Producer.submit(
   envelope: Envelope,
 ) {
   loop {
-    match save_statement(tray, envelope, @policy.buffer_bytes) {
+    match save_statement(@session, tray, envelope, @policy.buffer_bytes) {
       :accepted => return connection.send("OK STATEMENT {envelope.id}\n")
       :duplicate => return connection.send("OK DUPLICATE {envelope.id}\n")
       :no_room => @wait_for_room(edit connection, tray, envelope)
@@ -137,7 +187,12 @@ fn Producer.submit(
   }
 }
 
-fn save_statement(tray: TrayName, envelope: Envelope, buffer_bytes: Size) -> Receipt {
+fn save_statement(
+  session: ProducerSession,
+  tray: TrayName,
+  envelope: Envelope,
+  buffer_bytes: Size,
+) -> Receipt {
   claim if succeeds {
     saved_state.Database<State>.change<Receipt>(_, _) returned result
       and any intake.submit(_, name, given, _) returned receipt {
@@ -145,13 +200,12 @@ fn save_statement(tray: TrayName, envelope: Envelope, buffer_bytes: Size) -> Rec
       }
   }
 
-  database.change(rules.no_caller(), (state, _) => {
-    intake.submit(edit state, tray, envelope, buffer_bytes)
-  })
+  save(session, state => intake.submit(edit state, tray, envelope, buffer_bytes))
 }
 
 // No more of the stream is taken meanwhile, so TCP slows even a producer that ignores WAIT.
 // Repeating it tells the producer that the relay is alive, and fails if the producer isn't.
+// Nobody else can hand this statement in without replacing this producer, which ends the wait.
 fn Producer.wait_for_room(
   edit self,
   edit connection: listener.Connection,
@@ -173,8 +227,9 @@ fn Producer.wait_for_room(
     connection.flush()
     connection.mark_idle()
     if listener.is_draining() { fail listener.EndReason.draining }
-    news = database.watch(state => @has_room(state, tray, envelope) or @is_owed_manifest(state))
+    news = database.watch(state => @has_room(state, tray, envelope) or @has_news(state))
     _ = connection.wait_for(news.key, shutdown_check, () => news.is_due())
+    fail_if_replaced(database.state(), @session)
   }
 }
 
@@ -182,8 +237,8 @@ fn Producer.has_room(self, state: State, tray: TrayName, envelope: Envelope) -> 
   intake.has_room(state, tray, envelope.bytes, @policy.buffer_bytes)
 }
 
-fn Producer.is_owed_manifest(self, state: State) -> Bool {
-  manifests.next_finished(state, @last_manifest) is not none
+fn Producer.has_news(self, state: State) -> Bool {
+  not state.is_producer(@session) or manifests.next_finished(state, @last_manifest) is not none
 }
 
 fn Producer.send_manifests(edit self, edit connection: listener.Connection) {

@@ -16,7 +16,7 @@ pub type Rejection =
   | tray_full   // The tray has too many statements.
   | count       // That isn't the tray's number of statements, or the scrap entry's of sheets.
   | too_thick   // The statement has more sheets than its tray declared.
-  | replaced    // This printer has signed in again on another connection.
+  | replaced    // This printer or producer has signed in again on another connection.
   | no_job      // There's no such job, or it's another printer's.
   | unfinished  // The tray has no manifest yet.
   | finished    // The statement is sealed or withdrawn, or the tray is finished.

@@ -9,6 +9,9 @@ import ./stops { Kind, Stop, StopKey, Target }
 import ./terms { Format, JobId, Name, Person, PrinterName, Sheets, StatementId, Stock, TrayName }
 import ./trays { Tally, Tray }
 
+// One connection of the producer.
+pub data ProducerSession { id: Text }
+
 // One connection of one printer.
 pub data Session { printer: PrinterName, id: Text }
 
@@ -99,6 +102,9 @@ pub type State {
   pub scrap: store.Table<JobId, Scrap> = store.Table(),  // Until a person has destroyed it.
   pub readonly stops: store.Table<StopKey, Stop> = store.Table(),
 
+  // The latest to sign in, under the key 0. No connection outlasts a restart, so it isn't saved.
+  producer: store.Table<Int, ProducerSession, store.Unsaved> = store.Table(),
+
   // These are only here to tell the rules why a change was made.
   jams: store.Table<PrinterName, Jam, store.Unsaved> = store.Table(),    // Each printer's latest.
   destroyed: store.Table<JobId, Person, store.Unsaved> = store.Table(),  // The latest job alone.
@@ -118,6 +124,12 @@ pub State is store.Tables
 pub const database = saved_state.Database<State>.new()
 
 pub fn State.new() -> State { State {} }
+
+// ## The producer
+
+pub fn State.replace_producer(edit self, session: ProducerSession) { @producer.put(0, session) }
+
+pub fn State.is_producer(self, session: ProducerSession) -> Bool { @producer.get(0) == session }
 
 // ## Jams and scrap
 

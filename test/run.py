@@ -82,19 +82,24 @@ def pages(statement, sheets, size, has_checksums=False):
     return b"".join(map(page, range(1, sheets + 1)))
 
 
-def print_one_tray(tray, count, sheets, page_size):
+def open_tray(tray, sheets):
     producer = Client("PRODUCER", "producer")
     producer.send(f"TRAY {tray} a4 {sheets}")
     assert producer.words() == ["OK", "TRAY", tray]
+    return producer
+
+
+def print_one_tray(tray, count, sheets, page_size):
+    producer = open_tray(tray, sheets)
     statements = [f"{tray}-{i}".ljust(64, "x") for i in range(count)]
     for i, statement in enumerate(statements):
         producer.socket.sendall(pages(statement, sheets, page_size, has_checksums=i % 2 == 0))
         assert producer.words() == ["OK", "STATEMENT", statement]
 
     if count == 10_000:
-        extra = Client("PRODUCER", "producer")
-        extra.send(f"TRAY {tray} a4 {sheets}\nPAGE one-more 1 1 0\n")
-        assert extra.input.read().endswith(b"ERR tray_full\n")
+        producer.send("PAGE one-more 1 1 0\n")
+        assert producer.input.read() == b"ERR tray_full\n"
+        producer = open_tray(tray, sheets)
 
     producer.send(f"END {count}")
     assert producer.words() == ["OK", "END", tray]
@@ -159,6 +164,17 @@ def refuse_largest_pages():
         producer.send("TRAY t a4 1")
         producer.socket.sendall(stream)
         assert producer.input.read() == b"OK TRAY t\nERR checksum\n"
+
+
+def replace_during_largest_page():
+    stream = pages("bob", 1, 16 << 20, has_checksums=True)
+    earlier = open_tray("t", 1)
+    earlier.socket.sendall(stream[:8 << 20])
+    later = open_tray("t", 1)
+    assert earlier.input.read() == b"ERR replaced\n"
+    earlier.socket.sendall(stream[8 << 20:])
+    later.socket.sendall(stream)
+    assert later.words() == ["OK", "STATEMENT", "bob"]
 
 
 class Run:
@@ -287,6 +303,7 @@ if __name__ == "__main__":
         timed("the fullest tray, stopped", stop_fullest_tray)
     with Relay("--data", "strict", "--require-checksums"):
         timed("the largest pages, damaged or unchecked", refuse_largest_pages)
+        timed("the largest page, cut off by a redial", replace_during_largest_page)
     timed("a whole run", whole_run)
 
     # Nobody else on this machine can read the statements.

@@ -23,6 +23,9 @@ import ./upgrade
 claim never uses cutter.Cutter.add except [producer_session.Producer.handle]
 claim never uses producer_session.Producer.handle except [producer_session.serve]
 
+// Only a sign-in makes a connection the producer.
+claim never uses state.State.replace_producer except [producer_session.sign_in]
+
 // Pages are only read for a job, and there's only one way for them to reach a printer.
 claim never uses state.State.pages except [dealing.deal]
 claim never uses dealing.deal except [printer_session.send_next_job]

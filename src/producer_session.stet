@@ -52,7 +52,10 @@ pub fn serve(edit connection: listener.Connection, policy: Policy) {
     handler.policy == policy and last protocol.parse_producer_line returned line
   }
 
-  // Every change goes through `save`, which refuses a producer that has been replaced.
+  // It signs in once, before its OK, and makes every other change as that session.
+  claim sign_in.calls.size <= 1
+  claim before listener.Connection.send(_, _) { sign_in() returned _ }
+  claim before Producer.handle(handler, _, _) { sign_in() returned handler.session }
   claim never uses saved_state.Database.change except [sign_in, save]
 
   var producer = Producer { session: sign_in(), policy }
@@ -71,6 +74,8 @@ pub fn serve(edit connection: listener.Connection, policy: Policy) {
 
 // This is a change to the store, so each of an earlier producer's is saved before it, or refused.
 fn sign_in() -> ProducerSession {
+  claim if succeeds { State.replace_producer(_, result) called }
+
   session = ProducerSession { id: "{uuid.v4(Random.bytes(16))}" }
   database.change(rules.no_caller(), (state, tx) => {
     tx.allow_when_full()
@@ -84,7 +89,7 @@ fn fail_if_replaced(state: State, session: ProducerSession) {
   if not state.is_producer(session) { fail Rejection.replaced }
 }
 
-inline fn save<T: Copy + Owned>(
+fn save<T: Copy + Owned>(
   session: ProducerSession,
   make_edit: fn(edit State) -> T fails Rejection,
 ) -> T {
@@ -95,6 +100,12 @@ inline fn save<T: Copy + Owned>(
 }
 
 fn Producer.handle(edit self, edit connection: listener.Connection, line: ProducerLine) {
+  // A producer that has been replaced changes nothing.
+  claim before intake.open_tray(state, _, _) { state.is_producer((old self).session) }
+  claim before intake.submit(state, _, _, _) { state.is_producer((old self).session) }
+  claim before intake.end_tray(state, _, _) { state.is_producer((old self).session) }
+  claim before manifests.acknowledge(state, _) { state.is_producer((old self).session) }
+
   // A page is its line's label, and the bytes that came next.
   claim before Cutter.add(_, page) {
     line is :page(label, size, _)
@@ -242,6 +253,10 @@ fn Producer.has_news(self, state: State) -> Bool {
 }
 
 fn Producer.send_manifests(edit self, edit connection: listener.Connection) {
+  claim before listener.Connection.send(_, reply) {
+    not reply.starts_with("OK STATEMENT") and not reply.starts_with("OK DUPLICATE")
+  }
+
   loop {
     manifest = store.read_state(
       database.state(),

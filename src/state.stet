@@ -127,7 +127,11 @@ pub fn State.new() -> State { State {} }
 
 // ## The producer
 
-pub fn State.replace_producer(edit self, session: ProducerSession) { @producer.put(0, session) }
+pub fn State.replace_producer(edit self, session: ProducerSession) {
+  claim every other: ProducerSession { @is_producer(other) == (other == session) }
+
+  @producer.put(0, session)
+}
 
 pub fn State.is_producer(self, session: ProducerSession) -> Bool { @producer.get(0) == session }
 

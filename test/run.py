@@ -52,6 +52,10 @@ class Client:
     def send(self, line):
         self.socket.sendall(line.encode() + b"\n")
 
+    def hang_up(self):
+        self.input.close()
+        self.socket.close()
+
     def read(self, size):
         data = self.input.read(size)
         if len(data) < size:

@@ -431,6 +431,60 @@ test "a job that the printer is unsure of isn't sent again after the jam" {
   })
 }
 
+// Tray t has ann's two sheets and bob's three, and north has ann as job 1.
+fn start_on_ann() {
+  open_tray()
+  expect send("producer", "{pages("ann", 2)}{pages("bob", 3)}END 2\n").ends_with("OK END t\n")
+  connect_operator("olga")
+  connect_printer("north", "a4 9")
+  expect send("north", "NEXT\n") == job(1, "t", 1, "ann", 2)
+}
+
+// North seals ann, and gets bob as job 2.
+fn go_on_to_bob(redials: Bool) {
+  start_on_ann()
+  expect send("north", "SEALED 1\n") == "OK SEALED 1\n"
+  if redials { redial("north") }
+  expect send("north", "NEXT\n") == job(2, "t", 2, "bob", 3)
+}
+
+test "a jam that names a job from an earlier connection names every sheet that it takes back" {
+  sheet = each(0..=2)
+  with_relay(() => {
+    go_on_to_bob(redials: true)
+    expect send("north", "JAM 1 {sheet}\n") == "OK JAM 1\nDESTROY 2 north bob 1-3\n"
+    expect send("olga", "SCRAP\n") == "OK 1\nDESTROY 2 north bob 1-3\n"
+    connect_printer("south", "a4 9")
+    expect send("south", "NEXT\n") == job(3, "t", 2, "bob", 3)
+  })
+}
+
+test "a jam is refused if an earlier connection's job has no such sheet, or is another printer's" {
+  with_relay(() => {
+    go_on_to_bob(redials: true)
+    expect send("north", "JAM 1 3\n") == "ERR bad\n"
+    connect_printer("south", "a4 9")
+    expect send("south", "JAM 1 0\n") == "ERR no_job\n"
+    expect send("olga", "SCRAP\nHELD\n") == "OK 0\nOK 1\nt 2 bob 3 held 2 north\n"
+  })
+}
+
+test "a jam at the end of a job that this connection sealed spoils none of the next" {
+  with_relay(() => {
+    go_on_to_bob(redials: false)
+    expect send("north", "JAM 1 2\n") == "OK JAM 0\n"
+  })
+}
+
+test "a jam that names a job that a redial held leaves it held" {
+  with_relay(() => {
+    start_on_ann()
+    redial("north")
+    expect send("north", "JAM 1 1\n") == "OK JAM 0\n"
+    expect send("olga", "HELD\n") == "OK 1\nt 1 ann 2 held 1 north\n"
+  })
+}
+
 // This runs many times, with a crash, a power loss or a disk failure at each step in turn.
 test "whatever fails around a jam, the sealed statement isn't sent again" {
   with_relay(() => {

@@ -188,7 +188,7 @@ pub fn deal(edit state: State, session: Session) -> Dispatch? {
   tray = try ready_tray(state, printer)
   id = next_statement(state, tray, printer.capability)
 
-  job = Job { id: state.jobs.size() + 1, printer: session.printer }
+  job = Job { id: state.next_job(), printer: session.printer }
   state.jobs.insert(job.id, JobRecord { statement: id, printer: job.printer })
   statement = state.edit_statement(id, it => it.deal(job, printer.capability))
   if statement.submission.tray != tray { panic("the index has only this tray's under its name") }

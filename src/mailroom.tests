@@ -18,6 +18,7 @@ data Paper {
   statement: StatementId,
   tray: TrayName,
   printer: PrinterName,
+  session: Session,
   sheets: Size,
   printed: Size = 0,  // It's 0 again once they're destroyed.
   was_sealed: Bool = false,
@@ -67,6 +68,7 @@ type Rarity =
   | reprint_sent
   | held_withdrawn
   | whole_job_spoiled
+  | stale_jam_spoiled
   | destroy_line_overtaken
   | destroy_line_widened
   | destroyed_reported_before_reprint
@@ -223,7 +225,14 @@ fn Mailroom.fetch(edit self, at: Size) {
     @seen.add(:reprint_sent)
   }
 
-  @paper[dispatch.job] = Paper { statement: id, tray, printer: machine.name, sheets: @sheets[id] }
+  @paper[dispatch.job] = Paper {
+    statement: id,
+    tray,
+    printer: machine.name,
+    session,
+    sheets: @sheets[id],
+  }
+
   @machines[at].jobs.push(dispatch.job)
 }
 
@@ -281,12 +290,22 @@ fn Mailroom.report(edit self, at: Size, job: JobId, report: Report) {
   }
 }
 
+fn Machine.place(self) -> LastSheet? {
+  @last_sheet else @jobs.first().map(job => LastSheet { job, sheet: 0 })
+}
+
+// Any sheet of a job from one of the printer's earlier connections.
+fn Mailroom.stale_place(edit self, at: Size) -> LastSheet? {
+  machine = @machines[at]
+  job = try @rng.choice(machine.past_jobs.filter(it => @paper[it].session != machine.session))
+  LastSheet { job, sheet: @rng.below(@paper[job].sheets + 1) }
+}
+
 // A printer should report first. If it doesn't, it holds those envelopes back and reports later.
-fn Mailroom.jam(edit self, at: Size, knows_where: Bool) {
+fn Mailroom.jam(edit self, at: Size, last: LastSheet?) {
   machine = @machines[at]
   session = machine.session else return
-  start = machine.jobs.first().map(job => LastSheet { job, sheet: 0 })
-  last = if knows_where { machine.last_sheet else start } else { none }
+  knows_where = last is some(given) and @paper[given.job].session == session
   for job in machine.jobs + machine.unreported.map(((job, _)) => job) {
     paper = @paper[job]
     is_printing = @relay.statement(paper.statement).fate is :printing(it) and it.id == job
@@ -300,6 +319,9 @@ fn Mailroom.jam(edit self, at: Size, knows_where: Bool) {
   for job in machine.jobs {
     named = spoiled.first_where(scrap => scrap.job.id == job)?.sheets else 0
     expect named == if knows_where { @paper[job].printed } else { @paper[job].sheets }
+    if last is not none and not knows_where and @paper[job].printed > 0 {
+      @seen.add(:stale_jam_spoiled)
+    }
   }
 
   if spoiled.any(scrap => @paper[scrap.job.id].was_sealed) { @seen.add(:whole_job_spoiled) }
@@ -572,6 +594,7 @@ table Event            | weight: Size {
   report_late          | 4
   jam                  | 2
   bare_jam             | 1
+  stale_jam            | 1
   jam_before_reporting | 2
   disconnect           | 2
   redial               | 1
@@ -592,7 +615,7 @@ fn Mailroom.step(edit self, event: Event, at: Size) {
     else => {}
   }
 
-  if event is :seal | :unsure | :jam | :bare_jam { @report_all(at) }
+  if event is :seal | :unsure | :jam | :bare_jam | :stale_jam { @report_all(at) }
   if event is :report_late { @report_late(at) }
 
   // The rules are about one change. Reports and shredding make several, and check their own.
@@ -603,8 +626,9 @@ fn Mailroom.step(edit self, event: Event, at: Size) {
     :fetch => @fetch(at)
     :print_sheet => return @print_sheet(at)
     :seal | :seal_quietly | :unsure | :report_late => return @take_manifests()
-    :jam | :jam_before_reporting => @jam(at, knows_where: true)
-    :bare_jam => @jam(at, knows_where: false)
+    :jam | :jam_before_reporting => @jam(at, @machines[at].place())
+    :bare_jam => @jam(at, none)
+    :stale_jam => @jam(at, @stale_place(at))
     :disconnect => @disconnect(at)
     :redial => @dial(at)
     :check_held => @check_held(overlooks: false)

@@ -10,7 +10,7 @@ import ./terms { Format, JobId, PrinterName, Sheets, StatementId }
 // session replaces the old one.
 pub fn sign_in(edit state: State, session: Session, capability: Format) {
   if state.printers.get(session.printer) is some(earlier) { sign_out(edit state, earlier.session) }
-  state.printers.put(session.printer, Printer { session, capability })
+  state.printers.put(session.printer, Printer { session, capability, first_job: state.next_job() })
 }
 
 // Holds the jobs that the printer hasn't reported on, and frees the rest of its trays for others.

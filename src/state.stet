@@ -19,6 +19,7 @@ pub data Printer {
   session: Session,
   capability: Format,
   last_tray: TrayName? = none,  // The tray of its latest job.
+  first_job: JobId = 1,  // Jobs with lower numbers were made before it signed in.
 }
 
 pub data JobRecord {
@@ -135,7 +136,9 @@ pub fn State.replace_producer(edit self, session: ProducerSession) {
 
 pub fn State.is_producer(self, session: ProducerSession) -> Bool { @producer.get(0) == session }
 
-// ## Jams and scrap
+// ## Jobs, jams and scrap
+
+pub fn State.next_job(self) -> JobId { @jobs.size() + 1 }
 
 pub fn State.note_jam(edit self, jam: Jam) { @jams.put(jam.session.printer, jam) }
 

@@ -272,7 +272,8 @@ fn jam_at(before: State, after: State, job: Job) -> Jam? {
   if jam.session == printer.session and not after.printers.has(job.printer) { jam } else { none }
 }
 
-// Any of a job's sheets may exist, unless a jam says that its printer stopped short of them.
+// Any of a job's sheets may exist, unless a jam says that its printer stopped short of them. Only a
+// job of the session that jammed can say that.
 fn names_spoiled_sheets(
   before: State,
   after: State,
@@ -289,7 +290,8 @@ fn names_spoiled_sheets(
 
   if count >= was.submission.needs.sheets { return true }
   last = jam_at(before, after, job)?.last else return false
-  was.fate is :printing(_) and (job.id, count + 1) > (last.job, last.sheet)
+  printer = before.printers.get(job.printer) else return false
+  was.fate is :printing(_) and last.job >= printer.first_job and (job.id, count + 1) > (last.job, last.sheet)
 }
 
 fn is_to_be_checked(state: State, job: JobId) -> Bool {

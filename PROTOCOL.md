@@ -53,7 +53,7 @@ Each sending of a statement is a *job*, with a new number. Mark it on the paper,
 | `NEXT` | When there's work, `JOB job tray position statement sheets`, and its pages as the producer sent them, but with no checksums | Asks for one job. Send several to work ahead. |
 | `SEALED job` | `OK SEALED job` | The envelope is sealed. |
 | `UNSURE job` | `OK HELD job` | It may or may not be. |
-| `JAM job sheet` or `JAM` | `OK JAM count`, listing what to destroy | The printer has stopped, and that's the last sheet that it began (0 if it stopped just before that job). Without one, every sheet that it was sent and hasn't reported on is named. |
+| `JAM job sheet` or `JAM` | `OK JAM count`, listing what to destroy | The printer has stopped, and that's the last sheet that it began (0 if it stopped just before that job). Without one, every sheet that it was sent and hasn't reported on is named. A job from an earlier connection can't say how far it got, so that counts as a bare `JAM`, though the job still has to be this printer's and have that sheet. Jobs that are held stay held. |
 
 A printer that's looking for a tray gets the oldest free one that it can take. That has to have its stock, and:
 

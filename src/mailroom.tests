@@ -712,7 +712,7 @@ test "the same holds for other seeds" (seed: u64, people_stop: Bool, has_backlog
 
 test "the random runs reach every corner" {
   var seen = Set<Rarity>()
-  for seed in 0..10 {
+  for seed in 0..20 {
     for people_stop in [false, true] { seen.add_all(random_run(u64(seed), people_stop)) }
   }
 

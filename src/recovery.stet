@@ -190,13 +190,18 @@ spec fn spoiled_are_listed(
   printer: PrinterName,
   last: LastSheet?,
 ) -> Bool {
+  is_stale = last is some(point)
+    and before.printers.row(printer) is some(jammed)
+    and point.job < jammed.first_job
+  place = if is_stale { none } else { last }
+
   every id: StatementId {
     if before.statements.row(id) is some(was) and was.fate is :printing(job) {
       after.statements.row(id) is some(now)
         and (now.fate == was.fate
           or (now.fate is :waiting
             and job.printer == printer
-            and is_listed(after, id, job, was.submission.needs.sheets, last)))
+            and is_listed(after, id, job, was.submission.needs.sheets, place)))
     }
   }
 }
@@ -249,7 +254,7 @@ pub fn record_jam(edit state: State, session: Session, last: LastSheet?) -> List
   claim keeps_stops(old state, state)
   claim if succeeds { state.has_jammed(old state, Jam { session, last }) }
 
-  if not dealing.is_signed_in(state, session) { fail Rejection.replaced }
+  printer = dealing.printer_for(state, session)
   if last is some(point) {
     id = statement_of_own_job(state, session, point.job)
     statement = state.statement(id)
@@ -258,6 +263,9 @@ pub fn record_jam(edit state: State, session: Session, last: LastSheet?) -> List
       count_jam(edit state, id)
     }
   }
+
+  // A job from an earlier connection can't say how far the printer got with this one's.
+  reached = if last is some(point) and point.job >= printer.first_job { last } else { none }
 
   state.note_jam(Jam { session, last })
   var spoiled = List<Scrap>()
@@ -270,7 +278,7 @@ pub fn record_jam(edit state: State, session: Session, last: LastSheet?) -> List
     if job.printer != session.printer { panic("the index has only this printer's under its name") }
     if state.scrap.has(job.id) { panic("a job that's printing hasn't been written off") }
     statement = state.edit_statement(id, it => it.take_back())
-    begun = sheets_begun(job.id, statement.submission.needs.sheets, last)
+    begun = sheets_begun(job.id, statement.submission.needs.sheets, reached)
     if begun > 0 { spoiled.push(write_off(edit state, job, id, begun)) }
   }
 

@@ -19,7 +19,7 @@ pub data Printer {
   session: Session,
   capability: Format,
   last_tray: TrayName? = none,  // The tray of its latest job.
-  first_job: JobId = 1,  // Jobs with lower numbers were made before it signed in.
+  first_job: JobId = 1,         // Jobs with lower numbers were made before it signed in.
 }
 
 pub data JobRecord {

@@ -158,6 +158,19 @@ test "a jam has to name every sheet that may have been begun" {
   }
 }
 
+test "a jam can't spare a sheet by naming a job of an earlier session" {
+  var redialed = busy_relay()
+  again = add_printer(edit redialed, "north", session_id: "second")
+  expect take_jobs(edit redialed, again) == ["di"]
+  stale = LastSheet { job: each(1..=3), sheet: 0 }
+  expect broken_rule(redialed, state => { _ = recovery.record_jam(edit state, again, stale) })
+    is none
+  expect redialed.breaks("given up", state => {
+    _ = recovery.record_jam(edit state, again, stale)
+    relist(edit state, 4, 2)
+  })
+}
+
 test "a reprint or a withdrawal has to name all of the held job's sheets, as that statement's" {
   command: operations.Command = each(:reprint(2), :withdraw("bob"))
   expect is_allowed(state => { _ = operations.run(edit state, command, "olga") })

@@ -291,7 +291,9 @@ fn names_spoiled_sheets(
   if count >= was.submission.needs.sheets { return true }
   last = jam_at(before, after, job)?.last else return false
   printer = before.printers.get(job.printer) else return false
-  was.fate is :printing(_) and last.job >= printer.first_job and (job.id, count + 1) > (last.job, last.sheet)
+  was.fate is :printing(_)
+    and last.job >= printer.first_job
+    and (job.id, count + 1) > (last.job, last.sheet)
 }
 
 fn is_to_be_checked(state: State, job: JobId) -> Bool {

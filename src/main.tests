@@ -1515,3 +1515,42 @@ test "a statement's pages are erased within a day of its being sealed or withdra
     expect scenarios.count_files_containing("secret-token") == 0
   })
 }
+
+// Forty bytes that no other statement has.
+fn balance_of(id: Str) -> Text { "The balance of {id} is ".pad_end(40, '9') }
+
+fn is_on_disk(id: Str) -> Bool { scenarios.count_files_containing(balance_of(id)) > 0 }
+
+test "a clean shutdown erases the pages that are sealed or withdrawn, and keeps the rest" {
+  with_relay(() => {
+    connect_producer()
+    stream = ["ann", "bob", "cy", "dee"].map(id => page(id, balance_of(id))).join("")
+    expect send("producer", "TRAY t a4 1\n{stream}END 4\n").ends_with("OK END t\n")
+    connect_printer("north", "a4 9")
+    _ = send("north", "NEXT\nNEXT\n")
+    expect send("north", "SEALED 1\nUNSURE 2\n") == "OK SEALED 1\nOK HELD 2\n"
+    connect_operator("olga")
+    expect send("olga", "WITHDRAW cy\n") == "OK 0\n"
+    expect is_on_disk("ann") and is_on_disk("cy")
+
+    since = scenarios.checkpoint()
+    send_sigterm()
+    expect since.exit_codes() == [0]
+    expect not is_on_disk("ann") and not is_on_disk("cy")
+
+    start([])
+    connect_operator("omar")
+    expect send("omar", "TRAY t\n") == """
+      OK 4
+      t 1 ann 1 sealed 1 north
+      t 2 bob 1 held 2 north
+      t 3 cy 1 withdrawn - - olga
+      t 4 dee 1 waiting - -
+
+      """
+    expect send("omar", "REPRINT 2\n") == "OK 1\nDESTROY 2 north bob 1-1\n"
+    connect_printer("south", "a4 9")
+    expect send("south", "NEXT\n") == "JOB 3 t 2 bob 1\n{page("bob", balance_of("bob"))}"
+    expect send("south", "NEXT\n") == "JOB 4 t 4 dee 1\n{page("dee", balance_of("dee"))}"
+  })
+}

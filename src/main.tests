@@ -1554,3 +1554,100 @@ test "a clean shutdown erases the pages that are sealed or withdrawn, and keeps 
     expect send("south", "NEXT\n") == "JOB 4 t 4 dee 1\n{page("dee", balance_of("dee"))}"
   })
 }
+
+// Each is named for what becomes of it. Only the first four are sealed or withdrawn.
+const outcomes: List<Str> = [
+  "sealed", "found", "withdrawn-held", "withdrawn", "held", "reprinted", "printing", "waiting",
+]
+
+fn reach_every_outcome() {
+  open_tray()
+  _ = send("producer", "{outcomes.map(id => page(id, balance_of(id))).join("")}END 8\n")
+  connect_operator("olga")
+  expect send("olga", "WITHDRAW withdrawn\n") == "OK 0\n"
+  connect_printer("north")
+  _ = send("north", "NEXT\n".repeat(6))
+  expect send("north", "SEALED 1\nUNSURE 5\n") == "OK SEALED 1\nOK HELD 5\n"
+  expect not send("olga", "FOUND 2\nWITHDRAW withdrawn-held\nREPRINT 5\n").contains("ERR")
+}
+
+fn expect_nothing_else_is_lost() {
+  start([])
+  connect_operator("omar")
+  expect send("omar", "TRAY t\nSCRAP\n") == """
+    OK 8
+    t 1 sealed 1 sealed 1 north
+    t 2 found 1 sealed 2 north olga
+    t 3 withdrawn-held 1 withdrawn - - olga
+    t 4 withdrawn 1 withdrawn - - olga
+    t 5 held 1 held 4 north
+    t 6 reprinted 1 waiting - - olga
+    t 7 printing 1 held 6 north
+    t 8 waiting 1 waiting - -
+    OK 2
+    DESTROY 3 north withdrawn-held 1-1
+    DESTROY 5 north reprinted 1-1
+
+    """
+  _ = send("omar", "REPRINT 4\nREPRINT 6\n")
+  connect_printer("south")
+  for id in outcomes[4..] {
+    expect send("south", "NEXT\n").ends_with(page(id, balance_of(id)))
+  }
+}
+
+type BeforeShutdown = nothing | kill | power_failure | stuck_producer | stuck_printer | slow_disk
+
+test "whatever came before a clean shutdown, it erases just the pages that can't be needed again" {
+  circumstance = each(BeforeShutdown.all)
+  with_relay(() => {
+    reach_every_outcome()
+    match circumstance {
+      :nothing => {}
+      :kill => scenarios.kill()
+      :power_failure => power_loss()
+      :stuck_producer =>
+        expect send("producer", "TRAY u a4 1\nPAGE zoe 1 1 9\nhalf") == "OK TRAY u\n"
+      :stuck_printer => {
+        connect_printer("west", "blue 1")
+        expect send("west", "NEXT\n") == ""
+        _ = send("producer", "TRAY u blue 1\n{page("zoe", "z".repeat(100_000))}")
+      }
+      :slow_disk => set_disk_fault(:slow(1s))
+    }
+
+    if circumstance is :kill | :power_failure { start([]) }
+    since = scenarios.checkpoint()
+    send_sigterm()
+    expect since.exit_codes() == [0]
+    expect outcomes.filter(id => is_on_disk(id)) == outcomes[4..]
+
+    set_disk_fault(:ok)
+    expect_nothing_else_is_lost()
+  })
+}
+
+test "a shutdown that can't erase says so, and the pages go once the relay has run again" {
+  (fault, stays_up) = (each(scenarios.DiskFault.full, :error), each(false, true))
+  with_relay(() => {
+    reach_every_outcome()
+    set_disk_fault(fault)
+    since = scenarios.checkpoint()
+    send_sigterm()
+    expect since.was_logged("can't erase")
+
+    set_disk_fault(:ok)
+    start([])
+    if stays_up { wait(24h, jumps: 24) } else { send_sigterm() }
+    expect outcomes.filter(id => is_on_disk(id)) == outcomes[4..]
+  })
+}
+
+test "whatever fails during a shutdown, no record and no page that's needed is lost" {
+  with_relay(() => {
+    reach_every_outcome()
+    simulate(send_sigterm)
+    power_loss()
+    expect_nothing_else_is_lost()
+  })
+}

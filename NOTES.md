@@ -1,7 +1,7 @@
 # Notes
 
 ## Open questions
-None.
+- **Should a shutdown that couldn't erase exit with an error?** Assumed not, since only a line in the log was asked for. So an exit code of 0 doesn't show that the pages are gone.
 
 ## Decisions
 SPEC.md is a brief, and the owner has settled these.
@@ -39,6 +39,7 @@ SPEC.md is a brief, and the owner has settled these.
 17. An open tray never goes to a printer that's thinner than it declared.
 18. Once a producer has signed in, no earlier producer's connection changes anything.
 19. A producer is never kept waiting for a statement that's already accepted.
+20. A clean shutdown erases the pages of every sealed or withdrawn statement, and loses no other page and no record.
 
 ## Other rules
 PROTOCOL.md has each command's rules and the limits.
@@ -61,4 +62,4 @@ PROTOCOL.md has each command's rules and the limits.
 - A printer that signs in again ends its old connection. That, or a restart of the relay, holds the jobs that it hadn't reported on.
 - Waiting, printing and held statements all count toward the buffer, stopped or not, by their pages' content alone, so empty pages never fill it. A statement that a printer is standing idle for is let in even when it's full.
 - No printer stands idle for a statement if its tray is stopped, is at a stopped printer, or is at one that has moved on and has other work. Nor does a stopped printer. Stopped statements don't count as work, so an open tray can take any number of them past the buffer's size.
-- A statement's pages are removed once it's sealed or withdrawn, and erased from the relay's files within a day. Its record is kept for good.
+- A statement's pages are removed once it's sealed or withdrawn, and erased from the relay's files within a day of running, or at a clean shutdown if that's sooner. Its record is kept for good.

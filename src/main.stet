@@ -69,6 +69,15 @@ fn run_listener(address: net.Address, access: talk.Access, policy: Policy) {
     background: presence.sign_out_lost_printers,
   )
   if not has_listened { tasks.quit(1) }
+  erase_settled_pages()
+}
+
+// The store only erases by itself while it's running, and the relay may now be off for a month.
+// The sessions have ended, so nothing more can be sealed, and this takes as long as it needs.
+fn erase_settled_pages() {
+  tasks.uncanceled(forever, () => database.erase_removed_data()) catch e {
+    Log.line("can't erase the pages of sealed and withdrawn statements: {e}")
+  }
 }
 
 fn main() {

@@ -77,9 +77,13 @@ class Client:
         return self.listing(self.words())
 
 
+def page_content(statement, number, size):
+    return random.Random(f"{statement} {number}").randbytes(size)
+
+
 def pages(statement, sheets, size, has_checksums=False):
     def page(number):
-        content = random.Random(f"{statement} {number}").randbytes(size)
+        content = page_content(statement, number, size)
         checksum = f" {zlib.crc32(content):08x}" if has_checksums else ""
         return f"PAGE {statement} {number} {sheets} {size}{checksum}\n".encode() + content + b"\n"
 
@@ -292,6 +296,15 @@ def whole_run():
     print(f"{len(listed)} statements, {run.counts['JAM']} jams, {run.counts['HELD']} held")
 
 
+def expect_erased(data, statements):
+    beginnings = [page_content(statement, 1, 32) for statement in statements]
+    for folder, _, names in os.walk(data):
+        for name in names:
+            with open(os.path.join(folder, name), "rb") as file:
+                contents = file.read()
+            assert not any(beginning in contents for beginning in beginnings), name
+
+
 def timed(name, work, *args):
     start = time.monotonic()
     work(*args)
@@ -303,6 +316,7 @@ if __name__ == "__main__":
         timed("the largest pages", print_one_tray, "heavy", 3, 1, 16 << 20)
         timed("the thickest envelopes", print_one_tray, "thick", 3, 1_000, (16 << 20) // 1_000)
         timed("the fullest tray", print_one_tray, "full", 10_000, 1, 100)
+    expect_erased("largest", [it.ljust(64, "x") for it in ["heavy-2", "thick-2", "full-9999"]])
     with Relay("--data", "stopped", "--buffer-bytes", "0"):
         timed("the fullest tray, stopped", stop_fullest_tray)
     with Relay("--data", "strict", "--require-checksums"):

@@ -10,6 +10,8 @@ The token says which printer or person it is. `PING` gets `PONG`. A producer or 
 
 A rejected line changes nothing, and gets `ERR` and a word that [src/rejection.stet](src/rejection.stet) explains. That ends a producer's or a printer's connection, and its later lines aren't run. An operator's only ends after a line that's too long, or `ERR down`. After `ERR down` (the store failed) or no reply, a line may or may not have taken effect.
 
+When `JAM` or a rejection ends a signed-in caller's connection, the relay closes its sending side after the last reply, and **lingers for up to 10 minutes,** until the caller hangs up. So a slow caller can read everything, even if it goes on sending. What it sends then is neither run nor answered. A shutdown cuts that time to about 3 seconds, and it doesn't apply after `BYE` or a line that's too long.
+
 | Limit | |
 |-|-|
 | A name (tray, statement, stock, printer, person) | 1 to 64 letters, digits, `.`, `-` or `_`, and case matters |
@@ -65,7 +67,7 @@ A `NEXT` that's waiting is answered as soon as there's such a tray. Its statemen
 A printer has four duties:
 
 1. **Report every envelope that is or may be sealed before `JAM`.** A jam says that none of this connection's other jobs is sealed or ever will be, and they're all sent out again. The relay then hangs up. Dial in again when the jam is cleared.
-2. **Keep reading,** even when jammed, and discard any job that arrives after `JAM`.
+2. **Keep reading,** even when jammed, and discard any job that arrives after `JAM`. The jam takes effect as soon as the relay reads it, and its reply comes after those jobs. The relay reads nothing while it's sending a job that the network has no room for.
 3. **Hold back an envelope until it gets `OK SEALED`.** If the job was written off by a jam or a person, a report gets `OK HELD job`. If a reprint has already gone out, the statement was withdrawn, or `DESTROYED` has got `OK` for the job, it gets `OK VOID job 1` and a `DESTROY` line for all of its sheets.
 4. **Stop when the connection is lost.** The jobs that it hadn't reported on are held. It can dial in again and send `SEALED` for those that it finished.
 

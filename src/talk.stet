@@ -1,6 +1,7 @@
 // Signs each connection in, and hands it to the session for its role.
 import error
 import net
+import tasks
 import server/auth_throttle
 import server/config
 import server/listener
@@ -9,7 +10,10 @@ import ./printer_session
 import ./producer_session { Policy }
 import ./protocol
 import ./rejection { Rejection }
-import ./terms { Name }
+import ./terms { Format, Name, Person, PrinterName }
+
+// The network may hold megabytes of jobs, which a printer takes minutes to read.
+const linger_limit = 10m
 
 pub const options: listener.Options = listener.Options {
   idle_timeout: 60s,
@@ -36,9 +40,13 @@ pub fn read_access() -> Access {
 }
 
 pub fn handle_connection(edit connection: listener.Connection, access: Access, policy: Policy) {
+  caller = greet(edit connection, access) catch Rejection(reason) {
+    return connection.send("ERR {reason.name}\n")
+  }
+
   // A failure ends the session, since the lines that follow were sent on the assumption that this
   // one took effect.
-  serve(edit connection, access, policy) catch e {
+  serve(edit connection, caller, access, policy) catch e {
     match e {
       Rejection(reason) => connection.send("ERR {reason.name}\n")
       error.Error(failure) => {
@@ -48,24 +56,44 @@ pub fn handle_connection(edit connection: listener.Connection, access: Access, p
       listener.EndReason(reason) => fail reason
     }
   }
+
+  linger(edit connection)
 }
 
-fn serve(edit connection: listener.Connection, access: Access, policy: Policy) {
+type Caller = producer | printer(name: PrinterName, capability: Format) | operator(Person)
+
+fn greet(edit connection: listener.Connection, access: Access) -> Caller {
   connection.mark_idle()
   match protocol.parse_greeting(connection.read_line(protocol.max_line_size)) {
     :producer(token) => {
       _ = sign_in(connection, token, access.producer)
-      producer_session.serve(edit connection, policy)
+      :producer
     }
-    :printer(token, capability) => {
-      name = sign_in(connection, token, access.printers)
-      printer_session.serve(edit connection, name, capability)
-    }
-    :operator(token) => {
-      person = sign_in(connection, token, access.operators)
-      operator_session.serve(edit connection, person, access.printers.names())
-    }
+    :printer(token, capability) => :printer(sign_in(connection, token, access.printers), capability)
+    :operator(token) => :operator(sign_in(connection, token, access.operators))
   }
+}
+
+fn serve(edit connection: listener.Connection, caller: Caller, access: Access, policy: Policy) {
+  match caller {
+    :producer => producer_session.serve(edit connection, policy)
+    :printer(name, capability) => printer_session.serve(edit connection, name, capability)
+    :operator(person) => operator_session.serve(edit connection, person, access.printers.names())
+  }
+}
+
+// Input to a closed socket resets the connection, which loses any replies that are still unread. So
+// this ends only the output, and discards input until the caller hangs up or the relay shuts down.
+fn linger(edit connection: listener.Connection) {
+  connection.flush()
+  Net.shutdown(connection.socket)
+  connection.idle_timeout = forever
+  tasks.limit_waits(linger_limit, () => {
+    while not tasks.is_canceled() {
+      connection.mark_idle()
+      _ = connection.read_some(64 << 10) catch _ { return }
+    }
+  })
 }
 
 // Returns the name of the token's owner.

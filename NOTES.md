@@ -1,7 +1,7 @@
 # Notes
 
 ## Open questions
-- **Should a `JAM` take effect while the relay is still sending a job that the network has no room for?** Assumed not: it's read once the printer has made room, and the tray waits until then. With ordinary socket buffers, a job of 300 KB fits, but it doesn't if the printer's is 4 KB. The other choice is to run a printer's lines while a job is being sent.
+- **Should a `JAM` take effect while the relay is still sending a job that the network has no room for?** Assumed not: it's read once the printer has made room, and the tray waits until then. The network holds about 250 KB of unread jobs, plus the printer's own receive buffer. The other choice is to run a printer's lines while a job is being sent.
 - **Should a shutdown that couldn't erase exit with an error?** Assumed not, since only a line in the log was asked for. So an exit code of 0 doesn't show that the pages are gone.
 
 ## Decisions

@@ -10,7 +10,7 @@ The token says which printer or person it is. `PING` gets `PONG`. A producer or 
 
 A rejected line changes nothing, and gets `ERR` and a word that [src/rejection.stet](src/rejection.stet) explains. That ends a producer's or a printer's connection, and its later lines aren't run. An operator's only ends after a line that's too long, or `ERR down`. After `ERR down` (the store failed) or no reply, a line may or may not have taken effect.
 
-When `JAM` or a rejection ends a signed-in caller's connection, the relay closes its sending side after the last reply, and **lingers for up to 10 minutes,** until the caller hangs up. So a slow caller can read everything, even if it goes on sending. What it sends then is neither run nor answered. A shutdown cuts that time to about 3 seconds, and it doesn't apply after `BYE` or a line that's too long.
+When `JAM` or a rejection ends a signed-in caller's connection, the relay closes its sending side after the last reply, and **lingers for up to 10 minutes,** until the caller hangs up. It waits as long for room to send that reply. So a slow caller can read everything, even if it goes on sending. What it sends then is neither run nor answered. A shutdown cuts that time to about 3 seconds, and it doesn't apply after `BYE` or a line that's too long.
 
 | Limit | |
 |-|-|

@@ -521,6 +521,18 @@ test "whatever fails as a statement is dealt, it doesn't reach two printers" {
   })
 }
 
+test "a jam's reply can wait for minutes, if the network has no room for it" {
+  with_relay(() => {
+    start_printing()
+
+    // The replies to these come to just under the 64 KB that the network holds.
+    lines = "SEALED 1\n".repeat(100) + "PING\n".repeat(12_866)
+    expect write_bytes("north", "{lines}JAM 2 1\n", 0s).bytes() == ""
+    wait(3m)
+    expect receive("north").ends_with("PONG\nOK JAM 1\nDESTROY 2 north bob 1-1\n")
+  })
+}
+
 // ## Manifests
 
 test "a finished tray's manifest says where each envelope is, and is repeated until acknowledged" {

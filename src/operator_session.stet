@@ -12,7 +12,7 @@ import ./stops { Target }
 import ./terms { Person }
 
 // `printers` names those that have a token.
-pub fn serve(edit connection: listener.Connection, person: Person, printers: [Text]) {
+pub fn serve(edit connection: listener.Connection, person: Person, printers: [Text]) -> never {
   connection.idle_timeout = 30m  // Long enough to go and look through a tray.
   connection.send("OK\n")
   loop {

@@ -12,7 +12,8 @@ import ./state { database, LastSheet, Session, State }
 import ./statements { Report }
 import ./terms { Format, JobId, PrinterName }
 
-pub fn serve(edit connection: listener.Connection, name: PrinterName, capability: Format) {
+// Runs until the printer jams, and returns the reply to that.
+pub fn serve(edit connection: listener.Connection, name: PrinterName, capability: Format) -> Text {
   // A jam or a report is only ever the printer's own word.
   claim before save_jam(jammed, stop) {
     jammed.printer == name and last protocol.parse_printer_line returned :jam(stop)
@@ -38,6 +39,8 @@ pub fn serve(edit connection: listener.Connection, name: PrinterName, capability
         and bytes == job_bytes(dispatch))
   }
 
+  claim if succeeds { result.starts_with("OK JAM") }
+
   attendance = presence.arrive(name)
   session = attendance.session
   database.change(rules.no_caller(), (state, tx) => {
@@ -60,7 +63,7 @@ pub fn serve(edit connection: listener.Connection, name: PrinterName, capability
     match protocol.parse_printer_line(line) {
       :next => jobs_wanted += 1
       :report(job, report) => connection.send(verdict_reply(job, save_report(session, job, report)))
-      :jam(last) => return connection.send(save_jam(session, last))
+      :jam(last) => return save_jam(session, last)
       :ping => connection.send("PONG\n")
     }
   }

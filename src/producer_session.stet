@@ -26,7 +26,7 @@ type Producer {
   last_manifest: Int = 0,  // The serial number of the latest that this connection was sent.
 }
 
-pub fn serve(edit connection: listener.Connection, policy: Policy) {
+pub fn serve(edit connection: listener.Connection, policy: Policy) -> never {
   // A statement is only confirmed once a change that took it has been saved.
   claim before listener.Connection.send(_, reply) {
     if reply.starts_with("OK STATEMENT") {

@@ -12,7 +12,7 @@ import ./protocol
 import ./rejection { Rejection }
 import ./terms { Format, Name, Person, PrinterName }
 
-// The network may hold megabytes of jobs, which a printer takes minutes to read.
+// A slow printer may take minutes to read the jobs that the network holds.
 const linger_limit = 10m
 
 pub const options: listener.Options = listener.Options {
@@ -46,18 +46,18 @@ pub fn handle_connection(edit connection: listener.Connection, access: Access, p
 
   // A failure ends the session, since the lines that follow were sent on the assumption that this
   // one took effect.
-  serve(edit connection, caller, access, policy) catch e {
+  last_reply = serve(edit connection, caller, access, policy) catch e {
     match e {
-      Rejection(reason) => connection.send("ERR {reason.name}\n")
+      Rejection(reason) => "ERR {reason.name}\n"
       error.Error(failure) => {
         Log.line("the store failed: {failure}")
-        connection.send("ERR down\n")
+        "ERR down\n"
       }
       listener.EndReason(reason) => fail reason
     }
   }
 
-  linger(edit connection)
+  send_and_linger(edit connection, last_reply)
 }
 
 type Caller = producer | printer(name: PrinterName, capability: Format) | operator(Person)
@@ -74,7 +74,13 @@ fn greet(edit connection: listener.Connection, access: Access) -> Caller {
   }
 }
 
-fn serve(edit connection: listener.Connection, caller: Caller, access: Access, policy: Policy) {
+// Returns the session's last reply.
+fn serve(
+  edit connection: listener.Connection,
+  caller: Caller,
+  access: Access,
+  policy: Policy,
+) -> Text {
   match caller {
     :producer => producer_session.serve(edit connection, policy)
     :printer(name, capability) => printer_session.serve(edit connection, name, capability)
@@ -84,7 +90,9 @@ fn serve(edit connection: listener.Connection, caller: Caller, access: Access, p
 
 // Input to a closed socket resets the connection, which loses any replies that are still unread. So
 // this ends only the output, and discards input until the caller hangs up or the relay shuts down.
-fn linger(edit connection: listener.Connection) {
+fn send_and_linger(edit connection: listener.Connection, last_reply: Str) {
+  connection.write_timeout = linger_limit
+  connection.send(last_reply)
   connection.flush()
   Net.shutdown(connection.socket)
   connection.idle_timeout = forever

@@ -48,6 +48,8 @@ After a lost connection, name the tray again and resend from the first statement
 
 ## A printer
 
+A printer that signs in again ends its old connection, which gets `ERR replaced`. The jobs that it hadn't reported on are held.
+
 Each sending of a statement is a *job*, with a new number. Mark it on the paper, so that a spoiled copy can be told from its reprint.
 
 | Send | Reply | |
@@ -67,7 +69,7 @@ A `NEXT` that's waiting is answered as soon as there's such a tray. Its statemen
 A printer has four duties:
 
 1. **Report every envelope that is or may be sealed before `JAM`.** A jam says that none of this connection's other jobs is sealed or ever will be, and they're all sent out again. The relay then hangs up. Dial in again when the jam is cleared.
-2. **Keep reading,** even when jammed, and discard any job that arrives after `JAM`. The jam takes effect as soon as the relay reads it, and its reply comes after those jobs. The relay reads nothing while it's sending a job that the network has no room for.
+2. **Keep reading,** even when jammed, and discard any job that arrives after `JAM`. The jam takes effect as soon as the relay reads it, and its reply comes after those jobs. The relay reads nothing while it's sending a job that the network has no room for, so a `JAM` waits behind that job, and its tray waits too. The network holds about 250 KB of unread jobs, plus the printer's own receive buffer.
 3. **Hold back an envelope until it gets `OK SEALED`.** If the job was written off by a jam or a person, a report gets `OK HELD job`. If a reprint has already gone out, the statement was withdrawn, or `DESTROYED` has got `OK` for the job, it gets `OK VOID job 1` and a `DESTROY` line for all of its sheets.
 4. **Stop when the connection is lost.** The jobs that it hadn't reported on are held. It can dial in again and send `SEALED` for those that it finished.
 
@@ -104,4 +106,4 @@ A stop only prevents new jobs, so statements are accepted and listed as usual, a
 
 **Three jams stop a statement,** with `-` as the person, unless it has a stop already. A jam counts against it when `JAM job sheet` names its job, `sheet` is at least 1, and that jam takes the job back. Counts add up across printers and restarts, and lifting the statement's stop sets its count to zero. The jam's reply doesn't mention the stop, so watch `STOPS`.
 
-Stopped work counts toward the buffer. A full one still lets in a statement that a printer is standing idle for, but never for a stopped printer or a stopped tray. So **a stopped open tray can keep the producer waiting,** with every later tray behind it, until it's resumed. An open tray with only stopped statements waiting counts as having none, so its next one, stopped or not, is let in for an idle printer.
+Stopped work counts toward the buffer. A full one still lets in a statement that a printer is standing idle for, but never for a stopped printer or a stopped tray. So **a stopped open tray can keep the producer waiting,** with every later tray behind it, until it's resumed. An open tray with only stopped statements waiting counts as having none, so its next one, stopped or not, is let in for an idle printer. It can take any number of them past the buffer's size.

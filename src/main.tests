@@ -38,26 +38,42 @@ fn connect_operator(name: Str) {
   expect send(name, "OPERATOR secret-token-of-{name}\n") == "OK\n"
 }
 
-// A statement's pages, as the producer sends them and as a printer gets them.
-fn pages(id: Str, sheets: Int) -> Text {
+// A statement's pages, as the producer sends them and as a printer gets them. Unless `content` is
+// given, each has its own, such as "ann, page 1".
+fn pages(id: Str, sheets: Int, content: Str? = none) -> Text {
   var text = ""
   for number in 1..=sheets {
-    content = "{id}, page {number}"
-    text.add("PAGE {id} {number} {sheets} {content.size}\n{content}\n")
+    page: Text = content else "{id}, page {number}"
+    text.add("PAGE {id} {number} {sheets} {page.size}\n{page}\n")
   }
 
   text
 }
 
-fn job(number: Int, tray: Str, position: Int, id: Str, sheets: Int) -> Text {
-  "JOB {number} {tray} {position} {id} {sheets}\n{pages(id, sheets)}"
+fn job(number: Int, tray: Str, position: Int, id: Str, sheets: Int, content: Str? = none) -> Text {
+  "JOB {number} {tray} {position} {id} {sheets}\n{pages(id, sheets, content)}"
+}
+
+// The producer sends a tray, and all of it is accepted. Each statement is an id and its sheets.
+fn send_tray(name: Str, format: Str, statements: [(Str, Int)], stays_open: Bool = false) {
+  var stream = "TRAY {name} {format}\n", replies = "OK TRAY {name}\n"
+  for (id, sheets) in statements {
+    stream.add(pages(id, sheets))
+    replies.add("OK STATEMENT {id}\n")
+  }
+
+  if not stays_open {
+    stream.add("END {statements.size}\n")
+    replies.add("OK END {name}\n")
+  }
+
+  expect send("producer", stream) == replies
 }
 
 // Sends in tray t1. North gets ann as job 1 and bob as job 2, and cy is left waiting.
 fn start_printing() {
   connect_producer()
-  run = "TRAY t1 a4 3\n{pages("ann", 2)}{pages("bob", 3)}{pages("cy", 1)}END 3\n"
-  expect send("producer", run).ends_with("OK END t1\n")
+  send_tray("t1", "a4 3", [("ann", 2), ("bob", 3), ("cy", 1)])
   connect_printer("north")
   expect send("north", "NEXT\nNEXT\n") == job(1, "t1", 1, "ann", 2) + job(2, "t1", 2, "bob", 3)
 }
@@ -137,7 +153,7 @@ test "a run can be sent again from the start, and nothing is taken twice" {
 test "a fault in the stream is named, and nothing after it is taken" {
   with_relay(() => {
     connect_producer()
-    _ = send("producer", "TRAY t1 a4 2\n{pages("ann", 1)}END 1\n")
+    send_tray("t1", "a4 2", [("ann", 1)])
     open = "TRAY t2 a4 2\n"
     for (stream, rejection) in [
       (pages("bob", 1), "no_tray"),
@@ -172,7 +188,8 @@ test "a fault in the stream is named, and nothing after it is taken" {
 test "ending an earlier tray again leaves the open one open" {
   with_relay(() => {
     connect_producer()
-    _ = send("producer", "TRAY t1 a4 3\n{pages("ann", 1)}END 1\nTRAY t2 a4 3\n")
+    send_tray("t1", "a4 3", [("ann", 1)])
+    send_tray("t2", "a4 3", [], stays_open: true)
     expect send("producer", "TRAY t1 a4 3\nEND 1\nTRAY t3 a4 3\n")
       == "OK TRAY t1\nOK END t1\nERR tray_open\n"
     connect_operator("olga")
@@ -184,7 +201,7 @@ test "ending an earlier tray again leaves the open one open" {
 test "whatever fails, a statement or an end that was confirmed is still there afterward" {
   with_relay(() => {
     connect_producer()
-    _ = send("producer", "TRAY t1 a4 3\n")
+    send_tray("t1", "a4 3", [], stays_open: true)
     reply = simulate(() => send("producer", "{pages("ann", 2)}END 1\n"))
 
     power_loss()
@@ -378,7 +395,7 @@ test "however a printer is lost, its jobs are held and the rest of its tray goes
 test "a printer's loss is noticed while others stay connected, and doesn't disturb them" {
   with_relay(() => {
     start_printing()
-    _ = send("producer", "TRAY t2 a4 3\n{pages("di", 1)}END 1\n")
+    send_tray("t2", "a4 3", [("di", 1)])
     connect_printer("south")
     expect send("south", "NEXT\nNEXT\n") == job(3, "t2", 1, "di", 1)
 
@@ -433,8 +450,8 @@ test "a job that the printer is unsure of isn't sent again after the jam" {
 
 // Tray t has ann's two sheets and bob's three, and north has ann as job 1.
 fn start_on_ann() {
-  open_tray()
-  expect send("producer", "{pages("ann", 2)}{pages("bob", 3)}END 2\n").ends_with("OK END t\n")
+  connect_producer()
+  send_tray("t", "a4 3", [("ann", 2), ("bob", 3)])
   connect_operator("olga")
   connect_printer("north", "a4 9")
   expect send("north", "NEXT\n") == job(1, "t", 1, "ann", 2)
@@ -573,7 +590,7 @@ test "a tray whose statements are all sealed gets its manifest once it's ended" 
   with_relay(() => {
     connect_producer()
     connect_printer("north")
-    _ = send("producer", "TRAY t1 a4 3\n{pages("ann", 1)}")
+    send_tray("t1", "a4 3", [("ann", 1)], stays_open: true)
     _ = send("north", "NEXT\n")
     _ = send("north", "SEALED 1\n")
     expect send("producer", "END 1\n") == "OK END t1\nMANIFEST t1 1\nt1 1 ann 1 sealed 1 north\n"
@@ -719,8 +736,8 @@ test "when a reprint races with a late confirmation, only one envelope can be ma
 
 // Ann's three sheets are all of tray t, and north has them as job 1 when it jams at this sheet.
 fn jam_ann(sheet: Int) {
-  open_tray()
-  expect send("producer", "{pages("ann", 3)}END 1\n") == "OK STATEMENT ann\nOK END t\n"
+  connect_producer()
+  send_tray("t", "a4 3", [("ann", 3)])
   connect_printer("north", "a4 6")
   expect send("north", "NEXT\n") == job(1, "t", 1, "ann", 3)
   expect send("north", "JAM 1 {sheet}\n").starts_with("OK JAM")
@@ -823,7 +840,8 @@ test "a DESTROYED with the wrong count isn't final, so the envelope can still be
 fn with_full_buffer(scenario: fn()) {
   scenarios.run(main, settings: relay_settings + ["--buffer-bytes", "22"], () => {
     connect_producer()
-    _ = send("producer", "TRAY t1 a4 1\n{pages("ann", 1)}END 1\nTRAY t2 a4 1\n{pages("bob", 1)}")
+    send_tray("t1", "a4 1", [("ann", 1)])
+    send_tray("t2", "a4 1", [("bob", 1)], stays_open: true)
     expect send("producer", "{pages("cyd", 1)}{pages("dee", 1)}END 3\n") == "WAIT cyd\n"
     scenario()
   })
@@ -870,16 +888,12 @@ test "time spent waiting for room doesn't count as the producer's silence" {
 
 // ## One producer at a time
 
-fn page(id: Str, content: Str = "ten bytes.") -> Text {
-  "PAGE {id} 1 1 {content.size}\n{content}\n"
-}
-
 // Ann fills the buffer, and the producer is kept waiting with bob, whose page is "old".
 fn with_bob_waiting(scenario: fn()) {
-  scenarios.run(main, settings: relay_settings + ["--buffer-bytes", "10"], () => {
+  scenarios.run(main, settings: relay_settings + ["--buffer-bytes", "11"], () => {
     connect_producer()
-    expect send("producer", "TRAY t a4 1\n{page("ann")}{page("bob", "old")}")
-      == "OK TRAY t\nOK STATEMENT ann\nWAIT bob\n"
+    send_tray("t", "a4 1", [("ann", 1)], stays_open: true)
+    expect send("producer", pages("bob", 1, "old")) == "WAIT bob\n"
     scenario()
   })
 }
@@ -888,12 +902,12 @@ test "a correction is printed, and not the statement that the producer abandoned
   delay = 100ms * each(0..=10)
   with_bob_waiting(() => {
     reconnect_producer()
-    expect send("producer", "TRAY t a4 1\n{page("bob", "new")}") == "OK TRAY t\nWAIT bob\n"
+    expect send("producer", "TRAY t a4 1\n{pages("bob", 1, "new")}") == "OK TRAY t\nWAIT bob\n"
     wait(delay)
     connect_printer("north", "a4 9")
-    expect send("north", "NEXT\n") == "JOB 1 t 1 ann 1\n{page("ann")}"
+    expect send("north", "NEXT\n") == job(1, "t", 1, "ann", 1)
     expect receive("producer") == "OK STATEMENT bob\n"
-    expect send("north", "NEXT\n") == "JOB 2 t 2 bob 1\n{page("bob", "new")}"
+    expect send("north", "NEXT\n") == job(2, "t", 2, "bob", 1, "new")
   })
 }
 
@@ -908,7 +922,7 @@ test "a producer that signs in ends the earlier one, and can leave out what that
     expect reply.bytes() == "ERR replaced\n" and reply.is_closed()
 
     connect_printer("north", "a4 9")
-    expect send("north", "NEXT\n") == "JOB 1 t 1 ann 1\n{page("ann")}"
+    expect send("north", "NEXT\n") == job(1, "t", 1, "ann", 1)
     expect send("north", "SEALED 1\nNEXT\n") == "OK SEALED 1\n"
     connect_operator("olga")
     expect send("olga", "STATEMENT bob\n") == "ERR missing\n"
@@ -920,31 +934,33 @@ test "a producer that signs in ends the earlier one, and can leave out what that
 // The manifest is more than the network holds, so the relay is still sending it when room is made.
 test "a producer that redials in WAIT isn't left waiting as a long manifest falls due" {
   long_tray = "r".repeat(64)
-  scenarios.run(main, settings: relay_settings + ["--buffer-bytes", "20"], () => {
+  scenarios.run(main, settings: relay_settings + ["--buffer-bytes", "22"], () => {
     connect_producer()
-    _ = send("producer", "TRAY {long_tray} a4 1\n")
-    for number in 1..=500 { _ = send("producer", page(number.zero_pad(64), "")) }
-    _ = send("producer", "END 500\nTRAY s a4 1\n{page("ann")}END 1\nTRAY t a4 9\n{page("bob")}")
+    send_tray(long_tray, "a4 1", [], stays_open: true)
+    for number in 1..=500 { _ = send("producer", pages(number.zero_pad(64), 1, "")) }
+    _ = send("producer", "END 500\n")
+    send_tray("s", "a4 1", [("ann", 1)])
+    send_tray("t", "a4 9", [("bob", 1)], stays_open: true)
     for name in ["south", "west"] { connect_printer(name, "a4 6") }
     _ = send("south", "NEXT\n")
     for number in 1..500 { _ = send("south", "SEALED {number}\nNEXT\n") }
-    expect send("west", "NEXT\n") == "JOB 501 s 1 ann 1\n{page("ann")}"
+    expect send("west", "NEXT\n") == job(501, "s", 1, "ann", 1)
 
-    expect send("producer", page("cy")) == "WAIT cy\n"
+    expect send("producer", pages("cy", 1)) == "WAIT cy\n"
     reconnect_producer()
-    expect send("producer", "TRAY t a4 9\n{page("cy")}END 2\n") == "OK TRAY t\nWAIT cy\n"
+    expect send("producer", "TRAY t a4 9\n{pages("cy", 1)}END 2\n") == "OK TRAY t\nWAIT cy\n"
     expect send("south", "SEALED 500\nNEXT\n") == "OK SEALED 500\n"
     expect send("west", "SEALED 501\n") == "OK SEALED 501\n"
 
     replies = receive("producer")
     expect replies.lines().filter(line => not line.contains(" sealed "))
       == ["MANIFEST {long_tray} 500", "MANIFEST s 1", "OK STATEMENT cy", "OK END t"]
-    expect receive("south") == "JOB 502 t 1 bob 1\n{page("bob")}"
+    expect receive("south") == job(502, "t", 1, "bob", 1)
   })
 }
 
 // It has each kind of line that changes the records. Tray s is empty, so it finishes at once.
-const every_step = "TRAY s a4 1\nEND 0\nACK s\nTRAY t a4 2\n{short_pages("ann")}END 1\n"
+const every_step = "TRAY s a4 1\nEND 0\nACK s\nTRAY t a4 2\n{pages("ann", 2, "paper")}END 1\n"
 
 fn records() -> Text { send("olga", "TRAYS\nTRAY s\nTRAY t\n") }
 
@@ -971,7 +987,7 @@ test "when a sign-in races with a producer's stream, just what was confirmed bef
     connect_operator("olga")
     open_tray()
     set_disk_fault(:slow(300ms))
-    early = write_bytes("producer", ids.map(id => page(id)).join(""), 1ms).bytes().utf8_lossy()
+    early = write_bytes("producer", ids.map(id => pages(id, 1)).join(""), 1ms).bytes().utf8_lossy()
     wait(delay)
     expect write_bytes("second", "PRODUCER secret-token-of-producer\nPING\n", 5s).bytes()
       == "OK\nPONG\n"
@@ -1034,26 +1050,9 @@ test "a page that's arriving at shutdown is still taken" {
 
 // ## Stops
 
-// Here, every statement has two sheets of 5 bytes each.
-fn short_pages(id: Str) -> Text { "PAGE {id} 1 2 5\nfront\nPAGE {id} 2 2 5\nverso\n" }
-
-fn short_job(number: Int, tray: Str, position: Int, id: Str) -> Text {
-  "JOB {number} {tray} {position} {id} 2\n{short_pages(id)}"
-}
-
-fn expect_job(printer: Str, number: Int, tray: Str, position: Int, id: Str) {
-  expect send(printer, "NEXT\n") == short_job(number, tray, position, id)
-}
-
-fn send_tray(name: Str, ids: [Str]) {
-  run = "TRAY {name} a4 3\n{ids.map(id => short_pages(id)).join("")}END {ids.size}\n"
-  expect send("producer", run)
-    == "OK TRAY {name}\n{ids.map(id => "OK STATEMENT {id}\n").join("")}OK END {name}\n"
-}
-
 fn send_t_and_u() {
-  send_tray("t", ["ann", "bob", "cy"])
-  send_tray("u", ["dee"])
+  send_tray("t", "a4 3", [("ann", 2), ("bob", 2), ("cy", 2)])
+  send_tray("u", "a4 3", [("dee", 2)])
 }
 
 fn connect_all() {
@@ -1078,35 +1077,35 @@ test "a stopped printer gets no job, and its tray moves once none of it is print
   with_relay(() => {
     connect_all()
     send_t_and_u()
-    expect_job("north", 1, "t", 1, "ann")
-    expect_job("north", 2, "t", 2, "bob")
+    expect send("north", "NEXT\n") == job(1, "t", 1, "ann", 2)
+    expect send("north", "NEXT\n") == job(2, "t", 2, "bob", 2)
     expect send("olga", "STOP PRINTER north\n")
       == "OK 2\nt 1 ann 2 printing 1 north\nt 2 bob 2 printing 2 north\n"
     expect send("north", "NEXT\n") == ""
-    expect_job("south", 3, "u", 1, "dee")
+    expect send("south", "NEXT\n") == job(3, "u", 1, "dee", 2)
     expect send("south", "NEXT\n") == ""
     expect send("north", "SEALED 1\n") == "OK SEALED 1\n"
     expect receive("south") == ""
     expect send("north", "UNSURE 2\n") == "OK HELD 2\n"
-    expect receive("south") == short_job(4, "t", 3, "cy")
+    expect receive("south") == job(4, "t", 3, "cy", 2)
 
-    send_tray("v", ["eve"])
+    send_tray("v", "a4 3", [("eve", 2)])
     redial("north")
     expect send("north", "NEXT\n") == ""
     expect send("olga", "RESUME PRINTER north\n") == "OK 0\n"
-    expect receive("north") == short_job(5, "v", 1, "eve")
+    expect receive("north") == job(5, "v", 1, "eve", 2)
   })
 }
 
 test "stopping a printer between jobs hands its tray to one that's waiting" {
   with_relay(() => {
     connect_all()
-    send_tray("t", ["ann", "bob"])
-    expect_job("north", 1, "t", 1, "ann")
+    send_tray("t", "a4 3", [("ann", 2), ("bob", 2)])
+    expect send("north", "NEXT\n") == job(1, "t", 1, "ann", 2)
     expect send("north", "SEALED 1\n") == "OK SEALED 1\n"
     expect send("south", "NEXT\n") == ""
     expect send("olga", "STOP PRINTER north\n") == "OK 0\n"
-    expect receive("south") == short_job(2, "t", 2, "bob")
+    expect receive("south") == job(2, "t", 2, "bob", 2)
   })
 }
 
@@ -1131,9 +1130,9 @@ test "a stopped tray has nothing dealt, even after a restart, until it's resumed
   with_relay(() => {
     connect_all()
     send_t_and_u()
-    expect_job("north", 1, "t", 1, "ann")
+    expect send("north", "NEXT\n") == job(1, "t", 1, "ann", 2)
     expect send("olga", "STOP TRAY t\n") == "OK 1\nt 1 ann 2 printing 1 north\n"
-    expect_job("north", 2, "u", 1, "dee")
+    expect send("north", "NEXT\n") == job(2, "u", 1, "dee", 2)
     expect send("north", "SEALED 1\nSEALED 2\n") == "OK SEALED 1\nOK SEALED 2\n"
     expect send("producer", "ACK u\n") == "MANIFEST u 1\nu 1 dee 2 sealed 2 north\nOK ACK u\n"
 
@@ -1141,26 +1140,26 @@ test "a stopped tray has nothing dealt, even after a restart, until it's resumed
     expect send("south", "NEXT\n") == ""
     expect send("olga", "STOPS\n") == "OK 1\nTRAY t olga\n"
     expect send("olga", "RESUME TRAY t\n") == "OK 0\n"
-    expect receive("south") == short_job(3, "t", 2, "bob")
+    expect receive("south") == job(3, "t", 2, "bob", 2)
   })
 }
 
 test "a printer moves on from a stopped open tray, which is still its own while it's printing" {
   with_relay(() => {
     connect_all()
-    send_tray("s", ["eve"])
+    send_tray("s", "a4 3", [("eve", 2)])
     expect send("olga", "STOP TRAY s\n") == "OK 0\n"
-    expect send("producer", "TRAY t a4 3\n{short_pages("ann")}") == "OK TRAY t\nOK STATEMENT ann\n"
-    expect_job("north", 1, "t", 1, "ann")
+    send_tray("t", "a4 3", [("ann", 2)], stays_open: true)
+    expect send("north", "NEXT\n") == job(1, "t", 1, "ann", 2)
     expect send("olga", "RESUME TRAY s\n") == "OK 0\n"
     expect send("north", "NEXT\n") == ""
     expect send("olga", "STOP TRAY t\n") == "OK 1\nt 1 ann 2 printing 1 north\n"
-    expect receive("north") == short_job(2, "s", 1, "eve")
+    expect receive("north") == job(2, "s", 1, "eve", 2)
 
-    expect send("producer", short_pages("bob")) == "OK STATEMENT bob\n"
+    expect send("producer", pages("bob", 2)) == "OK STATEMENT bob\n"
     expect send("olga", "RESUME TRAY t\n") == "OK 0\n"
     expect send("south", "NEXT\n") == ""
-    expect_job("north", 3, "t", 2, "bob")
+    expect send("north", "NEXT\n") == job(3, "t", 2, "bob", 2)
   })
 }
 
@@ -1184,9 +1183,9 @@ test "a statement that's stopped before it arrives is passed over, and its manif
     expect send("olga", "STOP STATEMENT bob\nSTOPS\n") == "OK 0\nOK 1\nSTATEMENT bob olga unseen\n"
     send_t_and_u()
     expect send("olga", "STOPS\n") == "OK 1\nSTATEMENT bob olga\n"
-    expect_job("north", 1, "t", 1, "ann")
-    expect_job("north", 2, "t", 3, "cy")
-    expect_job("north", 3, "u", 1, "dee")
+    expect send("north", "NEXT\n") == job(1, "t", 1, "ann", 2)
+    expect send("north", "NEXT\n") == job(2, "t", 3, "cy", 2)
+    expect send("north", "NEXT\n") == job(3, "u", 1, "dee", 2)
     for number in 1..=3 {
       expect send("north", "SEALED {number}\n") == "OK SEALED {number}\n"
     }
@@ -1212,15 +1211,15 @@ test "stops overlap, and a reprint leaves a stopped statement stopped until it's
   with_relay(() => {
     connect_all()
     send_t_and_u()
-    expect_job("north", 1, "t", 1, "ann")
+    expect send("north", "NEXT\n") == job(1, "t", 1, "ann", 2)
     expect send("north", "UNSURE 1\n") == "OK HELD 1\n"
     expect send("olga", "STOP STATEMENT ann\nSTOP TRAY t\n")
       == "OK 1\nt 1 ann 2 held 1 north\n".repeat(2)
     expect send("olga", "REPRINT 1\n") == "OK 1\nDESTROY 1 north ann 1-2\n"
     expect send("olga", "RESUME TRAY t\n") == "OK 0\n"
-    expect_job("north", 2, "t", 2, "bob")
-    expect_job("north", 3, "t", 3, "cy")
-    expect_job("north", 4, "u", 1, "dee")
+    expect send("north", "NEXT\n") == job(2, "t", 2, "bob", 2)
+    expect send("north", "NEXT\n") == job(3, "t", 3, "cy", 2)
+    expect send("north", "NEXT\n") == job(4, "u", 1, "dee", 2)
     expect send("olga", "STOPS\n") == "OK 1\nSTATEMENT ann olga\n"
     expect send("north", "SEALED 1\n") == "OK HELD 1\n"
     expect send("olga", "STOP STATEMENT ann\n") == "OK 1\nt 1 ann 2 disputed 1 north olga\n"
@@ -1231,32 +1230,32 @@ test "stops overlap, and a reprint leaves a stopped statement stopped until it's
 test "a NEXT that's waiting is answered when a statement is resumed" {
   with_relay(() => {
     connect_all()
-    send_tray("t", ["ann"])
+    send_tray("t", "a4 3", [("ann", 2)])
     expect send("olga", "STOP STATEMENT ann\n") == "OK 0\n"
     expect send("north", "NEXT\n") == ""
     expect send("olga", "RESUME STATEMENT ann\n") == "OK 0\n"
-    expect receive("north") == short_job(1, "t", 1, "ann")
+    expect receive("north") == job(1, "t", 1, "ann", 2)
   })
 }
 
 test "stopped statements that fill the buffer don't hold up their tray, but a stopped tray does" {
-  scenarios.run(main, settings: relay_settings + ["--buffer-bytes", "10"], () => {
+  scenarios.run(main, settings: relay_settings + ["--buffer-bytes", "22"], () => {
     connect_operator("olga")
     expect send("olga", "STOP STATEMENT ann\nSTOP STATEMENT bob\n") == "OK 0\nOK 0\n"
     connect_printer("north", "a4 6")
     expect send("north", "NEXT\n") == ""
     open_tray()
     for id in ["ann", "bob", "cy"] {
-      expect send("producer", short_pages(id)) == "OK STATEMENT {id}\n"
+      expect send("producer", pages(id, 2)) == "OK STATEMENT {id}\n"
     }
 
-    expect receive("north") == short_job(1, "t", 3, "cy")
+    expect receive("north") == job(1, "t", 3, "cy", 2)
     expect send("olga", "STOP TRAY t\n") == "OK 1\nt 3 cy 2 printing 1 north\n"
     expect send("north", "SEALED 1\nNEXT\n") == "OK SEALED 1\n"
-    expect send("producer", short_pages("dee")) == "WAIT dee\n"
+    expect send("producer", pages("dee", 2)) == "WAIT dee\n"
     expect send("olga", "RESUME TRAY t\n") == "OK 0\n"
     expect receive("producer") == "OK STATEMENT dee\n"
-    expect receive("north") == short_job(2, "t", 4, "dee")
+    expect receive("north") == job(2, "t", 4, "dee", 2)
   })
 }
 
@@ -1287,21 +1286,21 @@ test "a statement's third jam stops it, counting across printers and restarts" {
     send_t_and_u()
     jams = [("north", "JAM 1 1"), ("south", "JAM 2 0"), ("north", "JAM"), ("south", "JAM 4 2")]
     for at, (printer, line) in jams {
-      expect_job(printer, at + 1, "t", 1, "ann")
+      expect send(printer, "NEXT\n") == job(at + 1, "t", 1, "ann", 2)
       expect send(printer, "{line}\n").starts_with("OK JAM")
       redial(printer)
     }
 
     expect send("olga", "STOPS\n") == "OK 0\n"
     crash_and_reconnect()
-    expect_job("north", 5, "t", 1, "ann")
-    expect_job("north", 6, "t", 2, "bob")
+    expect send("north", "NEXT\n") == job(5, "t", 1, "ann", 2)
+    expect send("north", "NEXT\n") == job(6, "t", 2, "bob", 2)
     expect send("north", "JAM 5 1\n") == "OK JAM 1\nDESTROY 5 north ann 1-1\n"
     expect send("olga", "STOP STATEMENT ann\nSTOPS\n") == "OK 0\nOK 1\nSTATEMENT ann -\n"
-    expect_job("south", 7, "t", 2, "bob")
+    expect send("south", "NEXT\n") == job(7, "t", 2, "bob", 2)
 
     expect send("olga", "RESUME STATEMENT ann\n") == "OK 0\n"
-    expect_job("south", 8, "t", 1, "ann")
+    expect send("south", "NEXT\n") == job(8, "t", 1, "ann", 2)
     expect send("south", "SEALED 7\nJAM 8 1\n")
       == "OK SEALED 7\nOK JAM 1\nDESTROY 8 south ann 1-1\n"
     expect send("olga", "STOPS\n") == "OK 0\n"
@@ -1313,7 +1312,7 @@ test "when a stop races with a NEXT, there's no job, or else the stop lists it" 
     (each("PRINTER north", "STATEMENT ann", "TRAY t"), each("nobody", "olga", "north"))
   with_relay(() => {
     connect_all()
-    send_tray("t", ["ann"])
+    send_tray("t", "a4 3", [("ann", 2)])
     calls = [("olga", "STOP {target}\n"), ("north", "NEXT\n")]
     replies = simulate(only: [], () => tasks.map(calls, ((name, line)) => {
       if name == slower { wait(50ms) }
@@ -1321,7 +1320,7 @@ test "when a stop races with a NEXT, there's no job, or else the stop lists it" 
     }))
 
     expect replies == ["OK 0\n", ""]
-      or replies == ["OK 1\nt 1 ann 2 printing 1 north\n", short_job(1, "t", 1, "ann")]
+      or replies == ["OK 1\nt 1 ann 2 printing 1 north\n", job(1, "t", 1, "ann", 2)]
     expect receive("north") == ""
   })
 }
@@ -1330,7 +1329,7 @@ test "whatever fails, a STOP that got OK lasts, and what's listed as stopped isn
   target = each("PRINTER north", "STATEMENT ann", "TRAY t")
   with_relay(() => {
     connect_producer()
-    send_tray("t", ["ann"])
+    send_tray("t", "a4 3", [("ann", 2)])
     connect_operator("omar")
     reply = simulate(() => send("omar", "STOP {target}\n"))
 
@@ -1340,14 +1339,11 @@ test "whatever fails, a STOP that got OK lasts, and what's listed as stopped isn
     was_saved = send("olga", "STOPS\n") == "OK 1\n{target} omar\n"
     expect was_saved or not reply.starts_with("OK")
     connect_printer("north")
-    expect send("north", "NEXT\n") == if was_saved { "" } else { short_job(1, "t", 1, "ann") }
+    expect send("north", "NEXT\n") == if was_saved { "" } else { job(1, "t", 1, "ann", 2) }
   })
 }
 
 // ## Thinner printers
-
-const thickness =
-  Map.of_pairs([("ann", 9), ("bob", 1), ("cy", 6), ("dee", 7), ("eve", 2), ("fay", 1)])
 
 fn connect_thick_and_thin() {
   connect_producer()
@@ -1356,22 +1352,10 @@ fn connect_thick_and_thin() {
   connect_printer("south", "a4 6")
 }
 
-fn send_open_tray(name: Str, ids: [Str], format: Str = "a4 9") {
-  expect send(
-    "producer",
-    "TRAY {name} {format}\n{ids.map(id => pages(id, thickness[id])).join("")}",
-  ) == "OK TRAY {name}\n{ids.map(id => "OK STATEMENT {id}\n").join("")}"
-}
-
-fn send_ended_tray(name: Str, ids: [Str], format: Str = "a4 9") {
-  send_open_tray(name, ids, format)
-  expect send("producer", "END {ids.size}\n") == "OK END {name}\n"
-}
-
 test "after a jam, a thinner printer that's waiting finishes the tray" {
   with_relay(() => {
     connect_thick_and_thin()
-    send_ended_tray("t", ["ann", "bob", "cy"])
+    send_tray("t", "a4 9", [("ann", 9), ("bob", 1), ("cy", 6)])
     expect send("north", "NEXT\nNEXT\n") == job(1, "t", 1, "ann", 9) + job(2, "t", 2, "bob", 1)
     expect send("north", "SEALED 1\n") == "OK SEALED 1\n"
     expect send("south", "NEXT\n") == ""
@@ -1389,7 +1373,7 @@ test "after a jam, a thinner printer that's waiting finishes the tray" {
 test "a tray that declared too much goes to a thinner printer once it's ended, and not before" {
   with_relay(() => {
     connect_thick_and_thin()
-    send_open_tray("t", ["bob", "cy"])
+    send_tray("t", "a4 9", [("bob", 1), ("cy", 6)], stays_open: true)
     expect send("south", "NEXT\n") == ""
     expect send("producer", "END 2\n") == "OK END t\n"
     expect receive("south") == job(1, "t", 1, "bob", 1)
@@ -1400,7 +1384,7 @@ test "a tray that declared too much goes to a thinner printer once it's ended, a
 test "a printer doesn't start on a tray that has one sheet too many, until that's withdrawn" {
   with_relay(() => {
     connect_thick_and_thin()
-    send_ended_tray("t", ["bob", "dee"])
+    send_tray("t", "a4 9", [("bob", 1), ("dee", 7)])
     expect send("south", "NEXT\n") == ""
     expect send("olga", "WITHDRAW dee\n") == "OK 0\n"
     expect receive("south") == job(1, "t", 1, "bob", 1)
@@ -1410,10 +1394,10 @@ test "a printer doesn't start on a tray that has one sheet too many, until that'
 test "a printer gets the oldest tray that it can take, whatever each declared" {
   with_relay(() => {
     connect_thick_and_thin()
-    send_ended_tray("s", ["fay"], "blue 9")
-    send_ended_tray("t", ["ann"])
-    send_ended_tray("u", ["bob"])
-    send_ended_tray("v", ["eve"], "a4 2")
+    send_tray("s", "blue 9", [("fay", 1)])
+    send_tray("t", "a4 9", [("ann", 9)])
+    send_tray("u", "a4 9", [("bob", 1)])
+    send_tray("v", "a4 2", [("eve", 2)])
     expect send("south", "NEXT\nNEXT\nNEXT\n")
       == job(1, "u", 1, "bob", 1) + job(2, "v", 1, "eve", 2)
     expect send("north", "NEXT\nNEXT\n") == job(3, "t", 1, "ann", 9)
@@ -1423,7 +1407,7 @@ test "a printer gets the oldest tray that it can take, whatever each declared" {
 test "a thinner printer finishes a lost printer's tray while the thick statement is held" {
   with_relay(() => {
     connect_thick_and_thin()
-    send_ended_tray("t", ["ann", "bob", "cy"])
+    send_tray("t", "a4 9", [("ann", 9), ("bob", 1), ("cy", 6)])
     expect send("north", "NEXT\n") == job(1, "t", 1, "ann", 9)
     expect send("south", "NEXT\n") == ""
     scenarios.close("north")
@@ -1438,7 +1422,7 @@ test "a thinner printer finishes a lost printer's tray while the thick statement
 test "a stopped statement doesn't keep its tray from a thinner printer, even after a restart" {
   with_relay(() => {
     connect_thick_and_thin()
-    send_ended_tray("t", ["ann", "bob", "cy"])
+    send_tray("t", "a4 9", [("ann", 9), ("bob", 1), ("cy", 6)])
     expect send("south", "NEXT\n") == ""
     expect send("olga", "STOP STATEMENT ann\n") == "OK 0\n"
     expect receive("south") == job(1, "t", 2, "bob", 1)
@@ -1456,7 +1440,7 @@ test "when a RESUME races with a thin printer's NEXT, the thick statement goes t
   with_relay(() => {
     connect_thick_and_thin()
     expect send("olga", "STOP STATEMENT ann\n") == "OK 0\n"
-    send_ended_tray("t", ["ann", "bob"])
+    send_tray("t", "a4 9", [("ann", 9), ("bob", 1)])
     calls = [("olga", "RESUME STATEMENT ann\n"), ("south", "NEXT\nNEXT\n")]
     replies = simulate(only: [], () => tasks.map(calls, ((name, line)) => {
       if name == slower { wait(50ms) }
@@ -1536,7 +1520,7 @@ fn is_on_disk(id: Str) -> Bool { scenarios.count_files_containing(balance_of(id)
 test "a clean shutdown erases the pages that are sealed or withdrawn, and keeps the rest" {
   with_relay(() => {
     connect_producer()
-    stream = ["ann", "bob", "cy", "dee"].map(id => page(id, balance_of(id))).join("")
+    stream = ["ann", "bob", "cy", "dee"].map(id => pages(id, 1, balance_of(id))).join("")
     expect send("producer", "TRAY t a4 1\n{stream}END 4\n").ends_with("OK END t\n")
     connect_printer("north", "a4 9")
     _ = send("north", "NEXT\nNEXT\n")
@@ -1562,8 +1546,8 @@ test "a clean shutdown erases the pages that are sealed or withdrawn, and keeps 
       """
     expect send("omar", "REPRINT 2\n") == "OK 1\nDESTROY 2 north bob 1-1\n"
     connect_printer("south", "a4 9")
-    expect send("south", "NEXT\n") == "JOB 3 t 2 bob 1\n{page("bob", balance_of("bob"))}"
-    expect send("south", "NEXT\n") == "JOB 4 t 4 dee 1\n{page("dee", balance_of("dee"))}"
+    expect send("south", "NEXT\n") == job(3, "t", 2, "bob", 1, balance_of("bob"))
+    expect send("south", "NEXT\n") == job(4, "t", 4, "dee", 1, balance_of("dee"))
   })
 }
 
@@ -1574,7 +1558,7 @@ const outcomes: List<Str> = [
 
 fn reach_every_outcome() {
   open_tray()
-  _ = send("producer", "{outcomes.map(id => page(id, balance_of(id))).join("")}END 8\n")
+  _ = send("producer", "{outcomes.map(id => pages(id, 1, balance_of(id))).join("")}END 8\n")
   connect_operator("olga")
   expect send("olga", "WITHDRAW withdrawn\n") == "OK 0\n"
   connect_printer("north")
@@ -1604,7 +1588,7 @@ fn expect_nothing_else_is_lost() {
   _ = send("omar", "REPRINT 4\nREPRINT 6\n")
   connect_printer("south")
   for id in outcomes[4..] {
-    expect send("south", "NEXT\n").ends_with(page(id, balance_of(id)))
+    expect send("south", "NEXT\n").ends_with(pages(id, 1, balance_of(id)))
   }
 }
 
@@ -1623,7 +1607,7 @@ test "whatever came before a clean shutdown, it erases just the pages that can't
       :stuck_printer => {
         connect_printer("west", "blue 1")
         expect send("west", "NEXT\n") == ""
-        _ = send("producer", "TRAY u blue 1\n{page("zoe", "z".repeat(100_000))}")
+        _ = send("producer", "TRAY u blue 1\n{pages("zoe", 1, "z".repeat(100_000))}")
       }
       :slow_disk => set_disk_fault(:slow(1s))
     }

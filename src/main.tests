@@ -11,7 +11,11 @@ const relay_settings: List<Str> = [
   "OPERATOR_TOKENS=olga:secret-token-of-olga,omar:secret-token-of-omar",
 ]
 
-fn with_relay(scenario: fn()) { scenarios.run(main, settings: relay_settings, scenario) }
+fn with_relay(flags: List<Str> = [], scenario: fn()) {
+  scenarios.run(main, settings: relay_settings + flags, scenario)
+}
+
+// ## Connections
 
 // Sends text on the named connection, which stays open, and returns what arrives within a second.
 fn send(connection: Str, text: Str) -> Text {
@@ -20,23 +24,47 @@ fn send(connection: Str, text: Str) -> Text {
 
 fn receive(connection: Str) -> Text { send(connection, "") }
 
+// Sends each text on its connection at once, and returns the replies, in many orders of the relay's
+// tasks. The connection that's named `slower` starts a little late.
+fn race(calls: [(Str, Text)], slower: Str) -> List<Text> {
+  simulate(only: [], () => tasks.map(calls, ((connection, text)) => {
+    if connection == slower { wait(50ms) }
+    send(connection, text)
+  }))
+}
+
 fn connect_producer(connection: Str = "producer") {
   expect send(connection, "PRODUCER secret-token-of-producer\n") == "OK\n"
 }
 
-fn reconnect_producer() {
-  scenarios.close("producer")
-  connect_producer()
-}
-
-// The connection has the printer's name.
-fn connect_printer(name: Str, capability: Str = "a4 3") {
+// A printer's or an operator's connection has its owner's name.
+fn connect_printer(name: Str, capability: Str) {
   expect send(name, "PRINTER secret-token-of-{name} {capability}\n") == "OK\n"
 }
 
 fn connect_operator(name: Str) {
   expect send(name, "OPERATOR secret-token-of-{name}\n") == "OK\n"
 }
+
+// Connects the producer, olga, and two printers with these capabilities.
+fn connect_all(north: Str, south: Str) {
+  connect_producer()
+  connect_operator("olga")
+  connect_printer("north", north)
+  connect_printer("south", south)
+}
+
+fn redial_producer() {
+  scenarios.close("producer")
+  connect_producer()
+}
+
+fn redial_printer(name: Str, capability: Str) {
+  scenarios.close(name)
+  connect_printer(name, capability)
+}
+
+// ## Pages, jobs and trays
 
 // A statement's pages, as the producer sends them and as a printer gets them. Unless `content` is
 // given, each has its own, such as "ann, page 1".
@@ -70,11 +98,19 @@ fn send_tray(name: Str, format: Str, statements: [(Str, Int)], stays_open: Bool 
   expect send("producer", stream) == replies
 }
 
+// ## Openings that several subjects share
+
+// The producer dials in, and opens tray t for envelopes of up to three sheets.
+fn start_open_tray() {
+  connect_producer()
+  send_tray("t", "a4 3", [], stays_open: true)
+}
+
 // Sends in tray t1. North gets ann as job 1 and bob as job 2, and cy is left waiting.
 fn start_printing() {
   connect_producer()
   send_tray("t1", "a4 3", [("ann", 2), ("bob", 3), ("cy", 1)])
-  connect_printer("north")
+  connect_printer("north", "a4 3")
   expect send("north", "NEXT\nNEXT\n") == job(1, "t1", 1, "ann", 2) + job(2, "t1", 2, "bob", 3)
 }
 
@@ -125,11 +161,11 @@ test "an open tray survives a power failure, and can only be opened again as it 
 
     power_loss()
     start([])
-    reconnect_producer()
+    redial_producer()
     expect send("producer", "TRAY t2 a4 3\n") == "ERR tray_open\n"
-    reconnect_producer()
+    redial_producer()
     expect send("producer", "TRAY t1 a4 4\n") == "ERR conflict\n"
-    reconnect_producer()
+    redial_producer()
     expect send("producer", "TRAY t1 a4 3\nPING\n") == "OK TRAY t1\nPONG\n"
   })
 }
@@ -144,7 +180,7 @@ test "a run can be sent again from the start, and nothing is taken twice" {
 
     power_loss()
     start([])
-    reconnect_producer()
+    redial_producer()
     expect send("producer", run) == replies.replace("STATEMENT", "DUPLICATE")
     expect send("producer", "{pages("di", 1)}END 2\n") == "OK STATEMENT di\nOK END t2\n"
   })
@@ -176,11 +212,11 @@ test "a fault in the stream is named, and nothing after it is taken" {
       ("ACK t3\n", "unfinished"),
       ("NEXT\n", "syntax"),
     ] {
-      reconnect_producer()
+      redial_producer()
       expect send("producer", "{stream}{pages("zoe", 1)}").ends_with("ERR {rejection}\n")
     }
 
-    reconnect_producer()
+    redial_producer()
     expect send("producer", "{open}END 0\n") == "OK TRAY t2\nOK END t2\nMANIFEST t2 0\n"
   })
 }
@@ -206,7 +242,7 @@ test "whatever fails, a statement or an end that was confirmed is still there af
 
     power_loss()
     start([])
-    connect_printer("north")
+    connect_printer("north", "a4 3")
     jobs = send("north", "NEXT\n")
     expect jobs == job(1, "t1", 1, "ann", 2) or (jobs == "" and not reply.contains("OK STATEMENT"))
     connect_producer("second")
@@ -227,28 +263,23 @@ test "whatever fails while two connections send the same statement, it's printed
     connect_producer("third")
     replies.push(send("third", run))
     expect replies.count(reply => reply.contains("OK STATEMENT")) <= 1
-    connect_printer("north")
+    connect_printer("north", "a4 3")
     expect send("north", "NEXT\nNEXT\n") == job(1, "t1", 1, "ann", 2)
   })
 }
 
 // ## Checksums
 
-// The producer dials in, and names tray t.
-fn open_tray(connection: Str = "producer") {
-  connect_producer(connection)
-  expect send(connection, "TRAY t a4 3\n") == "OK TRAY t\n"
-}
-
 test "a page whose size takes in the next customer's page is refused, and can be sent again" {
   with_relay(() => {
-    open_tray()
+    start_open_tray()
     reply = write_bytes("producer", "PAGE ann 1 1 22 df6d3493\nAnn\nPAGE bob 1 1 3\nBob\n", 1s)
     expect reply.bytes() == "ERR checksum\n" and reply.is_closed()
     connect_operator("olga")
     expect send("olga", "STATEMENT ann\n") == "ERR missing\n"
 
-    open_tray("second")
+    connect_producer("second")
+    expect send("second", "TRAY t a4 3\n") == "OK TRAY t\n"
     expect send("second", "PAGE ann 1 1 3 DF6D3493\nAnn\n") == "OK STATEMENT ann\n"
     connect_printer("north", "a4 6")
     expect send("north", "NEXT\n") == "JOB 1 t 1 ann 1\nPAGE ann 1 1 3\nAnn\n"
@@ -260,9 +291,9 @@ test "whatever size a checked page claims, a printer gets just what the producer
   rest = "{content}\nPAGE bob 1 1 3\nBob\nPAGE cy 1 1 0\n\n"
   size = each(0..=rest.size)
   with_relay(() => {
-    open_tray()
+    start_open_tray()
     reply = send("producer", "PAGE ann 1 1 {size} {crc.crc32(0, content).hex(8)}\n{rest}")
-    connect_printer("north")
+    connect_printer("north", "a4 3")
     printed = send("north", "NEXT\n")
     if size == content.size {
       expect printed == "JOB 1 t 1 ann 1\nPAGE ann 1 1 {size}\n{content}\n"
@@ -282,16 +313,16 @@ test "a statement isn't printed if any byte of any checked page is damaged" {
   }
 
   with_relay(() => {
-    open_tray()
+    start_open_tray()
     reply = send("producer", stream)
-    connect_printer("north")
+    connect_printer("north", "a4 3")
     expect send("north", "NEXT\n") == "" and reply == "ERR checksum\n"
   })
 }
 
 test "a resent statement is checked page by page, and is a duplicate with or without checksums" {
   with_relay(() => {
-    open_tray()
+    start_open_tray()
     for (first, second, receipt) in [
       ("", "", "STATEMENT"),
       (" 085d20b7", " 9154710d", "DUPLICATE"),
@@ -309,8 +340,8 @@ test "a resent statement is checked page by page, and is a duplicate with or wit
 }
 
 test "with --require-checksums, every page needs one, even if it's resent" {
-  scenarios.run(main, settings: relay_settings + ["--require-checksums"], () => {
-    open_tray()
+  with_relay(flags: ["--require-checksums"], () => {
+    start_open_tray()
     expect send("producer", "PAGE cy 1 1 0 00000000\n\n") == "OK STATEMENT cy\n"
     for (stream, rejection) in [
       ("PAGE ann 1 1 3\nAnn\n", "checksum"),
@@ -323,7 +354,7 @@ test "with --require-checksums, every page needs one, even if it's resent" {
       reply = write_bytes("producer", stream, 1s)
       expect reply.bytes() == "ERR {rejection}\n" and reply.is_closed()
       scenarios.close("producer")
-      open_tray()
+      start_open_tray()
     }
 
     expect send("producer", "END 1\n") == "OK END t\n"
@@ -333,7 +364,7 @@ test "with --require-checksums, every page needs one, even if it's resent" {
 test "a checksum is exactly eight hex digits" {
   word = each("df6d349", "0df6d3493", "df6d349g", "+f6d3493", "-0000000", "0x6d3493", "df6d_493")
   with_relay(() => {
-    open_tray()
+    start_open_tray()
     expect send("producer", "PAGE ann 1 1 3 {word}\nAnn\n") == "ERR bad\n"
   })
 }
@@ -383,7 +414,7 @@ test "however a printer is lost, its jobs are held and the rest of its tray goes
     }
 
     if loss is :power_failure | :shutdown { start([]) }
-    connect_printer("south")
+    connect_printer("south", "a4 3")
     expect send("south", "NEXT\nNEXT\nNEXT\n") == job(3, "t1", 3, "cy", 1)
 
     // The printer can come back, and say what it knows.
@@ -396,7 +427,7 @@ test "a printer's loss is noticed while others stay connected, and doesn't distu
   with_relay(() => {
     start_printing()
     send_tray("t2", "a4 3", [("di", 1)])
-    connect_printer("south")
+    connect_printer("south", "a4 3")
     expect send("south", "NEXT\nNEXT\n") == job(3, "t2", 1, "di", 1)
 
     scenarios.close("north")
@@ -427,7 +458,7 @@ test "a printer that signs in again ends its old connection" {
 test "a jam names the sheets to destroy, and the unfinished statements go elsewhere" {
   with_relay(() => {
     start_printing()
-    connect_printer("south")
+    connect_printer("south", "a4 3")
     expect send("south", "NEXT\nNEXT\nNEXT\n") == ""
 
     reply = write_bytes("north", "SEALED 1\nJAM 2 2\n", 1s)
@@ -441,8 +472,7 @@ test "a job that the printer is unsure of isn't sent again after the jam" {
     start_printing()
     expect send("north", "UNSURE 1\nJAM\n") == "OK HELD 1\nOK JAM 1\nDESTROY 2 north bob 1-3\n"
 
-    scenarios.close("north")
-    connect_printer("north")
+    redial_printer("north", "a4 3")
     expect send("north", "NEXT\nNEXT\nNEXT\n")
       == job(3, "t1", 2, "bob", 3) + job(4, "t1", 3, "cy", 1)
   })
@@ -461,7 +491,7 @@ fn start_on_ann() {
 fn go_on_to_bob(redials: Bool) {
   start_on_ann()
   expect send("north", "SEALED 1\n") == "OK SEALED 1\n"
-  if redials { redial("north") }
+  if redials { redial_printer("north", "a4 9") }
   expect send("north", "NEXT\n") == job(2, "t", 2, "bob", 3)
 }
 
@@ -496,7 +526,7 @@ test "a jam at the end of a job that this connection sealed spoils none of the n
 test "a jam that names a job that a redial held leaves it held" {
   with_relay(() => {
     start_on_ann()
-    redial("north")
+    redial_printer("north", "a4 9")
     expect send("north", "JAM 1 1\n") == "OK JAM 0\n"
     expect send("olga", "HELD\n") == "OK 1\nt 1 ann 2 held 1 north\n"
   })
@@ -510,7 +540,7 @@ test "whatever fails around a jam, the sealed statement isn't sent again" {
 
     power_loss()
     start([])
-    connect_printer("south")
+    connect_printer("south", "a4 3")
     jobs = send("south", "NEXT\nNEXT\nNEXT\n")
     jam_was_saved = jobs == job(3, "t1", 2, "bob", 3) + job(4, "t1", 3, "cy", 1)
     expect jam_was_saved or (jobs == job(3, "t1", 3, "cy", 1) and not reply.contains("OK JAM"))
@@ -532,7 +562,7 @@ test "whatever fails as a statement is dealt, it doesn't reach two printers" {
 
     power_loss()
     start([])
-    connect_printer("south")
+    connect_printer("south", "a4 3")
     at_south = send("south", "NEXT\nNEXT\n")
     expect at_south == "" or (at_south == job(3, "t1", 3, "cy", 1) and not at_north.contains("JOB"))
   })
@@ -556,12 +586,12 @@ test "a finished tray's manifest says where each envelope is, and is repeated un
   with_relay(() => {
     start_printing()
     _ = send("north", "SEALED 1\nJAM\n")
-    connect_printer("south")
+    connect_printer("south", "a4 3")
     _ = send("south", "NEXT\nNEXT\n")
     _ = send("south", "SEALED 3\n")
     expect send("producer", "ACK t1\n") == "ERR unfinished\n"
 
-    reconnect_producer()
+    redial_producer()
     _ = send("south", "SEALED 4\n")
     manifest = """
       MANIFEST t1 3
@@ -581,7 +611,7 @@ test "a finished tray's manifest says where each envelope is, and is repeated un
     // Nothing is printed again if the producer repeats its run.
     expect send("third", "TRAY t1 a4 3\n{pages("ann", 2)}") == "OK TRAY t1\nOK DUPLICATE ann\n"
     expect send("third", "END 3\n") == "OK END t1\n"
-    connect_printer("west")
+    connect_printer("west", "a4 3")
     expect send("west", "NEXT\n") == ""
   })
 }
@@ -589,7 +619,7 @@ test "a finished tray's manifest says where each envelope is, and is repeated un
 test "a tray whose statements are all sealed gets its manifest once it's ended" {
   with_relay(() => {
     connect_producer()
-    connect_printer("north")
+    connect_printer("north", "a4 3")
     send_tray("t1", "a4 3", [("ann", 1)], stays_open: true)
     _ = send("north", "NEXT\n")
     _ = send("north", "SEALED 1\n")
@@ -618,7 +648,7 @@ test "a person checks what was held, and the manifest says who decided" {
     expect send("olga", "REPRINT 2\n") == "OK 1\nDESTROY 2 north bob 1-3\n"
     expect send("olga", "WITHDRAW cy\n") == "OK 0\n"
 
-    connect_printer("south")
+    connect_printer("south", "a4 3")
     expect send("south", "NEXT\nNEXT\n") == job(3, "t1", 2, "bob", 3)
     expect receive("producer") == ""
     _ = send("south", "SEALED 3\n")
@@ -637,8 +667,7 @@ test "withdrawing a held or disputed statement names all of its sheets for destr
   with_relay(() => {
     start_printing()
     expect send("north", "UNSURE 1\nJAM 2 1\n") == "OK HELD 1\nOK JAM 1\nDESTROY 2 north bob 1-1\n"
-    scenarios.close("north")
-    connect_printer("north")
+    redial_printer("north", "a4 3")
     expect send("north", "SEALED 2\n") == "OK HELD 2\n"
 
     connect_operator("olga")
@@ -675,8 +704,7 @@ test "a person who shreds what a jam named is told if that envelope has since co
   with_relay(() => {
     start_printing()
     expect send("north", "JAM 1 2\n") == "OK JAM 1\nDESTROY 1 north ann 1-2\n"
-    scenarios.close("north")
-    connect_printer("north")
+    redial_printer("north", "a4 3")
     expect send("north", "SEALED 1\n") == "OK HELD 1\n"
 
     for name in ["olga", "omar"] { connect_operator(name) }
@@ -700,20 +728,17 @@ test "a job can only be destroyed once it's been given up, and then that's safe 
 }
 
 test "when a reprint races with a late confirmation, only one envelope can be mailed" {
-  printer_delay = each(0ms, 50ms)
+  slower = each("nobody", "north")
   with_relay(() => {
     start_printing()
     _ = send("north", "UNSURE 2\nJAM\n")
     scenarios.close("north")
-    for name in ["north", "south"] { connect_printer(name) }
+    for name in ["north", "south"] { connect_printer(name, "a4 3") }
     for name in ["olga", "omar"] { connect_operator(name) }
     expect send("south", "NEXT\nNEXT\nNEXT\n") == job(3, "t1", 3, "cy", 1)
 
-    calls = [("olga", "REPRINT 1\n"), ("omar", "REPRINT 1\n"), ("north", "SEALED 1\n")]
-    replies = simulate(only: [], () => tasks.map(calls, ((name, line)) => {
-      if name == "north" { wait(printer_delay) }
-      send(name, line)
-    }))
+    replies =
+      race([("olga", "REPRINT 1\n"), ("omar", "REPRINT 1\n"), ("north", "SEALED 1\n")], slower)
 
     reprints = replies[..2].count(reply => reply.starts_with("OK"))
     at_south = receive("south")
@@ -777,7 +802,7 @@ test "whatever fails, a DESTROYED that got OK is final" {
     connect_operator("olga")
     was_saved = send("olga", "SCRAP\n") == "OK 0\n"
     expect was_saved or not reply.starts_with("OK")
-    connect_printer("north")
+    connect_printer("north", "a4 3")
     expect send("north", "SEALED 1\n")
       == if was_saved { "OK VOID 1 1\nDESTROY 1 north ann 1-3\n" } else { "OK HELD 1\n" }
   })
@@ -787,13 +812,9 @@ test "when DESTROYED races with a late report, the envelope is shredded or maile
   slower = each("nobody", "omar", "north")
   with_relay(() => {
     jam_ann(3)
-    connect_printer("north")
+    connect_printer("north", "a4 3")
     for name in ["olga", "omar"] { connect_operator(name) }
-    calls = [("omar", "DESTROYED 1\n"), ("north", "SEALED 1\n")]
-    var replies = simulate(only: [], () => tasks.map(calls, ((name, line)) => {
-      if name == slower { wait(50ms) }
-      send(name, line)
-    }))
+    var replies = race([("omar", "DESTROYED 1\n"), ("north", "SEALED 1\n")], slower)
 
     replies.push(send("olga", "FOUND 1\n"))
     expect replies == ["OK 0\n", "OK VOID 1 1\nDESTROY 1 north ann 1-3\n", "ERR not_held\n"]
@@ -838,7 +859,7 @@ test "a DESTROYED with the wrong count isn't final, so the envelope can still be
 
 // The buffer has room for two statements, and the producer is kept waiting with its third.
 fn with_full_buffer(scenario: fn()) {
-  scenarios.run(main, settings: relay_settings + ["--buffer-bytes", "22"], () => {
+  with_relay(flags: ["--buffer-bytes", "22"], () => {
     connect_producer()
     send_tray("t1", "a4 1", [("ann", 1)])
     send_tray("t2", "a4 1", [("bob", 1)], stays_open: true)
@@ -852,7 +873,7 @@ test "the producer goes at the printers' pace, and gets its manifests while it w
     wait(2m)
     expect receive("producer") == "WAIT cyd\n".repeat(8)
 
-    connect_printer("north")
+    connect_printer("north", "a4 3")
     _ = send("north", "NEXT\n")
     expect receive("producer") == ""
     _ = send("north", "SEALED 1\n")
@@ -875,11 +896,11 @@ test "a shutdown doesn't wait for a producer that has been slowed" {
 }
 
 test "time spent waiting for room doesn't count as the producer's silence" {
-  scenarios.run(main, settings: relay_settings + ["--buffer-bytes", "0"], () => {
+  with_relay(flags: ["--buffer-bytes", "0"], () => {
     connect_producer()
     expect send("producer", "TRAY t1 a4 1\n{pages("ann", 1)}") == "OK TRAY t1\nWAIT ann\n"
     wait(5m)
-    connect_printer("north")
+    connect_printer("north", "a4 3")
     expect receive("producer").ends_with("WAIT ann\nOK STATEMENT ann\n")
     wait(30s)
     expect send("producer", "PING\n") == "PONG\n"
@@ -890,7 +911,7 @@ test "time spent waiting for room doesn't count as the producer's silence" {
 
 // Ann fills the buffer, and the producer is kept waiting with bob, whose page is "old".
 fn with_bob_waiting(scenario: fn()) {
-  scenarios.run(main, settings: relay_settings + ["--buffer-bytes", "11"], () => {
+  with_relay(flags: ["--buffer-bytes", "11"], () => {
     connect_producer()
     send_tray("t", "a4 1", [("ann", 1)], stays_open: true)
     expect send("producer", pages("bob", 1, "old")) == "WAIT bob\n"
@@ -901,7 +922,7 @@ fn with_bob_waiting(scenario: fn()) {
 test "a correction is printed, and not the statement that the producer abandoned in WAIT" {
   delay = 100ms * each(0..=10)
   with_bob_waiting(() => {
-    reconnect_producer()
+    redial_producer()
     expect send("producer", "TRAY t a4 1\n{pages("bob", 1, "new")}") == "OK TRAY t\nWAIT bob\n"
     wait(delay)
     connect_printer("north", "a4 9")
@@ -934,7 +955,7 @@ test "a producer that signs in ends the earlier one, and can leave out what that
 // The manifest is more than the network holds, so the relay is still sending it when room is made.
 test "a producer that redials in WAIT isn't left waiting as a long manifest falls due" {
   long_tray = "r".repeat(64)
-  scenarios.run(main, settings: relay_settings + ["--buffer-bytes", "22"], () => {
+  with_relay(flags: ["--buffer-bytes", "22"], () => {
     connect_producer()
     send_tray(long_tray, "a4 1", [], stays_open: true)
     for number in 1..=500 { _ = send("producer", pages(number.zero_pad(64), 1, "")) }
@@ -947,7 +968,7 @@ test "a producer that redials in WAIT isn't left waiting as a long manifest fall
     expect send("west", "NEXT\n") == job(501, "s", 1, "ann", 1)
 
     expect send("producer", pages("cy", 1)) == "WAIT cy\n"
-    reconnect_producer()
+    redial_producer()
     expect send("producer", "TRAY t a4 9\n{pages("cy", 1)}END 2\n") == "OK TRAY t\nWAIT cy\n"
     expect send("south", "SEALED 500\nNEXT\n") == "OK SEALED 500\n"
     expect send("west", "SEALED 501\n") == "OK SEALED 501\n"
@@ -985,7 +1006,7 @@ test "when a sign-in races with a producer's stream, just what was confirmed bef
   ids = ["ann", "bob", "cy", "dee", "eve", "fay"]
   with_relay(() => {
     connect_operator("olga")
-    open_tray()
+    start_open_tray()
     set_disk_fault(:slow(300ms))
     early = write_bytes("producer", ids.map(id => pages(id, 1)).join(""), 1ms).bytes().utf8_lossy()
     wait(delay)
@@ -1021,7 +1042,7 @@ test "a failing disk replaces no producer, and only bars a sign-in while a write
 test "a producer that falls silent partway through a page is disconnected after a minute" {
   sent = each(0..=3)
   with_relay(() => {
-    open_tray()
+    start_open_tray()
     expect send("producer", "PAGE ann 1 1 3\n") == ""
     for _ in 0..sent {
       wait(50s)
@@ -1038,7 +1059,7 @@ test "a producer that falls silent partway through a page is disconnected after 
 test "a page that's arriving at shutdown is still taken" {
   cut = each(0..=3)
   with_relay(() => {
-    open_tray()
+    start_open_tray()
     expect send("producer", "PAGE ann 1 1 3\n{"Ann"[..cut]}") == ""
     tasks.all(send_sigterm, () => {
       wait(500ms)
@@ -1055,27 +1076,16 @@ fn send_t_and_u() {
   send_tray("u", "a4 3", [("dee", 2)])
 }
 
-fn connect_all() {
-  connect_producer()
-  connect_operator("olga")
-  for name in ["north", "south"] { connect_printer(name, "a4 6") }
-}
-
-fn redial(printer: Str) {
-  scenarios.close(printer)
-  connect_printer(printer, "a4 6")
-}
-
-fn crash_and_reconnect() {
+fn crash_and_redial() {
   power_loss()
   start([])
   for name in ["producer", "olga", "north", "south"] { scenarios.close(name) }
-  connect_all()
+  connect_all(north: "a4 6", south: "a4 6")
 }
 
 test "a stopped printer gets no job, and its tray moves once none of it is printing" {
   with_relay(() => {
-    connect_all()
+    connect_all(north: "a4 6", south: "a4 6")
     send_t_and_u()
     expect send("north", "NEXT\n") == job(1, "t", 1, "ann", 2)
     expect send("north", "NEXT\n") == job(2, "t", 2, "bob", 2)
@@ -1090,7 +1100,7 @@ test "a stopped printer gets no job, and its tray moves once none of it is print
     expect receive("south") == job(4, "t", 3, "cy", 2)
 
     send_tray("v", "a4 3", [("eve", 2)])
-    redial("north")
+    redial_printer("north", "a4 6")
     expect send("north", "NEXT\n") == ""
     expect send("olga", "RESUME PRINTER north\n") == "OK 0\n"
     expect receive("north") == job(5, "v", 1, "eve", 2)
@@ -1099,7 +1109,7 @@ test "a stopped printer gets no job, and its tray moves once none of it is print
 
 test "stopping a printer between jobs hands its tray to one that's waiting" {
   with_relay(() => {
-    connect_all()
+    connect_all(north: "a4 6", south: "a4 6")
     send_tray("t", "a4 3", [("ann", 2), ("bob", 2)])
     expect send("north", "NEXT\n") == job(1, "t", 1, "ann", 2)
     expect send("north", "SEALED 1\n") == "OK SEALED 1\n"
@@ -1128,7 +1138,7 @@ test "a printer can be stopped while it's away, if it has a token, and the first
 
 test "a stopped tray has nothing dealt, even after a restart, until it's resumed" {
   with_relay(() => {
-    connect_all()
+    connect_all(north: "a4 6", south: "a4 6")
     send_t_and_u()
     expect send("north", "NEXT\n") == job(1, "t", 1, "ann", 2)
     expect send("olga", "STOP TRAY t\n") == "OK 1\nt 1 ann 2 printing 1 north\n"
@@ -1136,7 +1146,7 @@ test "a stopped tray has nothing dealt, even after a restart, until it's resumed
     expect send("north", "SEALED 1\nSEALED 2\n") == "OK SEALED 1\nOK SEALED 2\n"
     expect send("producer", "ACK u\n") == "MANIFEST u 1\nu 1 dee 2 sealed 2 north\nOK ACK u\n"
 
-    crash_and_reconnect()
+    crash_and_redial()
     expect send("south", "NEXT\n") == ""
     expect send("olga", "STOPS\n") == "OK 1\nTRAY t olga\n"
     expect send("olga", "RESUME TRAY t\n") == "OK 0\n"
@@ -1146,7 +1156,7 @@ test "a stopped tray has nothing dealt, even after a restart, until it's resumed
 
 test "a printer moves on from a stopped open tray, which is still its own while it's printing" {
   with_relay(() => {
-    connect_all()
+    connect_all(north: "a4 6", south: "a4 6")
     send_tray("s", "a4 3", [("eve", 2)])
     expect send("olga", "STOP TRAY s\n") == "OK 0\n"
     send_tray("t", "a4 3", [("ann", 2)], stays_open: true)
@@ -1165,7 +1175,7 @@ test "a printer moves on from a stopped open tray, which is still its own while 
 
 test "a tray can be stopped before it arrives, and the stop ends when it finishes" {
   with_relay(() => {
-    connect_all()
+    connect_all(north: "a4 6", south: "a4 6")
     expect send("olga", "STOP TRAY t\nSTOP TRAY u\nSTOPS\n")
       == "OK 0\nOK 0\nOK 2\nTRAY t olga unseen\nTRAY u olga unseen\n"
     send_t_and_u()
@@ -1179,7 +1189,7 @@ test "a tray can be stopped before it arrives, and the stop ends when it finishe
 
 test "a statement that's stopped before it arrives is passed over, and its manifest waits" {
   with_relay(() => {
-    connect_all()
+    connect_all(north: "a4 6", south: "a4 6")
     expect send("olga", "STOP STATEMENT bob\nSTOPS\n") == "OK 0\nOK 1\nSTATEMENT bob olga unseen\n"
     send_t_and_u()
     expect send("olga", "STOPS\n") == "OK 1\nSTATEMENT bob olga\n"
@@ -1209,7 +1219,7 @@ test "a statement that's stopped before it arrives is passed over, and its manif
 
 test "stops overlap, and a reprint leaves a stopped statement stopped until it's settled" {
   with_relay(() => {
-    connect_all()
+    connect_all(north: "a4 6", south: "a4 6")
     send_t_and_u()
     expect send("north", "NEXT\n") == job(1, "t", 1, "ann", 2)
     expect send("north", "UNSURE 1\n") == "OK HELD 1\n"
@@ -1229,7 +1239,7 @@ test "stops overlap, and a reprint leaves a stopped statement stopped until it's
 
 test "a NEXT that's waiting is answered when a statement is resumed" {
   with_relay(() => {
-    connect_all()
+    connect_all(north: "a4 6", south: "a4 6")
     send_tray("t", "a4 3", [("ann", 2)])
     expect send("olga", "STOP STATEMENT ann\n") == "OK 0\n"
     expect send("north", "NEXT\n") == ""
@@ -1239,12 +1249,12 @@ test "a NEXT that's waiting is answered when a statement is resumed" {
 }
 
 test "stopped statements that fill the buffer don't hold up their tray, but a stopped tray does" {
-  scenarios.run(main, settings: relay_settings + ["--buffer-bytes", "22"], () => {
+  with_relay(flags: ["--buffer-bytes", "22"], () => {
     connect_operator("olga")
     expect send("olga", "STOP STATEMENT ann\nSTOP STATEMENT bob\n") == "OK 0\nOK 0\n"
     connect_printer("north", "a4 6")
     expect send("north", "NEXT\n") == ""
-    open_tray()
+    start_open_tray()
     for id in ["ann", "bob", "cy"] {
       expect send("producer", pages(id, 2)) == "OK STATEMENT {id}\n"
     }
@@ -1261,7 +1271,7 @@ test "stopped statements that fill the buffer don't hold up their tray, but a st
 
 test "stops are listed by kind and then name, and a bad line stops nothing" {
   with_relay(() => {
-    connect_all()
+    connect_all(north: "a4 6", south: "a4 6")
     send_t_and_u()
     expect send("olga", "STOP TRAY z\nSTOP TRAY u\nSTOP STATEMENT cy\nSTOP PRINTER south\n")
       == "OK 0\n".repeat(4)
@@ -1282,17 +1292,17 @@ test "stops are listed by kind and then name, and a bad line stops nothing" {
 
 test "a statement's third jam stops it, counting across printers and restarts" {
   with_relay(() => {
-    connect_all()
+    connect_all(north: "a4 6", south: "a4 6")
     send_t_and_u()
     jams = [("north", "JAM 1 1"), ("south", "JAM 2 0"), ("north", "JAM"), ("south", "JAM 4 2")]
     for at, (printer, line) in jams {
       expect send(printer, "NEXT\n") == job(at + 1, "t", 1, "ann", 2)
       expect send(printer, "{line}\n").starts_with("OK JAM")
-      redial(printer)
+      redial_printer(printer, "a4 6")
     }
 
     expect send("olga", "STOPS\n") == "OK 0\n"
-    crash_and_reconnect()
+    crash_and_redial()
     expect send("north", "NEXT\n") == job(5, "t", 1, "ann", 2)
     expect send("north", "NEXT\n") == job(6, "t", 2, "bob", 2)
     expect send("north", "JAM 5 1\n") == "OK JAM 1\nDESTROY 5 north ann 1-1\n"
@@ -1311,13 +1321,9 @@ test "when a stop races with a NEXT, there's no job, or else the stop lists it" 
   (target, slower) =
     (each("PRINTER north", "STATEMENT ann", "TRAY t"), each("nobody", "olga", "north"))
   with_relay(() => {
-    connect_all()
+    connect_all(north: "a4 6", south: "a4 6")
     send_tray("t", "a4 3", [("ann", 2)])
-    calls = [("olga", "STOP {target}\n"), ("north", "NEXT\n")]
-    replies = simulate(only: [], () => tasks.map(calls, ((name, line)) => {
-      if name == slower { wait(50ms) }
-      send(name, line)
-    }))
+    replies = race([("olga", "STOP {target}\n"), ("north", "NEXT\n")], slower)
 
     expect replies == ["OK 0\n", ""]
       or replies == ["OK 1\nt 1 ann 2 printing 1 north\n", job(1, "t", 1, "ann", 2)]
@@ -1338,23 +1344,16 @@ test "whatever fails, a STOP that got OK lasts, and what's listed as stopped isn
     connect_operator("olga")
     was_saved = send("olga", "STOPS\n") == "OK 1\n{target} omar\n"
     expect was_saved or not reply.starts_with("OK")
-    connect_printer("north")
+    connect_printer("north", "a4 3")
     expect send("north", "NEXT\n") == if was_saved { "" } else { job(1, "t", 1, "ann", 2) }
   })
 }
 
 // ## Thinner printers
 
-fn connect_thick_and_thin() {
-  connect_producer()
-  connect_operator("olga")
-  connect_printer("north", "a4 9")
-  connect_printer("south", "a4 6")
-}
-
 test "after a jam, a thinner printer that's waiting finishes the tray" {
   with_relay(() => {
-    connect_thick_and_thin()
+    connect_all(north: "a4 9", south: "a4 6")
     send_tray("t", "a4 9", [("ann", 9), ("bob", 1), ("cy", 6)])
     expect send("north", "NEXT\nNEXT\n") == job(1, "t", 1, "ann", 9) + job(2, "t", 2, "bob", 1)
     expect send("north", "SEALED 1\n") == "OK SEALED 1\n"
@@ -1372,7 +1371,7 @@ test "after a jam, a thinner printer that's waiting finishes the tray" {
 
 test "a tray that declared too much goes to a thinner printer once it's ended, and not before" {
   with_relay(() => {
-    connect_thick_and_thin()
+    connect_all(north: "a4 9", south: "a4 6")
     send_tray("t", "a4 9", [("bob", 1), ("cy", 6)], stays_open: true)
     expect send("south", "NEXT\n") == ""
     expect send("producer", "END 2\n") == "OK END t\n"
@@ -1383,7 +1382,7 @@ test "a tray that declared too much goes to a thinner printer once it's ended, a
 
 test "a printer doesn't start on a tray that has one sheet too many, until that's withdrawn" {
   with_relay(() => {
-    connect_thick_and_thin()
+    connect_all(north: "a4 9", south: "a4 6")
     send_tray("t", "a4 9", [("bob", 1), ("dee", 7)])
     expect send("south", "NEXT\n") == ""
     expect send("olga", "WITHDRAW dee\n") == "OK 0\n"
@@ -1393,7 +1392,7 @@ test "a printer doesn't start on a tray that has one sheet too many, until that'
 
 test "a printer gets the oldest tray that it can take, whatever each declared" {
   with_relay(() => {
-    connect_thick_and_thin()
+    connect_all(north: "a4 9", south: "a4 6")
     send_tray("s", "blue 9", [("fay", 1)])
     send_tray("t", "a4 9", [("ann", 9)])
     send_tray("u", "a4 9", [("bob", 1)])
@@ -1406,7 +1405,7 @@ test "a printer gets the oldest tray that it can take, whatever each declared" {
 
 test "a thinner printer finishes a lost printer's tray while the thick statement is held" {
   with_relay(() => {
-    connect_thick_and_thin()
+    connect_all(north: "a4 9", south: "a4 6")
     send_tray("t", "a4 9", [("ann", 9), ("bob", 1), ("cy", 6)])
     expect send("north", "NEXT\n") == job(1, "t", 1, "ann", 9)
     expect send("south", "NEXT\n") == ""
@@ -1421,7 +1420,7 @@ test "a thinner printer finishes a lost printer's tray while the thick statement
 
 test "a stopped statement doesn't keep its tray from a thinner printer, even after a restart" {
   with_relay(() => {
-    connect_thick_and_thin()
+    connect_all(north: "a4 9", south: "a4 6")
     send_tray("t", "a4 9", [("ann", 9), ("bob", 1), ("cy", 6)])
     expect send("south", "NEXT\n") == ""
     expect send("olga", "STOP STATEMENT ann\n") == "OK 0\n"
@@ -1430,7 +1429,7 @@ test "a stopped statement doesn't keep its tray from a thinner printer, even aft
 
     scenarios.kill()
     start([])
-    redial("south")
+    redial_printer("south", "a4 6")
     expect send("south", "NEXT\n") == job(2, "t", 3, "cy", 6)
   })
 }
@@ -1438,14 +1437,10 @@ test "a stopped statement doesn't keep its tray from a thinner printer, even aft
 test "when a RESUME races with a thin printer's NEXT, the thick statement goes to a thick printer" {
   slower = each("nobody", "olga", "south")
   with_relay(() => {
-    connect_thick_and_thin()
+    connect_all(north: "a4 9", south: "a4 6")
     expect send("olga", "STOP STATEMENT ann\n") == "OK 0\n"
     send_tray("t", "a4 9", [("ann", 9), ("bob", 1)])
-    calls = [("olga", "RESUME STATEMENT ann\n"), ("south", "NEXT\nNEXT\n")]
-    replies = simulate(only: [], () => tasks.map(calls, ((name, line)) => {
-      if name == slower { wait(50ms) }
-      send(name, line)
-    }))
+    replies = race([("olga", "RESUME STATEMENT ann\n"), ("south", "NEXT\nNEXT\n")], slower)
 
     if replies == ["OK 0\n", ""] {
       expect send("north", "NEXT\n") == job(1, "t", 1, "ann", 9)
@@ -1471,7 +1466,7 @@ fn overheard(content: Str) -> List<Text> {
     connect_printer("south", "blue 3")
     run = "TRAY t1 a4 3\nPAGE ann 1 1 {content.size}\n{content}\nEND 1\n"
     heard.push(send("producer", run))
-    connect_printer("north")
+    connect_printer("north", "a4 3")
     for line in ["PING", "NEXT", "UNSURE 1", "SEALED 1"] {
       if line == "SEALED 1" { heard.push(send("olga", "REPRINT 1\n")) }
       expect send("north", "{line}\n").contains(content) == (line == "NEXT")
@@ -1557,11 +1552,11 @@ const outcomes: List<Str> = [
 ]
 
 fn reach_every_outcome() {
-  open_tray()
+  start_open_tray()
   _ = send("producer", "{outcomes.map(id => pages(id, 1, balance_of(id))).join("")}END 8\n")
   connect_operator("olga")
   expect send("olga", "WITHDRAW withdrawn\n") == "OK 0\n"
-  connect_printer("north")
+  connect_printer("north", "a4 3")
   _ = send("north", "NEXT\n".repeat(6))
   expect send("north", "SEALED 1\nUNSURE 5\n") == "OK SEALED 1\nOK HELD 5\n"
   expect not send("olga", "FOUND 2\nWITHDRAW withdrawn-held\nREPRINT 5\n").contains("ERR")
@@ -1586,7 +1581,7 @@ fn expect_nothing_else_is_lost() {
 
     """
   _ = send("omar", "REPRINT 4\nREPRINT 6\n")
-  connect_printer("south")
+  connect_printer("south", "a4 3")
   for id in outcomes[4..] {
     expect send("south", "NEXT\n").ends_with(pages(id, 1, balance_of(id)))
   }

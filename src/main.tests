@@ -1,5 +1,4 @@
 // These tests run the real main on a simulated network, disk and clock.
-import crc
 import tasks
 import server/scenarios { power_loss, send_sigterm, set_disk_fault, start, wait, write_bytes }
 
@@ -11,55 +10,55 @@ const relay_settings: List<Str> = [
   "OPERATOR_TOKENS=olga:secret-token-of-olga,omar:secret-token-of-omar",
 ]
 
-fn with_relay(flags: List<Str> = [], scenario: fn()) {
+pub fn with_relay(flags: List<Str> = [], scenario: fn()) {
   scenarios.run(main, settings: relay_settings + flags, scenario)
 }
 
 // ## Connections
 
 // Sends text on the named connection, which stays open, and returns what arrives within a second.
-fn send(connection: Str, text: Str) -> Text {
+pub fn send(connection: Str, text: Str) -> Text {
   write_bytes(connection, text, 1s).bytes().utf8_lossy()
 }
 
-fn receive(connection: Str) -> Text { send(connection, "") }
+pub fn receive(connection: Str) -> Text { send(connection, "") }
 
 // Sends each text on its connection at once, and returns the replies, in many orders of the relay's
 // tasks. The connection that's named `slower` starts a little late.
-fn race(calls: [(Str, Text)], slower: Str) -> List<Text> {
+pub fn race(calls: [(Str, Text)], slower: Str) -> List<Text> {
   simulate(only: [], () => tasks.map(calls, ((connection, text)) => {
     if connection == slower { wait(50ms) }
     send(connection, text)
   }))
 }
 
-fn connect_producer(connection: Str = "producer") {
+pub fn connect_producer(connection: Str = "producer") {
   expect send(connection, "PRODUCER secret-token-of-producer\n") == "OK\n"
 }
 
 // A printer's or an operator's connection has its owner's name.
-fn connect_printer(name: Str, capability: Str) {
+pub fn connect_printer(name: Str, capability: Str) {
   expect send(name, "PRINTER secret-token-of-{name} {capability}\n") == "OK\n"
 }
 
-fn connect_operator(name: Str) {
+pub fn connect_operator(name: Str) {
   expect send(name, "OPERATOR secret-token-of-{name}\n") == "OK\n"
 }
 
 // Connects the producer, olga, and two printers with these capabilities.
-fn connect_all(north: Str, south: Str) {
+pub fn connect_all(north: Str, south: Str) {
   connect_producer()
   connect_operator("olga")
   connect_printer("north", north)
   connect_printer("south", south)
 }
 
-fn redial_producer() {
+pub fn redial_producer() {
   scenarios.close("producer")
   connect_producer()
 }
 
-fn redial_printer(name: Str, capability: Str) {
+pub fn redial_printer(name: Str, capability: Str) {
   scenarios.close(name)
   connect_printer(name, capability)
 }
@@ -68,7 +67,7 @@ fn redial_printer(name: Str, capability: Str) {
 
 // A statement's pages, as the producer sends them and as a printer gets them. Unless `content` is
 // given, each has its own, such as "ann, page 1".
-fn pages(id: Str, sheets: Int, content: Str? = none) -> Text {
+pub fn pages(id: Str, sheets: Int, content: Str? = none) -> Text {
   var text = ""
   for number in 1..=sheets {
     page: Text = content else "{id}, page {number}"
@@ -78,12 +77,19 @@ fn pages(id: Str, sheets: Int, content: Str? = none) -> Text {
   text
 }
 
-fn job(number: Int, tray: Str, position: Int, id: Str, sheets: Int, content: Str? = none) -> Text {
+pub fn job(
+  number: Int,
+  tray: Str,
+  position: Int,
+  id: Str,
+  sheets: Int,
+  content: Str? = none,
+) -> Text {
   "JOB {number} {tray} {position} {id} {sheets}\n{pages(id, sheets, content)}"
 }
 
 // The producer sends a tray, and all of it is accepted. Each statement is an id and its sheets.
-fn send_tray(name: Str, format: Str, statements: [(Str, Int)], stays_open: Bool = false) {
+pub fn send_tray(name: Str, format: Str, statements: [(Str, Int)], stays_open: Bool = false) {
   var stream = "TRAY {name} {format}\n", replies = "OK TRAY {name}\n"
   for (id, sheets) in statements {
     stream.add(pages(id, sheets))
@@ -101,272 +107,17 @@ fn send_tray(name: Str, format: Str, statements: [(Str, Int)], stays_open: Bool 
 // ## Openings that several subjects share
 
 // The producer dials in, and opens tray t for envelopes of up to three sheets.
-fn start_open_tray() {
+pub fn start_open_tray() {
   connect_producer()
   send_tray("t", "a4 3", [], stays_open: true)
 }
 
 // Sends in tray t1. North gets ann as job 1 and bob as job 2, and cy is left waiting.
-fn start_printing() {
+pub fn start_printing() {
   connect_producer()
   send_tray("t1", "a4 3", [("ann", 2), ("bob", 3), ("cy", 1)])
   connect_printer("north", "a4 3")
   expect send("north", "NEXT\nNEXT\n") == job(1, "t1", 1, "ann", 2) + job(2, "t1", 2, "bob", 3)
-}
-
-// ## Signing in
-
-test "a wrong token closes the connection, and the lines after it aren't run" {
-  with_relay(() => {
-    reply = write_bytes("stranger", "PRODUCER guess\nTRAY t1 blue 1\n", 1s)
-    expect reply.bytes() == "ERR denied\n" and reply.is_closed()
-    expect send("other", "TRAY t1 blue 1\n") == "ERR syntax\n"
-    expect send("wrong-role", "PRINTER secret-token-of-producer a4 3\n") == "ERR denied\n"
-
-    connect_producer()
-    expect send("producer", "TRAY t1 a4 3\n") == "OK TRAY t1\n"
-  })
-}
-
-test "a token is good for its own role, and for no other" {
-  (greeting, owner) = each([
-    ("PRODUCER token", "producer"),
-    ("PRINTER token a4 3", "north"),
-    ("OPERATOR token", "olga"),
-  ])
-  with_relay(() => {
-    for name in ["producer", "north", "olga"] {
-      reply = send(name, "{greeting.replace("token", "secret-token-of-{name}")}\nPING\n")
-      expect reply == if name == owner { "OK\nPONG\n" } else { "ERR denied\n" }
-    }
-  })
-}
-
-test "the relay won't start with a token that has two roles, or a name that it couldn't send" {
-  tokens = each("olga:secret-token-of-north", "olga k:secret-token-of-olga")
-  with_relay(() => {
-    send_sigterm()
-    since = scenarios.checkpoint()
-    start(["OPERATOR_TOKENS={tokens}"])
-    expect since.exit_codes() == [2]
-  })
-}
-
-// ## The producer's stream
-
-test "an open tray survives a power failure, and can only be opened again as it was" {
-  with_relay(() => {
-    connect_producer()
-    expect send("producer", "TRAY t1 a4 3\n") == "OK TRAY t1\n"
-
-    power_loss()
-    start([])
-    redial_producer()
-    expect send("producer", "TRAY t2 a4 3\n") == "ERR tray_open\n"
-    redial_producer()
-    expect send("producer", "TRAY t1 a4 4\n") == "ERR conflict\n"
-    redial_producer()
-    expect send("producer", "TRAY t1 a4 3\nPING\n") == "OK TRAY t1\nPONG\n"
-  })
-}
-
-test "a run can be sent again from the start, and nothing is taken twice" {
-  with_relay(() => {
-    run = "TRAY t1 a4 3\n{pages("ann", 3)}{pages("bob", 1)}END 2\nTRAY t2 a4 1\n{pages("cy", 1)}"
-    replies =
-      "OK TRAY t1\nOK STATEMENT ann\nOK STATEMENT bob\nOK END t1\nOK TRAY t2\nOK STATEMENT cy\n"
-    connect_producer()
-    expect send("producer", run) == replies
-
-    power_loss()
-    start([])
-    redial_producer()
-    expect send("producer", run) == replies.replace("STATEMENT", "DUPLICATE")
-    expect send("producer", "{pages("di", 1)}END 2\n") == "OK STATEMENT di\nOK END t2\n"
-  })
-}
-
-test "a fault in the stream is named, and nothing after it is taken" {
-  with_relay(() => {
-    connect_producer()
-    send_tray("t1", "a4 2", [("ann", 1)])
-    open = "TRAY t2 a4 2\n"
-    for (stream, rejection) in [
-      (pages("bob", 1), "no_tray"),
-      ("END 0\n", "no_tray"),
-      ("TRAY t1 a4 2\n{pages("bob", 1)}", "ended"),
-      ("TRAY t1 a4 2\nPAGE ann 1 1 11\nann, page X\n", "conflict"),
-      ("{open}{pages("ann", 1)}", "conflict"),
-      ("{open}{pages("bob", 3)}", "too_thick"),
-      ("{open}PAGE bob 1 2 1\nx\n{pages("cy", 1)}", "order"),
-      ("{open}PAGE bob 1 2 1\nx\nEND 0\n", "order"),
-      ("{open}PAGE bob 1 2 1\nx\nTRAY t1 a4 2\n", "order"),
-      ("{open}PAGE bob 1 1 1\nxx\n", "syntax"),
-      ("{open}PAGE bob 1 1 16777217\n", "too_large"),
-      ("{open}PAGE bob 0 1 1\n", "bad"),
-      ("{open}PAGE b/b 1 1 1\n", "bad"),
-      ("{open}END 1\n", "count"),
-      ("TRAY t1 a4 2\nEND 0\n", "count"),
-      ("TRAY t1 blue 2\n", "conflict"),
-      ("ACK t2\n", "unfinished"),
-      ("ACK t3\n", "unfinished"),
-      ("NEXT\n", "syntax"),
-    ] {
-      redial_producer()
-      expect send("producer", "{stream}{pages("zoe", 1)}").ends_with("ERR {rejection}\n")
-    }
-
-    redial_producer()
-    expect send("producer", "{open}END 0\n") == "OK TRAY t2\nOK END t2\nMANIFEST t2 0\n"
-  })
-}
-
-test "ending an earlier tray again leaves the open one open" {
-  with_relay(() => {
-    connect_producer()
-    send_tray("t1", "a4 3", [("ann", 1)])
-    send_tray("t2", "a4 3", [], stays_open: true)
-    expect send("producer", "TRAY t1 a4 3\nEND 1\nTRAY t3 a4 3\n")
-      == "OK TRAY t1\nOK END t1\nERR tray_open\n"
-    connect_operator("olga")
-    expect send("olga", "TRAYS t1\n")
-      == "OK 1\nt2 a4 3 open - waiting=0 printing=0 held=0 sealed=0 withdrawn=0\n"
-  })
-}
-
-test "whatever fails, a statement or an end that was confirmed is still there afterward" {
-  with_relay(() => {
-    connect_producer()
-    send_tray("t1", "a4 3", [], stays_open: true)
-    reply = simulate(() => send("producer", "{pages("ann", 2)}END 1\n"))
-
-    power_loss()
-    start([])
-    connect_printer("north", "a4 3")
-    jobs = send("north", "NEXT\n")
-    expect jobs == job(1, "t1", 1, "ann", 2) or (jobs == "" and not reply.contains("OK STATEMENT"))
-    connect_producer("second")
-    expect send("second", "TRAY t2 a4 3\n") == "OK TRAY t2\n" or not reply.contains("OK END")
-  })
-}
-
-test "whatever fails while two connections send the same statement, it's printed once" {
-  with_relay(() => {
-    names = ["first", "second"]
-    run = "TRAY t1 a4 3\n{pages("ann", 2)}"
-    var replies = simulate(() => tasks.map(names, name => {
-      send(name, "PRODUCER secret-token-of-producer\n{run}")
-    }))
-
-    power_loss()
-    start([])
-    connect_producer("third")
-    replies.push(send("third", run))
-    expect replies.count(reply => reply.contains("OK STATEMENT")) <= 1
-    connect_printer("north", "a4 3")
-    expect send("north", "NEXT\nNEXT\n") == job(1, "t1", 1, "ann", 2)
-  })
-}
-
-// ## Checksums
-
-test "a page whose size takes in the next customer's page is refused, and can be sent again" {
-  with_relay(() => {
-    start_open_tray()
-    reply = write_bytes("producer", "PAGE ann 1 1 22 df6d3493\nAnn\nPAGE bob 1 1 3\nBob\n", 1s)
-    expect reply.bytes() == "ERR checksum\n" and reply.is_closed()
-    connect_operator("olga")
-    expect send("olga", "STATEMENT ann\n") == "ERR missing\n"
-
-    connect_producer("second")
-    expect send("second", "TRAY t a4 3\n") == "OK TRAY t\n"
-    expect send("second", "PAGE ann 1 1 3 DF6D3493\nAnn\n") == "OK STATEMENT ann\n"
-    connect_printer("north", "a4 6")
-    expect send("north", "NEXT\n") == "JOB 1 t 1 ann 1\nPAGE ann 1 1 3\nAnn\n"
-  })
-}
-
-test "whatever size a checked page claims, a printer gets just what the producer meant, or nothing" {
-  content = "Ann\n\nowes 5"
-  rest = "{content}\nPAGE bob 1 1 3\nBob\nPAGE cy 1 1 0\n\n"
-  size = each(0..=rest.size)
-  with_relay(() => {
-    start_open_tray()
-    reply = send("producer", "PAGE ann 1 1 {size} {crc.crc32(0, content).hex(8)}\n{rest}")
-    connect_printer("north", "a4 3")
-    printed = send("north", "NEXT\n")
-    if size == content.size {
-      expect printed == "JOB 1 t 1 ann 1\nPAGE ann 1 1 {size}\n{content}\n"
-    } else {
-      expect printed == "" and reply == "ERR checksum\n"
-    }
-  })
-}
-
-test "a statement isn't printed if any byte of any checked page is damaged" {
-  (damaged, at) = (each(1..=3), each(0..5))
-  var stream = ""
-  for number in 1..=3 {
-    meant = "Ann {number}"
-    sent = if number == damaged { "{meant[..at]}?{meant[at + 1..]}" } else { meant }
-    stream.add("PAGE ann {number} 3 5 {crc.crc32(0, meant).hex(8)}\n{sent}\n")
-  }
-
-  with_relay(() => {
-    start_open_tray()
-    reply = send("producer", stream)
-    connect_printer("north", "a4 3")
-    expect send("north", "NEXT\n") == "" and reply == "ERR checksum\n"
-  })
-}
-
-test "a resent statement is checked page by page, and is a duplicate with or without checksums" {
-  with_relay(() => {
-    start_open_tray()
-    for (first, second, receipt) in [
-      ("", "", "STATEMENT"),
-      (" 085d20b7", " 9154710d", "DUPLICATE"),
-      (" 085d20b7", "", "DUPLICATE"),
-      ("", " 9154710d", "DUPLICATE"),
-    ] {
-      expect send("producer", "PAGE bob 1 2 5{first}\nBob 1\nPAGE bob 2 2 5{second}\nBob 2\n")
-        == "OK {receipt} bob\n"
-    }
-
-    expect send("producer", "PAGE bob 1 2 5 9154710d\nBob 1\n") == "ERR checksum\n"
-    connect_operator("olga")
-    expect send("olga", "STATEMENT bob\n") == "OK 1\nt 1 bob 2 waiting - -\n"
-  })
-}
-
-test "with --require-checksums, every page needs one, even if it's resent" {
-  with_relay(flags: ["--require-checksums"], () => {
-    start_open_tray()
-    expect send("producer", "PAGE cy 1 1 0 00000000\n\n") == "OK STATEMENT cy\n"
-    for (stream, rejection) in [
-      ("PAGE ann 1 1 3\nAnn\n", "checksum"),
-      ("PAGE ann 1 1 3 df6d349\n", "bad"),
-      ("PAGE bob 1 2 5\nBob 1\n", "checksum"),
-      ("PAGE bob 1 2 5 085d20b7\nBob 1\nPAGE bob 2 2 5\nBob 2\n", "checksum"),
-      ("PAGE cy 1 1 0\n\n", "checksum"),
-      ("PAGE cy 1 1 0 ffffffff\n\n", "checksum"),
-    ] {
-      reply = write_bytes("producer", stream, 1s)
-      expect reply.bytes() == "ERR {rejection}\n" and reply.is_closed()
-      scenarios.close("producer")
-      start_open_tray()
-    }
-
-    expect send("producer", "END 1\n") == "OK END t\n"
-  })
-}
-
-test "a checksum is exactly eight hex digits" {
-  word = each("df6d349", "0df6d3493", "df6d349g", "+f6d3493", "-0000000", "0x6d3493", "df6d_493")
-  with_relay(() => {
-    start_open_tray()
-    expect send("producer", "PAGE ann 1 1 3 {word}\nAnn\n") == "ERR bad\n"
-  })
 }
 
 // ## Printing
@@ -1036,36 +787,6 @@ test "a failing disk replaces no producer, and only bars a sign-in while a write
     set_disk_fault(:ok)
     wait(5s)
     expect send(if fault is :full { "third" } else { "second" }, "ACK s\n") == "OK ACK s\n"
-  })
-}
-
-test "a producer that falls silent partway through a page is disconnected after a minute" {
-  sent = each(0..=3)
-  with_relay(() => {
-    start_open_tray()
-    expect send("producer", "PAGE ann 1 1 3\n") == ""
-    for _ in 0..sent {
-      wait(50s)
-      expect send("producer", "x") == ""
-    }
-
-    wait(55s)
-    expect receive("producer") == ""
-    wait(5s)
-    expect receive("producer") == "BYE idle\n"
-  })
-}
-
-test "a page that's arriving at shutdown is still taken" {
-  cut = each(0..=3)
-  with_relay(() => {
-    start_open_tray()
-    expect send("producer", "PAGE ann 1 1 3\n{"Ann"[..cut]}") == ""
-    tasks.all(send_sigterm, () => {
-      wait(500ms)
-      expect send("producer", "Ann"[cut..]) == ""
-      expect send("producer", "\n") == "OK STATEMENT ann\nBYE shutdown\n"
-    })
   })
 }
 

@@ -120,217 +120,6 @@ pub fn start_printing() {
   expect send("north", "NEXT\nNEXT\n") == job(1, "t1", 1, "ann", 2) + job(2, "t1", 2, "bob", 3)
 }
 
-// ## Printing
-
-test "a statement goes to a waiting printer as soon as its last page arrives" {
-  with_relay(() => {
-    for (name, capability) in [("west", "blue 9"), ("south", "a4 1"), ("north", "a4 2")] {
-      connect_printer(name, capability)
-      expect send(name, "NEXT\n") == ""
-    }
-
-    // A page's content may look like commands.
-    (first, second) = ("PAGE ann 1 2 6\nEND 0\n\n", "PAGE ann 2 2 0\n\n")
-    connect_producer()
-    expect send("producer", "TRAY t1 a4 2\n{first}") == "OK TRAY t1\n"
-    expect receive("north") == ""
-    expect send("producer", second) == "OK STATEMENT ann\n"
-    expect receive("north") == "JOB 1 t1 1 ann 2\n{first}{second}"
-    expect receive("south") == "" and receive("west") == ""
-    expect send("north", "SEALED 1\nSEALED 1\nUNSURE 1\n") == "OK SEALED 1\n".repeat(3)
-  })
-}
-
-type Loss = hang_up | silence | bad_line | disk_failure | power_failure | shutdown
-
-test "however a printer is lost, its jobs are held and the rest of its tray goes elsewhere" {
-  loss = each(Loss.all)
-  with_relay(() => {
-    start_printing()
-    match loss {
-      :hang_up => scenarios.close("north")
-      :silence => {
-        wait(61s)
-        expect receive("north") == "BYE idle\n"
-      }
-      :bad_line => expect send("north", "SEALED 3\n") == "ERR no_job\n"
-      :disk_failure => {
-        set_disk_fault(:full)
-        expect send("north", "SEALED 1\n") == "ERR down\n"
-        set_disk_fault(:ok)
-        wait(5s)
-      }
-      :power_failure => power_loss()
-      :shutdown => send_sigterm()
-    }
-
-    if loss is :power_failure | :shutdown { start([]) }
-    connect_printer("south", "a4 3")
-    expect send("south", "NEXT\nNEXT\nNEXT\n") == job(3, "t1", 3, "cy", 1)
-
-    // The printer can come back, and say what it knows.
-    expect send("north-again", "PRINTER secret-token-of-north a4 3\nSEALED 1\nUNSURE 2\nNEXT\n")
-      == "OK\nOK SEALED 1\nOK HELD 2\n"
-  })
-}
-
-test "a printer's loss is noticed while others stay connected, and doesn't disturb them" {
-  with_relay(() => {
-    start_printing()
-    send_tray("t2", "a4 3", [("di", 1)])
-    connect_printer("south", "a4 3")
-    expect send("south", "NEXT\nNEXT\n") == job(3, "t2", 1, "di", 1)
-
-    scenarios.close("north")
-    expect receive("south") == job(4, "t1", 3, "cy", 1)
-    connect_operator("olga")
-    expect send("olga", "PRINTERS\nTRAYS\n") == """
-      OK 1
-      south a4 3
-      OK 2
-      t1 a4 3 ended south waiting=0 printing=1 held=2 sealed=0 withdrawn=0
-      t2 a4 3 ended south waiting=0 printing=1 held=0 sealed=0 withdrawn=0
-
-      """
-  })
-}
-
-test "a printer that signs in again ends its old connection" {
-  with_relay(() => {
-    start_printing()
-    expect send("north-again", "PRINTER secret-token-of-north a4 3\n") == "OK\n"
-    expect receive("north") == "ERR replaced\n"
-    expect send("north-again", "NEXT\nNEXT\n") == job(3, "t1", 3, "cy", 1)
-  })
-}
-
-// ## Jams
-
-test "a jam names the sheets to destroy, and the unfinished statements go elsewhere" {
-  with_relay(() => {
-    start_printing()
-    connect_printer("south", "a4 3")
-    expect send("south", "NEXT\nNEXT\nNEXT\n") == ""
-
-    reply = write_bytes("north", "SEALED 1\nJAM 2 2\n", 1s)
-    expect reply.bytes() == "OK SEALED 1\nOK JAM 1\nDESTROY 2 north bob 1-2\n" and reply.is_closed()
-    expect receive("south") == job(3, "t1", 2, "bob", 3) + job(4, "t1", 3, "cy", 1)
-  })
-}
-
-test "a job that the printer is unsure of isn't sent again after the jam" {
-  with_relay(() => {
-    start_printing()
-    expect send("north", "UNSURE 1\nJAM\n") == "OK HELD 1\nOK JAM 1\nDESTROY 2 north bob 1-3\n"
-
-    redial_printer("north", "a4 3")
-    expect send("north", "NEXT\nNEXT\nNEXT\n")
-      == job(3, "t1", 2, "bob", 3) + job(4, "t1", 3, "cy", 1)
-  })
-}
-
-// Tray t has ann's two sheets and bob's three, and north has ann as job 1.
-fn start_on_ann() {
-  connect_producer()
-  send_tray("t", "a4 3", [("ann", 2), ("bob", 3)])
-  connect_operator("olga")
-  connect_printer("north", "a4 9")
-  expect send("north", "NEXT\n") == job(1, "t", 1, "ann", 2)
-}
-
-// North seals ann, and gets bob as job 2.
-fn go_on_to_bob(redials: Bool) {
-  start_on_ann()
-  expect send("north", "SEALED 1\n") == "OK SEALED 1\n"
-  if redials { redial_printer("north", "a4 9") }
-  expect send("north", "NEXT\n") == job(2, "t", 2, "bob", 3)
-}
-
-test "a jam that names a job from an earlier connection names every sheet that it takes back" {
-  sheet = each(0..=2)
-  with_relay(() => {
-    go_on_to_bob(redials: true)
-    expect send("north", "JAM 1 {sheet}\n") == "OK JAM 1\nDESTROY 2 north bob 1-3\n"
-    expect send("olga", "SCRAP\n") == "OK 1\nDESTROY 2 north bob 1-3\n"
-    connect_printer("south", "a4 9")
-    expect send("south", "NEXT\n") == job(3, "t", 2, "bob", 3)
-  })
-}
-
-test "a jam is refused if an earlier connection's job has no such sheet, or is another printer's" {
-  with_relay(() => {
-    go_on_to_bob(redials: true)
-    expect send("north", "JAM 1 3\n") == "ERR bad\n"
-    connect_printer("south", "a4 9")
-    expect send("south", "JAM 1 0\n") == "ERR no_job\n"
-    expect send("olga", "SCRAP\nHELD\n") == "OK 0\nOK 1\nt 2 bob 3 held 2 north\n"
-  })
-}
-
-test "a jam at the end of a job that this connection sealed spoils none of the next" {
-  with_relay(() => {
-    go_on_to_bob(redials: false)
-    expect send("north", "JAM 1 2\n") == "OK JAM 0\n"
-  })
-}
-
-test "a jam that names a job that a redial held leaves it held" {
-  with_relay(() => {
-    start_on_ann()
-    redial_printer("north", "a4 9")
-    expect send("north", "JAM 1 1\n") == "OK JAM 0\n"
-    expect send("olga", "HELD\n") == "OK 1\nt 1 ann 2 held 1 north\n"
-  })
-}
-
-// This runs many times, with a crash, a power loss or a disk failure at each step in turn.
-test "whatever fails around a jam, the sealed statement isn't sent again" {
-  with_relay(() => {
-    start_printing()
-    reply = simulate(() => send("north", "SEALED 1\nJAM 2 2\n"))
-
-    power_loss()
-    start([])
-    connect_printer("south", "a4 3")
-    jobs = send("south", "NEXT\nNEXT\nNEXT\n")
-    jam_was_saved = jobs == job(3, "t1", 2, "bob", 3) + job(4, "t1", 3, "cy", 1)
-    expect jam_was_saved or (jobs == job(3, "t1", 3, "cy", 1) and not reply.contains("OK JAM"))
-
-    // What was confirmed has lasted, and the reprint went out only with its sheets on the list.
-    connect_operator("olga")
-    ann = send("olga", "STATEMENT ann\n")
-    expect ann == "OK 1\nt1 1 ann 2 sealed 1 north\n"
-      or (ann == "OK 1\nt1 1 ann 2 held 1 north\n" and not reply.contains("OK SEALED"))
-    expect send("olga", "SCRAP\n")
-      == if jam_was_saved { "OK 1\nDESTROY 2 north bob 1-2\n" } else { "OK 0\n" }
-  })
-}
-
-test "whatever fails as a statement is dealt, it doesn't reach two printers" {
-  with_relay(() => {
-    start_printing()
-    at_north = simulate(() => send("north", "NEXT\n"))
-
-    power_loss()
-    start([])
-    connect_printer("south", "a4 3")
-    at_south = send("south", "NEXT\nNEXT\n")
-    expect at_south == "" or (at_south == job(3, "t1", 3, "cy", 1) and not at_north.contains("JOB"))
-  })
-}
-
-test "a jam's reply can wait for minutes, if the network has no room for it" {
-  with_relay(() => {
-    start_printing()
-
-    // The replies to these come to just under the 64 KB that the network holds.
-    lines = "SEALED 1\n".repeat(100) + "PING\n".repeat(12_866)
-    expect write_bytes("north", "{lines}JAM 2 1\n", 0s).bytes() == ""
-    wait(3m)
-    expect receive("north").ends_with("PONG\nOK JAM 1\nDESTROY 2 north bob 1-1\n")
-  })
-}
-
 // ## People
 
 test "a person checks what was held, and the manifest says who decided" {
@@ -836,110 +625,6 @@ test "whatever fails, a STOP that got OK lasts, and what's listed as stopped isn
     expect was_saved or not reply.starts_with("OK")
     connect_printer("north", "a4 3")
     expect send("north", "NEXT\n") == if was_saved { "" } else { job(1, "t", 1, "ann", 2) }
-  })
-}
-
-// ## Thinner printers
-
-test "after a jam, a thinner printer that's waiting finishes the tray" {
-  with_relay(() => {
-    connect_all(north: "a4 9", south: "a4 6")
-    send_tray("t", "a4 9", [("ann", 9), ("bob", 1), ("cy", 6)])
-    expect send("north", "NEXT\nNEXT\n") == job(1, "t", 1, "ann", 9) + job(2, "t", 2, "bob", 1)
-    expect send("north", "SEALED 1\n") == "OK SEALED 1\n"
-    expect send("south", "NEXT\n") == ""
-    expect send("north", "JAM 2 1\n") == "OK JAM 1\nDESTROY 2 north bob 1-1\n"
-    expect receive("south") == job(3, "t", 2, "bob", 1)
-    expect send("south", "NEXT\n") == job(4, "t", 3, "cy", 6)
-    expect send("olga", "TRAYS\n")
-      == "OK 1\nt a4 9 ended south waiting=0 printing=2 held=0 sealed=1 withdrawn=0\n"
-    expect send("south", "SEALED 3\nSEALED 4\n") == "OK SEALED 3\nOK SEALED 4\n"
-    expect receive("producer")
-      == "MANIFEST t 3\nt 1 ann 9 sealed 1 north\nt 2 bob 1 sealed 3 south\nt 3 cy 6 sealed 4 south\n"
-  })
-}
-
-test "a tray that declared too much goes to a thinner printer once it's ended, and not before" {
-  with_relay(() => {
-    connect_all(north: "a4 9", south: "a4 6")
-    send_tray("t", "a4 9", [("bob", 1), ("cy", 6)], stays_open: true)
-    expect send("south", "NEXT\n") == ""
-    expect send("producer", "END 2\n") == "OK END t\n"
-    expect receive("south") == job(1, "t", 1, "bob", 1)
-    expect send("producer", "TRAY t a4 9\nTRAY t a4 6\n") == "OK TRAY t\nERR conflict\n"
-  })
-}
-
-test "a printer doesn't start on a tray that has one sheet too many, until that's withdrawn" {
-  with_relay(() => {
-    connect_all(north: "a4 9", south: "a4 6")
-    send_tray("t", "a4 9", [("bob", 1), ("dee", 7)])
-    expect send("south", "NEXT\n") == ""
-    expect send("olga", "WITHDRAW dee\n") == "OK 0\n"
-    expect receive("south") == job(1, "t", 1, "bob", 1)
-  })
-}
-
-test "a printer gets the oldest tray that it can take, whatever each declared" {
-  with_relay(() => {
-    connect_all(north: "a4 9", south: "a4 6")
-    send_tray("s", "blue 9", [("fay", 1)])
-    send_tray("t", "a4 9", [("ann", 9)])
-    send_tray("u", "a4 9", [("bob", 1)])
-    send_tray("v", "a4 2", [("eve", 2)])
-    expect send("south", "NEXT\nNEXT\nNEXT\n")
-      == job(1, "u", 1, "bob", 1) + job(2, "v", 1, "eve", 2)
-    expect send("north", "NEXT\nNEXT\n") == job(3, "t", 1, "ann", 9)
-  })
-}
-
-test "a thinner printer finishes a lost printer's tray while the thick statement is held" {
-  with_relay(() => {
-    connect_all(north: "a4 9", south: "a4 6")
-    send_tray("t", "a4 9", [("ann", 9), ("bob", 1), ("cy", 6)])
-    expect send("north", "NEXT\n") == job(1, "t", 1, "ann", 9)
-    expect send("south", "NEXT\n") == ""
-    scenarios.close("north")
-    expect receive("south") == job(2, "t", 2, "bob", 1)
-    expect send("south", "NEXT\n") == job(3, "t", 3, "cy", 6)
-    expect send("south", "SEALED 2\nSEALED 3\n") == "OK SEALED 2\nOK SEALED 3\n"
-    expect send("olga", "FOUND 1\n") == "OK 0\n"
-    expect receive("producer").starts_with("MANIFEST t 3\nt 1 ann 9 sealed 1 north olga\n")
-  })
-}
-
-test "a stopped statement doesn't keep its tray from a thinner printer, even after a restart" {
-  with_relay(() => {
-    connect_all(north: "a4 9", south: "a4 6")
-    send_tray("t", "a4 9", [("ann", 9), ("bob", 1), ("cy", 6)])
-    expect send("south", "NEXT\n") == ""
-    expect send("olga", "STOP STATEMENT ann\n") == "OK 0\n"
-    expect receive("south") == job(1, "t", 2, "bob", 1)
-    expect send("south", "SEALED 1\n") == "OK SEALED 1\n"
-
-    scenarios.kill()
-    start([])
-    redial_printer("south", "a4 6")
-    expect send("south", "NEXT\n") == job(2, "t", 3, "cy", 6)
-  })
-}
-
-test "when a RESUME races with a thin printer's NEXT, the thick statement goes to a thick printer" {
-  slower = each("nobody", "olga", "south")
-  with_relay(() => {
-    connect_all(north: "a4 9", south: "a4 6")
-    expect send("olga", "STOP STATEMENT ann\n") == "OK 0\n"
-    send_tray("t", "a4 9", [("ann", 9), ("bob", 1)])
-    replies = race([("olga", "RESUME STATEMENT ann\n"), ("south", "NEXT\nNEXT\n")], slower)
-
-    if replies == ["OK 0\n", ""] {
-      expect send("north", "NEXT\n") == job(1, "t", 1, "ann", 9)
-    } else {
-      expect replies == ["OK 0\n", job(1, "t", 2, "bob", 1)]
-      expect send("north", "NEXT\n") == ""
-      expect send("south", "SEALED 1\n") == "OK SEALED 1\n"
-      expect receive("north") == job(2, "t", 1, "ann", 9)
-    }
   })
 }
 

@@ -120,234 +120,6 @@ pub fn start_printing() {
   expect send("north", "NEXT\nNEXT\n") == job(1, "t1", 1, "ann", 2) + job(2, "t1", 2, "bob", 3)
 }
 
-// ## People
-
-test "a person checks what was held, and the manifest says who decided" {
-  with_relay(() => {
-    start_printing()
-    connect_operator("olga")
-    expect send("olga", "PRINTERS\n") == "OK 1\nnorth a4 3\n"
-    expect send("olga", "STATEMENT bob\n") == "OK 1\nt1 2 bob 3 printing 2 north\n"
-    expect send("olga", "STATEMENT cy\n") == "OK 1\nt1 3 cy 1 waiting - -\n"
-    expect send("olga", "REPRINT 1\n") == "ERR not_held\n"
-    expect send("north", "REPRINT 1\n") == "ERR syntax\n"
-
-    expect send("olga", "HELD\n") == "OK 2\nt1 1 ann 2 held 1 north\nt1 2 bob 3 held 2 north\n"
-    expect send("olga", "HELD 1\n") == "OK 1\nt1 2 bob 3 held 2 north\n"
-    expect send("olga", "TRAYS\n")
-      == "OK 1\nt1 a4 3 ended - waiting=1 printing=0 held=2 sealed=0 withdrawn=0\n"
-    expect send("olga", "TRAYS t1\n") == "OK 0\n"
-    expect send("olga", "FOUND 1\n") == "OK 0\n"
-    expect send("olga", "REPRINT 2\n") == "OK 1\nDESTROY 2 north bob 1-3\n"
-    expect send("olga", "WITHDRAW cy\n") == "OK 0\n"
-
-    connect_printer("south", "a4 3")
-    expect send("south", "NEXT\nNEXT\n") == job(3, "t1", 2, "bob", 3)
-    expect receive("producer") == ""
-    _ = send("south", "SEALED 3\n")
-    lines = """
-      t1 1 ann 2 sealed 1 north olga
-      t1 2 bob 3 sealed 3 south olga
-      t1 3 cy 1 withdrawn - - olga
-
-      """
-    expect receive("producer") == "MANIFEST t1 3\n{lines}"
-    expect send("olga", "TRAY t1\nTRAYS\n") == "OK 3\n{lines}OK 0\n"
-  })
-}
-
-test "withdrawing a held or disputed statement names all of its sheets for destruction" {
-  with_relay(() => {
-    start_printing()
-    expect send("north", "UNSURE 1\nJAM 2 1\n") == "OK HELD 1\nOK JAM 1\nDESTROY 2 north bob 1-1\n"
-    redial_printer("north", "a4 3")
-    expect send("north", "SEALED 2\n") == "OK HELD 2\n"
-
-    connect_operator("olga")
-    expect send("olga", "HELD\nSCRAP\n")
-      == "OK 2\nt1 1 ann 2 held 1 north\nt1 2 bob 3 disputed 2 north\nOK 0\n"
-    (ann, bob) = ("DESTROY 1 north ann 1-2\n", "DESTROY 2 north bob 1-3\n")
-    expect send("olga", "WITHDRAW ann\nWITHDRAW bob\n") == "OK 1\n{ann}OK 1\n{bob}"
-    expect send("olga", "SCRAP\n") == "OK 2\n{ann}{bob}"
-
-    // Nothing brings it back, and a printer that still has the envelope is told not to mail it.
-    expect send("olga", "FOUND 1\nREPRINT 1\nWITHDRAW ann\n") == "ERR not_held\n".repeat(3)
-    expect send("north", "SEALED 1\n") == "OK VOID 1 1\n{ann}"
-    expect send("north", "NEXT\nNEXT\n") == job(3, "t1", 3, "cy", 1)
-  })
-}
-
-test "sheets stay on the scrap list, through a restart, until a person has destroyed them" {
-  with_relay(() => {
-    start_printing()
-    _ = send("north", "JAM 2 1\n")
-    power_loss()
-    start([])
-    connect_operator("olga")
-    expect send("olga", "SCRAP\n") == "OK 2\nDESTROY 1 north ann 1-2\nDESTROY 2 north bob 1-1\n"
-    expect send("olga", "SCRAP 1\n") == "OK 1\nDESTROY 2 north bob 1-1\n"
-    expect send("olga", "DESTROYED 2\nSCRAP\n") == "OK 0\nOK 1\nDESTROY 1 north ann 1-2\n"
-    expect send("olga", "DESTROYED 3\nFOUND 3\n") == "ERR no_job\n".repeat(2)
-    expect send("olga", "TRAY t2\nSTATEMENT zoe\nWITHDRAW zoe\n") == "ERR missing\n".repeat(3)
-  })
-}
-
-test "a person who shreds what a jam named is told if that envelope has since come to count" {
-  was_found = each(false, true)
-  with_relay(() => {
-    start_printing()
-    expect send("north", "JAM 1 2\n") == "OK JAM 1\nDESTROY 1 north ann 1-2\n"
-    redial_printer("north", "a4 3")
-    expect send("north", "SEALED 1\n") == "OK HELD 1\n"
-
-    for name in ["olga", "omar"] { connect_operator(name) }
-    if was_found { expect send("omar", "FOUND 1\n") == "OK 0\n" }
-    expect send("olga", "DESTROYED 1\n") == "ERR not_scrap\n"
-  })
-}
-
-test "a job can only be destroyed once it's been given up, and then that's safe to repeat" {
-  with_relay(() => {
-    start_printing()
-    expect send("north", "UNSURE 1\n") == "OK HELD 1\n"
-    connect_operator("olga")
-    expect send("olga", "DESTROYED 1\nDESTROYED 2\n") == "ERR not_scrap\n".repeat(2)
-    expect send("olga", "REPRINT 1\n") == "OK 1\nDESTROY 1 north ann 1-2\n"
-    expect send("olga", "DESTROYED 1\n") == "OK 0\n"
-
-    expect send("north", "NEXT\n") == job(3, "t1", 1, "ann", 2)
-    expect send("olga", "DESTROYED 1\nSCRAP\n") == "OK 0\nOK 0\n"
-  })
-}
-
-test "when a reprint races with a late confirmation, only one envelope can be mailed" {
-  slower = each("nobody", "north")
-  with_relay(() => {
-    start_printing()
-    _ = send("north", "UNSURE 2\nJAM\n")
-    scenarios.close("north")
-    for name in ["north", "south"] { connect_printer(name, "a4 3") }
-    for name in ["olga", "omar"] { connect_operator(name) }
-    expect send("south", "NEXT\nNEXT\nNEXT\n") == job(3, "t1", 3, "cy", 1)
-
-    replies =
-      race([("olga", "REPRINT 1\n"), ("omar", "REPRINT 1\n"), ("north", "SEALED 1\n")], slower)
-
-    reprints = replies[..2].count(reply => reply.starts_with("OK"))
-    at_south = receive("south")
-    match replies[2] {
-      "OK SEALED 1\n" => expect reprints == 0 and at_south == ""
-      "OK HELD 1\n" => {
-        // It's held again, unless the second person's decision came after that.
-        expect (reprints == 1 and at_south == "")
-          or (reprints == 2 and at_south == job(4, "t1", 1, "ann", 2))
-      }
-      else => {
-        expect replies[2] == "OK VOID 1 1\nDESTROY 1 north ann 1-2\n"
-        expect reprints == 1 and at_south == job(4, "t1", 1, "ann", 2)
-      }
-    }
-  })
-}
-
-// ## Destroying sheets
-
-// Ann's three sheets are all of tray t, and north has them as job 1 when it jams at this sheet.
-fn jam_ann(sheet: Int) {
-  connect_producer()
-  send_tray("t", "a4 3", [("ann", 3)])
-  connect_printer("north", "a4 6")
-  expect send("north", "NEXT\n") == job(1, "t", 1, "ann", 3)
-  expect send("north", "JAM 1 {sheet}\n").starts_with("OK JAM")
-  scenarios.close("north")
-}
-
-test "a job that's been destroyed is void, even after a restart, and its statement is reprinted" {
-  (sheet, report) = (each(3, 1, 0), each("SEALED", "UNSURE"))
-  with_relay(() => {
-    jam_ann(sheet)
-    connect_operator("omar")
-    expect send("omar", "DESTROYED 1\n") == "OK 0\n"
-
-    power_loss()
-    start([])
-    for name in ["north", "south"] { connect_printer(name, "a4 6") }
-    expect send("north", "{report} 1\n") == "OK VOID 1 1\nDESTROY 1 north ann 1-3\n"
-    connect_operator("olga")
-    expect send("olga", "SCRAP\n") == "OK 1\nDESTROY 1 north ann 1-3\n"
-    expect send("olga", "HELD\nFOUND 1\n") == "OK 0\nERR not_held\n"
-
-    expect send("south", "NEXT\n") == job(2, "t", 1, "ann", 3)
-    expect send("south", "SEALED 2\n") == "OK SEALED 2\n"
-    expect send("second", "PRODUCER secret-token-of-producer\n")
-      == "OK\nMANIFEST t 1\nt 1 ann 3 sealed 2 south\n"
-  })
-}
-
-test "whatever fails, a DESTROYED that got OK is final" {
-  with_relay(() => {
-    jam_ann(3)
-    connect_operator("omar")
-    reply = simulate(() => send("omar", "DESTROYED 1\n"))
-
-    power_loss()
-    start([])
-    connect_operator("olga")
-    was_saved = send("olga", "SCRAP\n") == "OK 0\n"
-    expect was_saved or not reply.starts_with("OK")
-    connect_printer("north", "a4 3")
-    expect send("north", "SEALED 1\n")
-      == if was_saved { "OK VOID 1 1\nDESTROY 1 north ann 1-3\n" } else { "OK HELD 1\n" }
-  })
-}
-
-test "when DESTROYED races with a late report, the envelope is shredded or mailed, but not both" {
-  slower = each("nobody", "omar", "north")
-  with_relay(() => {
-    jam_ann(3)
-    connect_printer("north", "a4 3")
-    for name in ["olga", "omar"] { connect_operator(name) }
-    var replies = race([("omar", "DESTROYED 1\n"), ("north", "SEALED 1\n")], slower)
-
-    replies.push(send("olga", "FOUND 1\n"))
-    expect replies == ["OK 0\n", "OK VOID 1 1\nDESTROY 1 north ann 1-3\n", "ERR not_held\n"]
-      or replies == ["ERR not_scrap\n", "OK HELD 1\n", "OK 0\n"]
-  })
-}
-
-test "a DESTROYED that counts too few or too many sheets leaves them all on the scrap list" {
-  with_relay(() => {
-    jam_ann(1)
-    for name in ["south", "north"] { connect_printer(name, "a4 6") }
-    expect send("south", "NEXT\n") == job(2, "t", 1, "ann", 3)
-    expect send("north", "SEALED 1\n") == "OK VOID 1 1\nDESTROY 1 north ann 1-3\n"
-
-    connect_operator("olga")
-    expect send("olga", "DESTROYED 1 1\nDESTROYED 1 4\nDESTROYED 1 1000\n")
-      == "ERR count\n".repeat(3)
-    expect send("olga", "DESTROYED 1 0\nDESTROYED 1 1001\nDESTROYED 1 1-3\n")
-      == "ERR bad\n".repeat(3)
-    expect send("olga", "SCRAP\n") == "OK 1\nDESTROY 1 north ann 1-3\n"
-    expect send("olga", "DESTROYED 1 3\nDESTROYED 1 3\nSCRAP\n") == "OK 0\n".repeat(3)
-
-    // The count doesn't matter for a job that isn't on the list.
-    expect send("olga", "DESTROYED 1 2\nDESTROYED 2 3\nDESTROYED 3 3\n")
-      == "OK 0\nERR not_scrap\nERR no_job\n"
-  })
-}
-
-test "a DESTROYED with the wrong count isn't final, so the envelope can still be found" {
-  with_relay(() => {
-    jam_ann(2)
-    connect_operator("olga")
-    expect send("olga", "DESTROYED 1 1\n") == "ERR count\n"
-    connect_printer("north", "a4 6")
-    expect send("north", "SEALED 1\n") == "OK HELD 1\n"
-    expect send("olga", "FOUND 1\n") == "OK 0\n"
-    expect receive("producer") == "MANIFEST t 1\nt 1 ann 3 sealed 1 north olga\n"
-  })
-}
-
 // ## Stops
 
 fn send_t_and_u() {

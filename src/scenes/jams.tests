@@ -1,8 +1,8 @@
 // Jams, and the sheets that they name.
 import server/scenarios { power_loss, start, wait, write_bytes }
 import ../main {
-  connect_operator, connect_printer, connect_producer, job, receive, redial_printer, send,
-  send_tray, start_printing, with_relay,
+  connect_all, connect_operator, connect_printer, connect_producer, job, pages, receive,
+  redial_printer, send, send_tray, start_printing, with_relay,
 }
 
 with scenarios
@@ -116,5 +116,25 @@ test "a jam's reply can wait for minutes, if the network has no room for it" {
     expect write_bytes("north", "{lines}JAM 2 1\n", 0s).bytes() == ""
     wait(3m)
     expect receive("north").ends_with("PONG\nOK JAM 1\nDESTROY 2 north bob 1-1\n")
+  })
+}
+
+test "a jam waits behind a job that the network has no room for" {
+  content = "x".repeat(1_000_000)
+  with_relay(() => {
+    connect_all(north: "a4 9", south: "a4 9")
+    expect send("producer", "TRAY t a4 3\n{pages("ann", 3, content)}END 1\n")
+      == "OK TRAY t\nOK STATEMENT ann\nOK END t\n"
+
+    // North doesn't wait for replies, so it reads no more than has already arrived.
+    var heard = write_bytes("north", "NEXT\n", 0s).bytes().utf8_lossy()
+    wait(1s)
+    heard.add(write_bytes("north", "JAM 1 1\n", 0s).bytes().utf8_lossy())
+    wait(2s)
+    expect send("olga", "STATEMENT ann\n") == "OK 1\nt 1 ann 3 printing 1 north\n"
+
+    heard.add(receive("north"))
+    expect heard == "{job(1, "t", 1, "ann", 3, content)}OK JAM 1\nDESTROY 1 north ann 1-1\n"
+    expect send("olga", "STATEMENT ann\n") == "OK 1\nt 1 ann 3 waiting - -\n"
   })
 }

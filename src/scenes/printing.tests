@@ -1,7 +1,7 @@
 // Dealing jobs to printers, and losing a printer.
 import server/scenarios { power_loss, send_sigterm, set_disk_fault, start, wait }
 import ../main {
-  connect_operator, connect_printer, connect_producer, job, receive, send, send_tray,
+  connect_all, connect_operator, connect_printer, connect_producer, job, receive, send, send_tray,
   start_printing, with_relay,
 }
 
@@ -99,5 +99,40 @@ test "whatever fails as a statement is dealt, it doesn't reach two printers" {
     connect_printer("south", "a4 3")
     at_south = send("south", "NEXT\nNEXT\n")
     expect at_south == "" or (at_south == job(3, "t1", 3, "cy", 1) and not at_north.contains("JOB"))
+  })
+}
+
+test "a printer goes back to its own trays by name, and not by age" {
+  with_relay(() => {
+    connect_all(north: "a4 9", south: "a4 9")
+    send_tray("t9", "a4 1", [("ann", 1), ("bob", 1)])
+    send_tray("t10", "a4 1", [("cy", 1), ("dee", 1)])
+    send_tray("u", "a4 1", [("eve", 1)])
+    expect send("olga", "STOP STATEMENT ann\nSTOP STATEMENT cy\n") == "OK 0\nOK 0\n"
+    expect send("north", "NEXT\n") == job(1, "t9", 2, "bob", 1)
+    expect send("north", "NEXT\n") == job(2, "t10", 2, "dee", 1)
+    expect send("north", "NEXT\n") == job(3, "u", 1, "eve", 1)
+
+    expect send("olga", "RESUME STATEMENT ann\nRESUME STATEMENT cy\n") == "OK 0\nOK 0\n"
+    expect send("north", "NEXT\n") == job(4, "t10", 1, "cy", 1)
+    expect send("north", "NEXT\n") == job(5, "t9", 1, "ann", 1)
+  })
+}
+
+test "a stuck printer that still sends PING keeps its tray until its connection ends" {
+  with_relay(() => {
+    connect_all(north: "a4 9", south: "a4 9")
+    send_tray("t", "a4 1", [("ann", 1), ("bob", 1)])
+    expect send("north", "NEXT\n") == job(1, "t", 1, "ann", 1)
+    expect send("olga", "STOP PRINTER north\n") == "OK 1\nt 1 ann 1 printing 1 north\n"
+    expect send("south", "NEXT\n") == ""
+    expect send("olga", "FOUND 1\nREPRINT 1\nWITHDRAW ann\n") == "ERR not_held\n".repeat(3)
+    expect send("north", "PING\n") == "PONG\n"
+    expect receive("south") == ""
+
+    expect send("north-again", "PRINTER secret-token-of-north a4 9\n") == "OK\n"
+    expect receive("north") == "ERR replaced\n"
+    expect receive("south") == job(2, "t", 2, "bob", 1)
+    expect send("olga", "HELD\n") == "OK 1\nt 1 ann 1 held 1 north\n"
   })
 }

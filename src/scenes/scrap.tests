@@ -1,8 +1,8 @@
 // The scrap list, and destroying the sheets that it names.
 import server/scenarios { power_loss, start }
 import ../main {
-  connect_operator, connect_printer, connect_producer, job, race, receive, redial_printer, send,
-  send_tray, start_printing, with_relay,
+  connect_all, connect_operator, connect_printer, connect_producer, job, race, receive,
+  redial_printer, send, send_tray, start_printing, with_relay,
 }
 
 with scenarios
@@ -143,5 +143,22 @@ test "a DESTROYED with the wrong count isn't final, so the envelope can still be
     expect send("north", "SEALED 1\n") == "OK HELD 1\n"
     expect send("olga", "FOUND 1\n") == "OK 0\n"
     expect receive("producer") == "MANIFEST t 1\nt 1 ann 3 sealed 1 north olga\n"
+  })
+}
+
+test "a void job can be disputed again, if its reprint jams before it's destroyed" {
+  with_relay(() => {
+    connect_all(north: "a4 9", south: "a4 9")
+    send_tray("t", "a4 3", [("ann", 2)])
+    expect send("north", "NEXT\n") == job(1, "t", 1, "ann", 2)
+    expect send("north", "JAM 1 1\n") == "OK JAM 1\nDESTROY 1 north ann 1-1\n"
+    expect send("south", "NEXT\n") == job(2, "t", 1, "ann", 2)
+    redial_printer("north", "a4 9")
+    expect send("north", "SEALED 1\n") == "OK VOID 1 1\nDESTROY 1 north ann 1-2\n"
+
+    expect send("south", "JAM 2 1\n") == "OK JAM 1\nDESTROY 2 south ann 1-1\n"
+    expect send("north", "SEALED 1\n") == "OK HELD 1\n"
+    expect send("olga", "HELD\n") == "OK 1\nt 1 ann 2 disputed 1 north\n"
+    expect send("olga", "SCRAP\n") == "OK 1\nDESTROY 2 south ann 1-1\n"
   })
 }

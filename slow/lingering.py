@@ -4,7 +4,7 @@ built relay's path in PROGRAM and a free port in PORT."""
 import pathlib, sys, time
 
 sys.path.insert(0, str(pathlib.Path(__file__).resolve().parent.parent / "test"))
-from run import Client, open_tray, pages, Relay, timed
+from harness import Client, open_tray, pages, Relay, timed
 
 STATEMENTS = ["ann", "bob", "cy"]
 

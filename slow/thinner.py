@@ -4,7 +4,7 @@ empty folder, with the built relay's path in PROGRAM and a free port in PORT."""
 import pathlib, sys
 
 sys.path.insert(0, str(pathlib.Path(__file__).resolve().parent.parent / "test"))
-from run import Client, pages, Relay, timed
+from harness import Client, pages, Relay, timed
 
 
 def finish_on_thinner_printer():

@@ -2,7 +2,7 @@
 """A producer redials during WAIT, and room is made while the relay is building a long manifest."""
 import random, time
 
-from run import Client, open_tray, pages, Relay, timed
+from harness import Client, open_tray, pages, Relay, timed
 
 
 def submit(producer, statement, size):

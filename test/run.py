@@ -1,100 +1,13 @@
 #!/usr/bin/env python3
 """Drives the built relay over real sockets: the largest inputs that it allows, and then a whole run
-with jams and a kill. The test runner sets PROGRAM and PORT. Set TRAYS for a longer run."""
-import collections, concurrent.futures, os, random, socket, subprocess, threading, time, zlib
+with jams and a kill. Set TRAYS for a longer run."""
+import collections, concurrent.futures, os, threading, time
 
-PORT = int(os.environ["PORT"])
+from harness import Client, open_tray, page_content, pages, Relay, timed
+
 TRAYS = int(os.environ.get("TRAYS", 8))
 TRAY_SIZE = 250
 PRINTERS = {"north": "a4 6", "south": "a4 6", "east": "a4 2", "west": "blue 6"}
-
-
-def token(name):
-    return f"secret-token-of-{name}"
-
-
-class Relay:
-    def __init__(self, *flags):
-        self.command = [os.environ["PROGRAM"], "--listen", f"127.0.0.1:{PORT}", *flags]
-        self.start()
-
-    def start(self):
-        env = dict(
-            os.environ,
-            PRODUCER_TOKEN=token("producer"),
-            PRINTER_TOKENS=",".join(f"{name}:{token(name)}" for name in PRINTERS),
-            OPERATOR_TOKENS=f"olga:{token('olga')}",
-        )
-        self.process = subprocess.Popen(self.command, env=env, stdout=subprocess.PIPE)
-        assert self.process.stdout.readline().startswith(b"listening")
-
-    def crash(self):
-        self.process.kill()
-        self.process.wait()
-        self.start()
-
-    def __enter__(self):
-        return self
-
-    def __exit__(self, *_):
-        self.process.terminate()
-        assert self.process.wait(30) == 0
-
-
-class Client:
-    def __init__(self, role, name, capability=""):
-        self.socket = socket.create_connection(("127.0.0.1", PORT), timeout=120)
-        self.socket.setsockopt(socket.IPPROTO_TCP, socket.TCP_NODELAY, 1)
-        self.input = self.socket.makefile("rb")
-        self.send(f"{role} {token(name)} {capability}")
-        assert self.words() == ["OK"]
-
-    def send(self, line):
-        self.socket.sendall(line.encode() + b"\n")
-
-    def hang_up(self):
-        self.input.close()
-        self.socket.close()
-
-    def read(self, size):
-        data = self.input.read(size)
-        if len(data) < size:
-            raise ConnectionError
-        return data
-
-    def words(self):
-        line = self.input.readline()
-        if not line.endswith(b"\n") or line.startswith(b"BYE"):
-            raise ConnectionError
-        assert not line.startswith(b"ERR"), line
-        return line.decode().split()
-
-    def listing(self, heading):
-        return [self.words() for _ in range(int(heading[-1]))]
-
-    def ask(self, line):
-        self.send(line)
-        return self.listing(self.words())
-
-
-def page_content(statement, number, size):
-    return random.Random(f"{statement} {number}").randbytes(size)
-
-
-def pages(statement, sheets, size, has_checksums=False):
-    def page(number):
-        content = page_content(statement, number, size)
-        checksum = f" {zlib.crc32(content):08x}" if has_checksums else ""
-        return f"PAGE {statement} {number} {sheets} {size}{checksum}\n".encode() + content + b"\n"
-
-    return b"".join(map(page, range(1, sheets + 1)))
-
-
-def open_tray(tray, sheets):
-    producer = Client("PRODUCER", "producer")
-    producer.send(f"TRAY {tray} a4 {sheets}")
-    assert producer.words() == ["OK", "TRAY", tray]
-    return producer
 
 
 def print_one_tray(tray, count, sheets, page_size):
@@ -305,26 +218,19 @@ def expect_erased(data, statements):
             assert not any(beginning in contents for beginning in beginnings), name
 
 
-def timed(name, work, *args):
-    start = time.monotonic()
-    work(*args)
-    print(f"{name}: {time.monotonic() - start:.1f} s", flush=True)
+with Relay("--data", "largest"):
+    timed("the largest pages", print_one_tray, "heavy", 3, 1, 16 << 20)
+    timed("the thickest envelopes", print_one_tray, "thick", 3, 1_000, (16 << 20) // 1_000)
+    timed("the fullest tray", print_one_tray, "full", 10_000, 1, 100)
+expect_erased("largest", [it.ljust(64, "x") for it in ["heavy-2", "thick-2", "full-9999"]])
+with Relay("--data", "stopped", "--buffer-bytes", "0"):
+    timed("the fullest tray, stopped", stop_fullest_tray)
+with Relay("--data", "strict", "--require-checksums"):
+    timed("the largest pages, damaged or unchecked", refuse_largest_pages)
+    timed("the largest page, cut off by a redial", replace_during_largest_page)
+timed("a whole run", whole_run)
 
-
-if __name__ == "__main__":
-    with Relay("--data", "largest"):
-        timed("the largest pages", print_one_tray, "heavy", 3, 1, 16 << 20)
-        timed("the thickest envelopes", print_one_tray, "thick", 3, 1_000, (16 << 20) // 1_000)
-        timed("the fullest tray", print_one_tray, "full", 10_000, 1, 100)
-    expect_erased("largest", [it.ljust(64, "x") for it in ["heavy-2", "thick-2", "full-9999"]])
-    with Relay("--data", "stopped", "--buffer-bytes", "0"):
-        timed("the fullest tray, stopped", stop_fullest_tray)
-    with Relay("--data", "strict", "--require-checksums"):
-        timed("the largest pages, damaged or unchecked", refuse_largest_pages)
-        timed("the largest page, cut off by a redial", replace_during_largest_page)
-    timed("a whole run", whole_run)
-
-    # Nobody else on this machine can read the statements.
-    for folder, _, names in os.walk("run"):
-        for path in [folder] + [os.path.join(folder, name) for name in names]:
-            assert os.stat(path).st_mode & 0o077 == 0, path
+# Nobody else on this machine can read the statements.
+for folder, _, names in os.walk("run"):
+    for path in [folder] + [os.path.join(folder, name) for name in names]:
+        assert os.stat(path).st_mode & 0o077 == 0, path

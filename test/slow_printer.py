@@ -2,7 +2,7 @@
 """A printer that's still reading when the relay hangs up. It takes real sockets to show a reset."""
 import time
 
-from run import Client, open_tray, pages, Relay, timed
+from harness import Client, open_tray, pages, Relay, timed
 
 
 def job_pages(statement):

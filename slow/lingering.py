@@ -4,19 +4,19 @@ built relay's path in PROGRAM and a free port in PORT."""
 import pathlib, sys, time
 
 sys.path.insert(0, str(pathlib.Path(__file__).resolve().parent.parent / "test"))
-from harness import Client, open_tray, pages, Relay, timed
+from harness import Printer, Producer, Relay, Statement, timed
 
-STATEMENTS = ["ann", "bob", "cy"]
+STATEMENTS = [Statement(name, 3, 100_000) for name in ["ann", "bob", "cy"]]
 
 
 def jam_while_reading(bytes_a_second):
     """North asks for three jobs, seals the first, jams in the second and pings every 10 seconds."""
-    producer = open_tray("t", 3)
+    producer = Producer()
+    producer.open_tray("t", 3)
     for statement in STATEMENTS:
-        producer.socket.sendall(pages(statement, 3, 100_000))
-        assert producer.words() == ["OK", "STATEMENT", statement]
+        producer.hand_in(statement)
 
-    north = Client("PRINTER", "north", "a4 9")
+    north = Printer("north", "a4 9")
     north.send("NEXT\nNEXT\nNEXT")
     seconds = 0
 
@@ -26,8 +26,8 @@ def jam_while_reading(bytes_a_second):
         return " ".join(words)
 
     for job, (statement, report) in enumerate(zip(STATEMENTS, ["SEALED 1", "JAM 2 1", "PING"]), 1):
-        assert next_line() == f"JOB {job} t {job} {statement} 3"
-        expected = pages(statement, 3, 100_000)
+        assert next_line() == f"JOB {job} t {job} {statement.name} 3"
+        expected = statement.pages()
         for at in range(0, len(expected), bytes_a_second):
             piece = expected[at:at + bytes_a_second]
             assert north.read(len(piece)) == piece
@@ -42,14 +42,16 @@ def jam_while_reading(bytes_a_second):
 
 
 def read_for_minutes_after_jam(bytes_a_second):
-    producer = open_tray("t", 3)
-    producer.socket.sendall(pages("ann", 3, 100_000))
-    north = Client("PRINTER", "north", "a4 9")
+    ann = STATEMENTS[0]
+    producer = Producer()
+    producer.open_tray("t", 3)
+    producer.hand_in(ann)
+    north = Printer("north", "a4 9")
     north.send("NEXT")
-    assert north.words() == ["JOB", "1", "t", "1", "ann", "3"]
+    north.expect("JOB 1 t 1 ann 3")
     north.send("JAM 1 1")
 
-    expected = pages("ann", 3, 100_000) + b"OK JAM 1\nDESTROY 1 north ann 1-1\n"
+    expected = ann.pages() + b"OK JAM 1\nDESTROY 1 north ann 1-1\n"
     for at in range(0, len(expected), bytes_a_second):
         piece = expected[at:at + bytes_a_second]
         assert north.read(len(piece)) == piece

@@ -1,6 +1,6 @@
 """What the scripts in test/ and slow/ share: the built relay, and its callers. The test runner sets
 PROGRAM and PORT. This file has no #! line, so it isn't run as a script."""
-import os, random, socket, subprocess, time, zlib
+import os, random, socket, subprocess, time, typing, zlib
 
 PORT = int(os.environ["PORT"])
 PRINTER_NAMES = ["north", "south", "east", "west"]
@@ -44,7 +44,7 @@ class Client:
         self.socket.setsockopt(socket.IPPROTO_TCP, socket.TCP_NODELAY, 1)
         self.input = self.socket.makefile("rb")
         self.send(f"{role} {token(name)} {capability}")
-        assert self.words() == ["OK"]
+        self.expect("OK")
 
     def send(self, line):
         self.socket.sendall(line.encode() + b"\n")
@@ -66,32 +66,91 @@ class Client:
         assert not line.startswith(b"ERR"), line
         return line.decode().split()
 
+    def expect(self, line):
+        words = self.words()
+        assert words == line.split(), f"expected {line}, but got {words}"
+
     def listing(self, heading):
         return [self.words() for _ in range(int(heading[-1]))]
+
+
+class Statement(typing.NamedTuple):
+    name: str
+    sheets: int
+    page_size: int
+
+    def content(self, number):
+        return random.Random(f"{self.name} {number}").randbytes(self.page_size)
+
+    def pages(self, has_checksums=False):
+        """As the producer sends them. A printer gets the same, with no checksums."""
+        def page(number):
+            content = self.content(number)
+            checksum = f" {zlib.crc32(content):08x}" if has_checksums else ""
+            label = f"PAGE {self.name} {number} {self.sheets} {self.page_size}{checksum}\n"
+            return label.encode() + content + b"\n"
+
+        return b"".join(map(page, range(1, self.sheets + 1)))
+
+
+class Producer(Client):
+    def __init__(self):
+        super().__init__("PRODUCER", "producer")
+
+    def open_tray(self, tray, sheets):
+        self.send(f"TRAY {tray} a4 {sheets}")
+        self.expect(f"OK TRAY {tray}")
+
+    def hand_in(self, statement, has_checksums=False, reply="OK STATEMENT"):
+        self.socket.sendall(statement.pages(has_checksums))
+        self.expect(f"{reply} {statement.name}")
+
+    def end_tray(self, tray, count):
+        self.send(f"END {count}")
+        self.expect(f"OK END {tray}")
+
+    def send_tray(self, tray, sheets, statements):
+        self.open_tray(tray, sheets)
+        for statement in statements:
+            self.hand_in(statement)
+        self.end_tray(tray, len(statements))
+
+
+class Printer(Client):
+    def __init__(self, name, capability):
+        super().__init__("PRINTER", name, capability)
+
+    def read_pages(self, statement):
+        expected = statement.pages()
+        assert self.read(len(expected)) == expected
+
+    def read_job(self, statement):
+        """Reads a job, which has to be of this statement, and returns its number."""
+        word, job, _, _, name, sheets = self.words()
+        assert (word, name, int(sheets)) == ("JOB", statement.name, statement.sheets)
+        self.read_pages(statement)
+        return int(job)
+
+    def take(self, statement):
+        self.send("NEXT")
+        return self.read_job(statement)
+
+    def seal(self, job):
+        self.send(f"SEALED {job}")
+        self.expect(f"OK SEALED {job}")
+
+    def take_and_seal(self, statements):
+        for statement in statements:
+            self.seal(self.take(statement))
+
+
+class Operator(Client):
+    def __init__(self):
+        super().__init__("OPERATOR", "olga")
 
     def ask(self, line):
         self.send(line)
         return self.listing(self.words())
-
-
-def page_content(statement, number, size):
-    return random.Random(f"{statement} {number}").randbytes(size)
-
-
-def pages(statement, sheets, size, has_checksums=False):
-    def page(number):
-        content = page_content(statement, number, size)
-        checksum = f" {zlib.crc32(content):08x}" if has_checksums else ""
-        return f"PAGE {statement} {number} {sheets} {size}{checksum}\n".encode() + content + b"\n"
-
-    return b"".join(map(page, range(1, sheets + 1)))
-
-
-def open_tray(tray, sheets):
-    producer = Client("PRODUCER", "producer")
-    producer.send(f"TRAY {tray} a4 {sheets}")
-    assert producer.words() == ["OK", "TRAY", tray]
-    return producer
 
 
 def timed(name, work, *args):

@@ -2,44 +2,29 @@
 """A producer redials during WAIT, and room is made while the relay is building a long manifest."""
 import random, time
 
-from harness import Client, open_tray, pages, Relay, timed
-
-
-def submit(producer, statement, size):
-    producer.socket.sendall(pages(statement, 1, size))
-    return producer.words()
-
-
-def take(printer, statement, size):
-    printer.send("NEXT")
-    assert printer.words()[4] == statement
-    printer.read(len(pages(statement, 1, size)))
+from harness import Printer, Producer, Relay, Statement, timed
 
 
 def redial_as_manifest_falls_due(gap):
-    empty = [f"r-{i}" for i in range(9_000)]
-    for tray, statements, size in [("r", empty, 0), ("s", ["ann"], 10)]:
-        producer = open_tray(tray, 1)
-        for statement in statements:
-            assert submit(producer, statement, size) == ["OK", "STATEMENT", statement]
-        producer.send(f"END {len(statements)}")
-        assert producer.words() == ["OK", "END", tray]
+    empty = [Statement(f"r-{i}", 1, 0) for i in range(9_000)]
+    ann, bob, cy = [Statement(name, 1, 10) for name in ["ann", "bob", "cy"]]
+    producer = Producer()
+    producer.send_tray("r", 1, empty)
+    producer.send_tray("s", 1, [ann])
 
-    south = Client("PRINTER", "south", "a4 6")
-    for job, statement in enumerate(empty[:-1], 1):
-        take(south, statement, 0)
-        south.send(f"SEALED {job}")
-        assert south.words() == ["OK", "SEALED", str(job)]
-    take(south, empty[-1], 0)
-    east = Client("PRINTER", "east", "a4 6")
-    take(east, "ann", 10)
+    south, east = Printer("south", "a4 6"), Printer("east", "a4 6")
+    south.take_and_seal(empty[:-1])
+    assert south.take(empty[-1]) == 9000
+    assert east.take(ann) == 9001
 
-    producer = open_tray("t", 9)
-    assert submit(producer, "bob", 10) == ["OK", "STATEMENT", "bob"]
-    assert submit(producer, "cy", 10) == ["WAIT", "cy"]
+    producer = Producer()
+    producer.open_tray("t", 9)
+    producer.hand_in(bob)
+    producer.hand_in(cy, reply="WAIT")
     producer.hang_up()
-    producer = open_tray("t", 9)
-    assert submit(producer, "cy", 10) == ["WAIT", "cy"]
+    producer = Producer()
+    producer.open_tray("t", 9)
+    producer.hand_in(cy, reply="WAIT")
     producer.send("END 2")
 
     south.send("SEALED 9000\nNEXT")
@@ -53,8 +38,8 @@ def redial_as_manifest_falls_due(gap):
         if words[0] == "MANIFEST":
             producer.listing(words)
     assert sorted(replies) == ["MANIFEST r 9000", "MANIFEST s 1", "OK END t", "OK STATEMENT cy"]
-    assert south.words() == ["OK", "SEALED", "9000"]
-    assert south.words() == ["JOB", "9002", "t", "1", "bob", "1"]
+    south.expect("OK SEALED 9000")
+    south.expect("JOB 9002 t 1 bob 1")
 
 
 with Relay("--buffer-bytes", "20"):

@@ -3,99 +3,97 @@
 with jams and a kill. Set TRAYS for a longer run."""
 import collections, concurrent.futures, os, threading, time
 
-from harness import Client, open_tray, page_content, pages, Relay, timed
+from harness import Operator, Printer, Producer, Relay, Statement, timed
 
 TRAYS = int(os.environ.get("TRAYS", 8))
 TRAY_SIZE = 250
 PRINTERS = {"north": "a4 6", "south": "a4 6", "east": "a4 2", "west": "blue 6"}
 
 
+def longest_name(name):
+    return name.ljust(64, "x")
+
+
+def names(statements):
+    return [statement.name for statement in statements]
+
+
 def print_one_tray(tray, count, sheets, page_size):
-    producer = open_tray(tray, sheets)
-    statements = [f"{tray}-{i}".ljust(64, "x") for i in range(count)]
+    statements = [Statement(longest_name(f"{tray}-{i}"), sheets, page_size) for i in range(count)]
+    producer = Producer()
+    producer.open_tray(tray, sheets)
     for i, statement in enumerate(statements):
-        producer.socket.sendall(pages(statement, sheets, page_size, has_checksums=i % 2 == 0))
-        assert producer.words() == ["OK", "STATEMENT", statement]
+        producer.hand_in(statement, has_checksums=i % 2 == 0)
 
     if count == 10_000:
         producer.send("PAGE one-more 1 1 0\n")
         assert producer.input.read() == b"ERR tray_full\n"
-        producer = open_tray(tray, sheets)
+        producer = Producer()
+        producer.open_tray(tray, sheets)
 
-    producer.send(f"END {count}")
-    assert producer.words() == ["OK", "END", tray]
+    producer.end_tray(tray, count)
+    Printer("north", f"a4 {sheets}").take_and_seal(statements)
 
-    printer = Client("PRINTER", "north", f"a4 {sheets}")
-    for statement in statements:
-        printer.send("NEXT")
-        job = printer.words()[1]
-        expected = pages(statement, sheets, page_size)
-        assert printer.read(len(expected)) == expected
-        printer.send(f"SEALED {job}")
-        assert printer.words() == ["OK", "SEALED", job]
-
-    producer = Client("PRODUCER", "producer")
-    assert [line[2] for line in producer.listing(producer.words())] == statements
+    producer = Producer()
+    assert [line[2] for line in producer.listing(producer.words())] == names(statements)
     producer.send(f"ACK {tray}")
-    assert producer.words() == ["OK", "ACK", tray]
+    producer.expect(f"OK ACK {tray}")
 
 
 def stop_fullest_tray():
     """All but its last 256 statements are stopped before they arrive, and overfill the buffer."""
-    statements = [f"{i:05}".ljust(64, "x") for i in range(10_000)]
+    statements = [Statement(longest_name(f"{i:05}"), 1, 10) for i in range(10_000)]
     stopped, rest = statements[:-256], statements[-256:]
-    operator = Client("OPERATOR", "olga")
+    operator = Operator()
     for statement in stopped:
-        assert operator.ask(f"STOP STATEMENT {statement}") == []
+        assert operator.ask(f"STOP STATEMENT {statement.name}") == []
 
-    printer = Client("PRINTER", "north", "a4 1")
+    printer = Printer("north", "a4 1")
     printer.send("\n".join(["NEXT"] * 257))
-    producer = Client("PRODUCER", "producer")
-    producer.send("TRAY t a4 1")
-    assert producer.words() == ["OK", "TRAY", "t"]
+    producer = Producer()
+    producer.open_tray("t", 1)
     for statement in statements:
-        producer.socket.sendall(pages(statement, 1, 10))
-        assert producer.words() == ["OK", "STATEMENT", statement]
+        producer.hand_in(statement)
         if statement in rest:
-            assert printer.words()[4] == statement
-            printer.read(len(pages(statement, 1, 10)))
+            printer.read_job(statement)
 
     for target in ["TRAY t", "PRINTER north"]:
-        assert [line[2] for line in operator.ask(f"STOP {target}")] == rest
+        assert [line[2] for line in operator.ask(f"STOP {target}")] == names(rest)
 
     listed = operator.ask("STOPS")
     while page := operator.ask(f"STOPS {listed[-1][0]} {listed[-1][1]}"):
         assert len(page) <= 1_000
         listed += page
-    assert [line[1] for line in listed] == ["north", *stopped, "t"]
+    assert [line[1] for line in listed] == ["north", *names(stopped), "t"]
 
-    printer.send("SEALED 1")
-    assert printer.words() == ["OK", "SEALED", "1"]
-    for target in [f"STATEMENT {stopped[-1]}", "TRAY t", "PRINTER north"]:
+    printer.seal(1)
+    for target in [f"STATEMENT {stopped[-1].name}", "TRAY t", "PRINTER north"]:
         assert operator.ask(f"RESUME {target}") == []
-    assert printer.words()[4] == stopped[-1]
+    printer.read_job(stopped[-1])
 
 
 def refuse_largest_pages():
-    size = 16 << 20
-    damaged = bytearray(pages("ann", 1, size, has_checksums=True))
+    ann = Statement("ann", 1, 16 << 20)
+    damaged = bytearray(ann.pages(has_checksums=True))
     damaged[-2] ^= 1
-    for stream in [damaged, pages("ann", 1, size)]:
-        producer = Client("PRODUCER", "producer")
-        producer.send("TRAY t a4 1")
+    for stream in [damaged, ann.pages()]:
+        producer = Producer()
+        producer.open_tray("t", 1)
         producer.socket.sendall(stream)
-        assert producer.input.read() == b"OK TRAY t\nERR checksum\n"
+        assert producer.input.read() == b"ERR checksum\n"
 
 
 def replace_during_largest_page():
-    stream = pages("bob", 1, 16 << 20, has_checksums=True)
-    earlier = open_tray("t", 1)
+    bob = Statement("bob", 1, 16 << 20)
+    stream = bob.pages(has_checksums=True)
+    earlier = Producer()
+    earlier.open_tray("t", 1)
     earlier.socket.sendall(stream[:8 << 20])
-    later = open_tray("t", 1)
+    later = Producer()
+    later.open_tray("t", 1)
     assert earlier.input.read() == b"ERR replaced\n"
     earlier.socket.sendall(stream[8 << 20:])
-    later.socket.sendall(stream)
-    assert later.words() == ["OK", "STATEMENT", "bob"]
+    later.hand_in(bob, has_checksums=True)
 
 
 class Run:
@@ -123,13 +121,14 @@ class Run:
                 stock, thickest = [("a4", 6), ("a4", 2), ("a4", 4), ("blue", 3)][tray % 4]
                 client.send(f"TRAY t{tray} {stock} {thickest}")
                 for i in range(TRAY_SIZE):
-                    client.socket.sendall(pages(f"t{tray}-{i}", 1 + i % thickest, self.PAGE_SIZE))
+                    statement = Statement(f"t{tray}-{i}", 1 + i % thickest, self.PAGE_SIZE)
+                    client.socket.sendall(statement.pages())
                 client.send(f"END {TRAY_SIZE}")
         except ConnectionError:
             pass  # The reader sees this too, and dials again.
 
     def producer(self):
-        client = Client("PRODUCER", "producer")
+        client = Producer()
         threading.Thread(target=self.send_stream, args=[client], daemon=True).start()
         while len(self.manifests) < TRAYS:
             words = client.words()
@@ -139,7 +138,7 @@ class Run:
         self.is_over = True
 
     def printer(self, name):
-        client = Client("PRINTER", name, PRINTERS[name])
+        client = Printer(name, PRINTERS[name])
         client.send("NEXT\nNEXT\nNEXT")
         is_jammed = False
         while True:
@@ -152,8 +151,7 @@ class Run:
                 continue
 
             _, job, _, _, statement, sheets = words
-            expected = pages(statement, int(sheets), self.PAGE_SIZE)
-            assert client.read(len(expected)) == expected
+            client.read_pages(Statement(statement, int(sheets), self.PAGE_SIZE))
             if is_jammed:
                 continue
             if int(job) % 97 == 0:
@@ -164,13 +162,11 @@ class Run:
                 client.send(f"SEALED {job}\nNEXT")
 
     def operator(self):
-        client = Client("OPERATOR", "olga")
+        client = Operator()
         while True:
-            client.send("HELD")
-            for line in client.listing(client.words()):
+            for line in client.ask("HELD"):
                 job = line[5]
-                client.send(f"{'FOUND' if job in self.sealed else 'REPRINT'} {job}")
-                client.listing(client.words())
+                client.ask(f"{'FOUND' if job in self.sealed else 'REPRINT'} {job}")
                 self.counts["HELD"] += 1
             for kind, name, person in client.ask("STOPS"):
                 assert (kind, person) == ("STATEMENT", "-")  # By chance, it jammed three times.
@@ -210,9 +206,9 @@ def whole_run():
 
 
 def expect_erased(data, statements):
-    beginnings = [page_content(statement, 1, 32) for statement in statements]
-    for folder, _, names in os.walk(data):
-        for name in names:
+    beginnings = [Statement(statement, 1, 32).content(1) for statement in statements]
+    for folder, _, files in os.walk(data):
+        for name in files:
             with open(os.path.join(folder, name), "rb") as file:
                 contents = file.read()
             assert not any(beginning in contents for beginning in beginnings), name
@@ -222,7 +218,7 @@ with Relay("--data", "largest"):
     timed("the largest pages", print_one_tray, "heavy", 3, 1, 16 << 20)
     timed("the thickest envelopes", print_one_tray, "thick", 3, 1_000, (16 << 20) // 1_000)
     timed("the fullest tray", print_one_tray, "full", 10_000, 1, 100)
-expect_erased("largest", [it.ljust(64, "x") for it in ["heavy-2", "thick-2", "full-9999"]])
+expect_erased("largest", [longest_name(it) for it in ["heavy-2", "thick-2", "full-9999"]])
 with Relay("--data", "stopped", "--buffer-bytes", "0"):
     timed("the fullest tray, stopped", stop_fullest_tray)
 with Relay("--data", "strict", "--require-checksums"):
@@ -231,6 +227,6 @@ with Relay("--data", "strict", "--require-checksums"):
 timed("a whole run", whole_run)
 
 # Nobody else on this machine can read the statements.
-for folder, _, names in os.walk("run"):
-    for path in [folder] + [os.path.join(folder, name) for name in names]:
+for folder, _, files in os.walk("run"):
+    for path in [folder] + [os.path.join(folder, name) for name in files]:
         assert os.stat(path).st_mode & 0o077 == 0, path

@@ -29,6 +29,18 @@ def ping_after_jam(_):
     assert north.input.read() == ANN.pages() + b"OK JAM 1\nDESTROY 1 north ann 1-1\n"
 
 
+def jam_behind_long_job(_):
+    ann = Statement("ann", 3, 1_000_000)
+    north = start_job("north", 1, "t", ann)
+    north.send("JAM 1 1")
+    time.sleep(2)
+    operator = Operator()
+    assert operator.ask("STATEMENT ann") == ["t 1 ann 3 printing 1 north".split()]
+
+    assert north.input.read() == ann.pages() + b"OK JAM 1\nDESTROY 1 north ann 1-1\n"
+    assert operator.ask("STATEMENT ann") == ["t 1 ann 3 waiting - -".split()]
+
+
 def every_ending(_):
     """Each caller is silent for a while after its session has ended, and then sends all sorts."""
     north = start_job("north", 1, "t", ANN)
@@ -83,6 +95,6 @@ def shutdown_after_jam(relay):
     assert relay.process.wait(30) == 0
 
 
-for case in [ping_after_jam, every_ending, shutdown_after_jam]:
+for case in [ping_after_jam, jam_behind_long_job, every_ending, shutdown_after_jam]:
     with Relay("--data", case.__name__) as relay:
         timed(case.__name__, case, relay)

@@ -2,7 +2,7 @@
 // statements in order.
 import ./cutter { Envelope }
 import ./rejection { Rejection }
-import ./state { band_width, JobRecord, Printer, Session, State }
+import ./state { band_width, JobRecord, Printer, PrinterSession, State }
 import ./statements { Job }
 import ./terms { Format, JobId, Sheets, StatementId, Stock, TrayName }
 
@@ -16,11 +16,11 @@ const max_read_in_order = 16
 // What a printer is sent for one job.
 pub data Dispatch { job: JobId, tray: TrayName, position: Size, envelope: Envelope }
 
-pub fn is_signed_in(state: State, session: Session) -> Bool {
+pub fn is_signed_in(state: State, session: PrinterSession) -> Bool {
   state.printers.get(session.printer)?.session == session
 }
 
-pub fn printer_for(state: State, session: Session) -> Printer {
+pub fn printer_for(state: State, session: PrinterSession) -> Printer {
   printer = state.printers.get(session.printer) else fail Rejection.replaced
   if printer.session != session { fail Rejection.replaced }
   printer
@@ -174,7 +174,7 @@ fn next_statement(state: State, tray: TrayName, capability: Format) -> Statement
 }
 
 // Gives the printer its next job. Save this change before sending any of it.
-pub fn deal(edit state: State, session: Session) -> Dispatch? {
+pub fn deal(edit state: State, session: PrinterSession) -> Dispatch? {
   // What's sent is a new job of this printer's, with the pages that are kept for its statement.
   claim if succeeds and result is some(dispatch) {
     (old state).jobs.row(dispatch.job) is none

@@ -5,7 +5,7 @@ import ./dealing
 import ./intake
 import ./operations
 import ./recovery
-import ./state { Session, State }
+import ./state { PrinterSession, State }
 import ./stops { Kind, Target }
 import ./terms { Format, Name, Sheets, StatementId, TrayName }
 
@@ -59,14 +59,14 @@ pub fn add_printer(
   sheets: Sheets = 3,
   stock: Name = "a4",
   session_id: Str = "first",
-) -> Session {
-  session = Session { printer: name, id: session_id }
+) -> PrinterSession {
+  session = PrinterSession { printer: name, id: session_id }
   recovery.sign_in(edit state, session, Format { stock, sheets })
   session
 }
 
 // Deals up to `most` statements to a printer, and returns their ids.
-pub fn take_jobs(edit state: State, session: Session, most: Int = 1_000) -> List<Text> {
+pub fn take_jobs(edit state: State, session: PrinterSession, most: Int = 1_000) -> List<Text> {
   var ids = List<Text>()
   while ids.size < most and dealing.deal(edit state, session) is some(dispatch) {
     ids.push(dispatch.envelope.id)

@@ -8,7 +8,7 @@ import ./listings { listing, statement_line }
 import ./manifests
 import ./operations
 import ./recovery
-import ./state { LastSheet, Scrap, Session, State }
+import ./state { LastSheet, Scrap, PrinterSession, State }
 import ./statements { Report }
 import ./stops { Kind, Target }
 import ./terms { Format, JobId, Name, PrinterName, Sheets, StatementId, TrayName }
@@ -18,7 +18,7 @@ data Paper {
   statement: StatementId,
   tray: TrayName,
   printer: PrinterName,
-  session: Session,
+  session: PrinterSession,
   sheets: Size,
   printed: Size = 0,  // It's 0 again once they're destroyed.
   was_sealed: Bool = false,
@@ -32,7 +32,7 @@ fn Paper.is_envelope(self) -> Bool { @was_sealed and @printed == @sheets }
 data Machine {
   name: PrinterName,
   capability: Format,
-  session: Session? = none,
+  session: PrinterSession? = none,
   jobs: List<JobId> = [],  // Those that it's still working on.
   last_sheet: LastSheet? = none,
   unreported: List<(JobId, Report)> = [],
@@ -75,7 +75,7 @@ type Rarity =
   | stop_too_late
   | stopped_on_arrival
   | stop_ended_by_itself
-  | passed_over
+  | passed_over_stopped
   | started_by_thinner
   | came_back_too_thick
 
@@ -165,14 +165,14 @@ fn Mailroom.expected_manifest(self, index: Size) -> Text {
 
 // If it's still signed in, this replaces that session.
 fn Mailroom.dial(edit self, at: Size) {
-  @stop(at)
+  @lose_connection(at)
   @sign_ins += 1
   Machine { name, capability, .. } = @machines[at]
   @machines[at].session =
     add_printer(edit @relay, name, capability.sheets, capability.stock, session_id: "{@sign_ins}")
 }
 
-fn Mailroom.stop(edit self, at: Size) {
+fn Mailroom.lose_connection(edit self, at: Size) {
   edit machine = @machines[at]
   machine.past_jobs.append(replace(edit machine.jobs, []))
   machine.session = none
@@ -182,7 +182,7 @@ fn Mailroom.stop(edit self, at: Size) {
 fn Mailroom.disconnect(edit self, at: Size) {
   session = @machines[at].session else return
   recovery.sign_out(edit @relay, session)
-  @stop(at)
+  @lose_connection(at)
 }
 
 fn Mailroom.fetch(edit self, at: Size) {
@@ -204,7 +204,7 @@ fn Mailroom.fetch(edit self, at: Size) {
   for earlier in @contents(tray)[..dispatch.position - 1] {
     if @relay.statement(earlier).fate is not :waiting { continue }
     if @is_stopped(:statement, earlier) {
-      @seen.add(:passed_over)
+      @seen.add(:passed_over_stopped)
     } else {
       expect own.has(tray) and @sheets[earlier] > machine.capability.sheets
       @seen.add(:came_back_too_thick)
@@ -325,7 +325,7 @@ fn Mailroom.jam(edit self, at: Size, last: LastSheet?) {
   }
 
   if spoiled.any(scrap => @paper[scrap.job.id].was_sealed) { @seen.add(:whole_job_spoiled) }
-  @stop(at)
+  @lose_connection(at)
   @take_scrap(spoiled)
 }
 

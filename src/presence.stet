@@ -6,7 +6,7 @@ import tasks
 import uuid
 import server/rules
 import ./recovery
-import ./state { database, Session }
+import ./state { database, PrinterSession }
 import ./terms { PrinterName }
 
 const retry_interval = 1s
@@ -28,17 +28,17 @@ fn OpenSessions.remove(edit self, id: Str) {
 fn OpenSessions.has(self, id: Str) -> Bool { @ids.has(id) }
 
 // The session counts as open until this is dropped.
-pub unique type Attendance { pub readonly session: Session } cleanup leave(session)
+pub unique type Attendance { pub readonly session: PrinterSession } cleanup leave(session)
 
-fn leave(session: Session) { Presence.remove(session.id) }
+fn leave(session: PrinterSession) { Presence.remove(session.id) }
 
 pub fn arrive(printer: PrinterName) -> Attendance {
-  attendance = Attendance { session: Session { printer, id: "{uuid.v4(Random.bytes(16))}" } }
+  attendance = Attendance { session: PrinterSession { printer, id: "{uuid.v4(Random.bytes(16))}" } }
   Presence.add(attendance.session.id)
   attendance
 }
 
-fn lost_session() -> Session? {
+fn lost_session() -> PrinterSession? {
   sessions = database.state().printers.all().values().map(printer => printer.session)
   sessions.first_where(session => not Presence.has(session.id))
 }

@@ -8,15 +8,15 @@ import ./listings { listing, scrap_line }
 import ./presence
 import ./protocol { max_line_size }
 import ./recovery { Verdict }
-import ./state { database, LastSheet, Session, State }
+import ./state { database, LastSheet, PrinterSession, State }
 import ./statements { Report }
 import ./terms { Format, JobId, PrinterName }
 
 // Runs until the printer jams, and returns the reply to that.
 pub fn serve(edit connection: listener.Connection, name: PrinterName, capability: Format) -> Text {
   // A jam or a report is only ever the printer's own word.
-  claim before save_jam(jammed, stop) {
-    jammed.printer == name and last protocol.parse_printer_line returned :jam(stop)
+  claim before save_jam(jammed, last_sheet) {
+    jammed.printer == name and last protocol.parse_printer_line returned :jam(last_sheet)
   }
 
   claim before save_report(reporter, job, report) {
@@ -63,19 +63,19 @@ pub fn serve(edit connection: listener.Connection, name: PrinterName, capability
     match protocol.parse_printer_line(line) {
       :next => jobs_wanted += 1
       :report(job, report) => connection.send(verdict_reply(job, save_report(session, job, report)))
-      :jam(last) => return save_jam(session, last)
+      :jam(last_sheet) => return save_jam(session, last_sheet)
       :ping => connection.send("PONG\n")
     }
   }
 }
 
-fn has_news(state: State, session: Session, jobs_wanted: Int) -> Bool {
+fn has_news(state: State, session: PrinterSession, jobs_wanted: Int) -> Bool {
   printer = dealing.printer_for(state, session) catch _ { return true }
   jobs_wanted > 0 and dealing.ready_tray(state, printer) is not none
 }
 
 // Returns false if there's none to send.
-fn send_next_job(edit connection: listener.Connection, session: Session) -> Bool {
+fn send_next_job(edit connection: listener.Connection, session: PrinterSession) -> Bool {
   // A job is on disk before any of it is sent, so a crash can't hide that it may have been printed.
   claim before send_job(_, sent) { save_next_job(_) returned some(sent) }
   claim send_job.calls.size <= 1
@@ -86,7 +86,7 @@ fn send_next_job(edit connection: listener.Connection, session: Session) -> Bool
   true
 }
 
-fn save_next_job(session: Session) -> Dispatch? {
+fn save_next_job(session: PrinterSession) -> Dispatch? {
   claim if succeeds {
     any saved_state.Database<State>.change<Dispatch?>(_, _) returned saved { saved == result }
   }
@@ -150,7 +150,7 @@ fn verdict_reply(job: JobId, verdict: Verdict) -> Text {
   }
 }
 
-fn save_report(session: Session, job: JobId, report: Report) -> Verdict {
+fn save_report(session: PrinterSession, job: JobId, report: Report) -> Verdict {
   claim if succeeds {
     saved_state.Database<State>.change<Verdict>(_, _) returned result
       and recovery.record_report(_, session, job, report) returned result
@@ -163,13 +163,13 @@ fn save_report(session: Session, job: JobId, report: Report) -> Verdict {
 }
 
 // Returns the reply.
-fn save_jam(session: Session, last: LastSheet?) -> Text {
-  claim before recovery.record_jam(_, jammed, stop) { jammed == session and stop == last }
+fn save_jam(session: PrinterSession, last_sheet: LastSheet?) -> Text {
+  claim before recovery.record_jam(_, jammed, given) { jammed == session and given == last_sheet }
 
   spoiled = database.change(rules.no_caller(), (state, tx) => {
     tx.allow_when_full()
     tx.log_after_commit("printer {session.printer} has jammed")
-    recovery.record_jam(edit state, session, last)
+    recovery.record_jam(edit state, session, last_sheet)
   })
 
   listing("OK JAM", spoiled.map(scrap_line))

@@ -1,20 +1,20 @@
 // Accounts for the jobs that a printer was given, as it reports on them or goes away.
 import ./dealing
 import ./rejection { Rejection }
-import ./state { Jam, keeps_stops, keeps_trays, LastSheet, Printer, Scrap, Session, State }
+import ./state { Jam, keeps_stops, keeps_trays, LastSheet, Printer, Scrap, PrinterSession, State }
 import ./statements { Fate, Job, Report }
 import ./stops { Target }
 import ./terms { Format, JobId, PrinterName, Sheets, StatementId }
 
 // A printer that restarts may dial in before its old connection is seen to be dead, so a new
 // session replaces the old one.
-pub fn sign_in(edit state: State, session: Session, capability: Format) {
+pub fn sign_in(edit state: State, session: PrinterSession, capability: Format) {
   if state.printers.get(session.printer) is some(earlier) { sign_out(edit state, earlier.session) }
   state.printers.put(session.printer, Printer { session, capability, first_job: state.next_job() })
 }
 
 // Holds the jobs that the printer hasn't reported on, and frees the rest of its trays for others.
-pub fn sign_out(edit state: State, session: Session) {
+pub fn sign_out(edit state: State, session: PrinterSession) {
   claim keeps_stops(old state, state)
 
   if not dealing.is_signed_in(state, session) { return }
@@ -82,7 +82,7 @@ fn printing_at(state: State, printer: PrinterName) -> List<StatementId> {
 }
 
 // The job may be from one of the printer's earlier sessions.
-fn statement_of_own_job(state: State, session: Session, job: JobId) -> StatementId {
+fn statement_of_own_job(state: State, session: PrinterSession, job: JobId) -> StatementId {
   record = state.jobs.get(job) else fail Rejection.no_job
   if record.printer != session.printer { fail Rejection.no_job }
   record.statement
@@ -93,7 +93,7 @@ pub type Verdict = sealed | held | written_off(Scrap)
 
 pub fn record_report(
   edit state: State,
-  session: Session,
+  session: PrinterSession,
   number: JobId,
   report: Report,
 ) -> Verdict {
@@ -245,7 +245,7 @@ fn count_jam(edit state: State, id: StatementId) {
 
 // Takes back every job that the printer hasn't reported on, signs it out, and returns the sheets
 // to destroy.
-pub fn record_jam(edit state: State, session: Session, last: LastSheet?) -> List<Scrap> {
+pub fn record_jam(edit state: State, session: PrinterSession, last: LastSheet?) -> List<Scrap> {
   // A jam leaves alone what's sealed or held.
   claim only_printing_changed(old state, state)
   claim spoiled_are_listed(old state, state, session.printer, last)

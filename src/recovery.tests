@@ -2,7 +2,7 @@ import ./fixtures { add_printer, add_tray, resume, stop, take_jobs }
 import ./operations
 
 // North has jobs 1 to 4, for ann, bob, cy and di, and ed is waiting. Each has three sheets.
-fn busy_printer() -> (State, Session) {
+fn busy_printer() -> (State, PrinterSession) {
   var state = State()
   add_tray(edit state, "t1", ["ann", "bob", "cy", "di", "ed"])
   north = add_printer(edit state, "north")

@@ -13,10 +13,10 @@ import ./trays { Tally, Tray }
 pub data ProducerSession { id: Text }
 
 // One connection of one printer.
-pub data Session { printer: PrinterName, id: Text }
+pub data PrinterSession { printer: PrinterName, id: Text }
 
 pub data Printer {
-  session: Session,
+  session: PrinterSession,
   capability: Format,
   last_tray: TrayName? = none,  // The tray of its latest job.
   first_job: JobId = 1,         // Jobs with lower numbers were made before it signed in.
@@ -31,11 +31,11 @@ pub data JobRecord {
 // The first `sheets` sheets of a job that was written off have to be destroyed.
 pub data Scrap { job: Job, statement: StatementId, sheets: Sheets }
 
-// The last sheet that a printer began. Sheet 0 means that it stopped just before that job.
+// The last sheet that a printer began. Sheet 0 means that it jammed just before that job.
 pub data LastSheet { job: JobId, sheet: Size }
 
-// A printer's word that it has stopped, and where, if it knows.
-pub data Jam { session: Session, last: LastSheet? }
+// A printer's word that it has jammed, and where, if it knows.
+pub data Jam { session: PrinterSession, last: LastSheet? }
 
 // Thicknesses are grouped in bands of this many, so that a search needn't try each one.
 pub const band_width = 32
@@ -106,10 +106,11 @@ pub type State {
   // The latest to sign in, under the key 0. No connection outlasts a restart, so it isn't saved.
   producer: store.Table<Int, ProducerSession, store.Unsaved> = store.Table(),
 
-  // These are only here to tell the rules why a change was made.
-  jams: store.Table<PrinterName, Jam, store.Unsaved> = store.Table(),    // Each printer's latest.
-  destroyed: store.Table<JobId, Person, store.Unsaved> = store.Table(),  // The latest job alone.
-  resumed: store.Table<StopKey, Stop, store.Unsaved> = store.Table(),    // The latest stop alone.
+  // These aren't records, but notes that tell the rules why a change was made. There's one for each
+  // printer's latest JAM, one for the latest DESTROYED and one for the latest RESUME.
+  jam_notes: store.Table<PrinterName, Jam, store.Unsaved> = store.Table(),
+  destroy_note: store.Table<JobId, Person, store.Unsaved> = store.Table(),
+  resume_note: store.Table<StopKey, Stop, store.Unsaved> = store.Table(),
 
   // These are kept for good, so that a statement that's sent in again is recognized.
   pub readonly statements: store.Table<StatementId, Statement, store.OnDisk, StatementIndexes> =
@@ -140,11 +141,11 @@ pub fn State.is_producer(self, session: ProducerSession) -> Bool { @producer.get
 
 pub fn State.next_job(self) -> JobId { @jobs.size() + 1 }
 
-pub fn State.note_jam(edit self, jam: Jam) { @jams.put(jam.session.printer, jam) }
+pub fn State.note_jam(edit self, jam: Jam) { @jam_notes.put(jam.session.printer, jam) }
 
 pub spec fn State.has_jammed(self, before: State, jam: Jam) -> Bool {
   printer = jam.session.printer
-  @jams.row(printer) == jam
+  @jam_notes.row(printer) == jam
     and before.printers.row(printer)?.session == jam.session
     and @printers.row(printer) is none
 }
@@ -153,8 +154,8 @@ pub fn State.is_destroyed(self, job: JobId) -> Bool { @jobs.get(job)?.is_destroy
 
 // Marks the job for good, and tells the rules that this change is a person's DESTROYED.
 pub fn State.mark_destroyed(edit self, job: JobId, person: Person) {
-  @destroyed.clear()
-  @destroyed.put(job, person)
+  @destroy_note.clear()
+  @destroy_note.put(job, person)
   _ = @jobs.update(job, record => { record.is_destroyed = true })
 }
 
@@ -305,8 +306,8 @@ pub fn State.lift_stop(edit self, target: Target) {
   claim moves_no_paper(old self, self)
 
   stop = @stops.get(target.key()) else return
-  @resumed.clear()
-  @resumed.put(target.key(), stop)
+  @resume_note.clear()
+  @resume_note.put(target.key(), stop)
   @stops.remove(target.key())
   name = target.name
   match target.kind {

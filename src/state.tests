@@ -7,7 +7,7 @@ import ./rejection { Rejection }
 import ./statements { Submission }
 import ./trays { Stage }
 
-const north = Session { printer: "north", id: "first" }
+const north = PrinterSession { printer: "north", id: "first" }
 
 // North has sealed ann, bob is held, north is printing cy, and di is waiting.
 fn busy_relay() -> State {
@@ -112,12 +112,12 @@ test "a tray can't leave a printer that's printing it" {
 test "a statement that's printing can't be taken back without a jam of its printer's session" {
   for jammed in [
     none,
-    some(Session { printer: "south", id: "first" }),
-    some(Session { ..north, id: "earlier" }),
+    some(PrinterSession { printer: "south", id: "first" }),
+    some(PrinterSession { ..north, id: "earlier" }),
   ] {
     expect breaks("only a jam", state => {
       _ = recovery.record_jam(edit state, north, none)
-      state.jams.remove("north")
+      state.jam_notes.remove("north")
       if jammed is some(session) { state.note_jam(Jam { session, last: none }) }
     })
   }

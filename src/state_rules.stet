@@ -84,7 +84,7 @@ pub State is saved_state.Stored {
     proved require kept_spoiled_are_named
 
     scrap_stays = after.scrap.all_changes(before.scrap, (job, was, now) => {
-      was is none or now is not none or after.destroyed.has(job) or is_to_be_checked(after, job)
+      was is none or now is not none or after.destroy_note.has(job) or is_to_be_checked(after, job)
     })
 
     kept_scrap_stays = tx.keeps_rule(
@@ -135,14 +135,14 @@ pub State is saved_state.Stored {
     tx.guard_rule("nothing that's stopped gets a new job", stops_are_obeyed)
 
     stops_last = after.stops.all_changes(before.stops, (key, was, now) => {
-      was is none or (now is none and (after.resumed.has(key) or is_over(after, key)))
+      was is none or (now is none and (after.resume_note.has(key) or is_over(after, key)))
     })
 
     tx.guard_rule("a stop lasts until it's lifted, or what it stops is finished", stops_last)
 
     jobs_are_fixed = after.jobs.all_changes(before.jobs, (id, was, now) => {
       if was is some(earlier) and now != was {
-        now == JobRecord { ..earlier, is_destroyed: true } and after.destroyed.has(id)
+        now == JobRecord { ..earlier, is_destroyed: true } and after.destroy_note.has(id)
       } else {
         true
       }
@@ -267,13 +267,13 @@ fn respects_hold(was: Statement, now: Statement) -> Bool {
 
 // The jam by which this change ended the session of a job's printer, if it did.
 fn jam_at(before: State, after: State, job: Job) -> Jam? {
-  jam = try after.jams.get(job.printer)
+  jam = try after.jam_notes.get(job.printer)
   printer = try before.printers.get(job.printer)
   if jam.session == printer.session and not after.printers.has(job.printer) { jam } else { none }
 }
 
-// Any of a job's sheets may exist, unless a jam says that its printer stopped short of them. Only a
-// job of the session that jammed can say that.
+// Any of a job's sheets may exist, unless a jam says that its printer didn't reach them. Only a job
+// of the session that jammed can say that.
 fn names_spoiled_sheets(
   before: State,
   after: State,
@@ -418,7 +418,7 @@ spec fn State.tallies_are_right(self) -> Bool {
   every name: TrayName {
     tally = @trays.row(name)?.tally else Tally {}
     tally.waiting == @statements.sum(it => share(it, name, :waiting))
-      and tally.waiting - tally.passed_over == @statements.sum(it => dealable_share(it, name))
+      and tally.waiting - tally.stopped == @statements.sum(it => dealable_share(it, name))
       and tally.printing == @statements.sum(it => share(it, name, :printing))
       and tally.held == @statements.sum(it => share(it, name, :held))
       and tally.sealed == @statements.sum(it => share(it, name, :sealed))

@@ -66,11 +66,12 @@ fn greet(edit connection: listener.Connection, access: Access) -> Caller {
   connection.mark_idle()
   match protocol.parse_greeting(connection.read_line(protocol.max_line_size)) {
     :producer(token) => {
-      _ = sign_in(connection, token, access.producer)
+      _ = check_token(connection, token, access.producer)
       :producer
     }
-    :printer(token, capability) => :printer(sign_in(connection, token, access.printers), capability)
-    :operator(token) => :operator(sign_in(connection, token, access.operators))
+    :printer(token, capability) =>
+      :printer(check_token(connection, token, access.printers), capability)
+    :operator(token) => :operator(check_token(connection, token, access.operators))
   }
 }
 
@@ -105,7 +106,7 @@ fn send_and_linger(edit connection: listener.Connection, last_reply: Str) {
 }
 
 // Returns the name of the token's owner.
-fn sign_in(connection: listener.Connection, token: Str, tokens: config.Tokens) -> Name {
+fn check_token(connection: listener.Connection, token: Str, tokens: config.Tokens) -> Name {
   match auth_throttle.verify_token_text(connection.socket, token, tokens) {
     :valid(name) => Name.of(name) else panic("read_access checked the names")
     :invalid => fail Rejection.denied

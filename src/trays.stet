@@ -1,4 +1,5 @@
 // One postal tray.
+import server/store
 import ./statements { Statement }
 import ./terms { Format, PrinterName, Sheets }
 
@@ -15,14 +16,16 @@ pub data Tally {
   held: Size = 0,
   sealed: Size = 0,
   withdrawn: Size = 0,
-  passed_over: Size = 0,  // Those of the waiting that are stopped.
+  stopped: Size = 0,  // Those of the waiting that are stopped.
 }
+
+pub Tally is store.Row { stopped as "passed_over" }
 
 pub fn Tally.add(edit self, statement: Statement, change: Int) {
   match statement.fate {
     :waiting => {
       @waiting += change
-      if statement.is_stopped { @passed_over += change }
+      if statement.is_stopped { @stopped += change }
     }
     :printing(_) => @printing += change
     :held(_) | :disputed(_) => @held += change
@@ -44,7 +47,7 @@ pub data Tray {
 }
 
 // Whether any of it can be dealt now.
-pub fn Tray.is_ready(self) -> Bool { not @is_stopped and @tally.waiting > @tally.passed_over }
+pub fn Tray.is_ready(self) -> Bool { not @is_stopped and @tally.waiting > @tally.stopped }
 
 // Whether it's ended, and needs a printer for what's left of it.
 pub fn Tray.is_left_over(self) -> Bool { @stage is :ended and @printer is none and @is_ready() }

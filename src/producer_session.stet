@@ -1,4 +1,6 @@
 // The producer's connection. Each step is confirmed only once it's on disk.
+part producer_sign_in, producer_pages, producer_notices
+
 import crc
 import uuid
 import server/listener
@@ -12,9 +14,6 @@ import ./protocol { max_line_size, ProducerLine }
 import ./rejection { Rejection }
 import ./state { database, ProducerSession, State }
 import ./terms { Checksum, TrayName }
-
-const wait_reminder = 15s
-const shutdown_check = 500ms
 
 pub data Policy { buffer_bytes: Size, require_checksums: Bool }
 
@@ -72,33 +71,6 @@ pub fn serve(edit connection: listener.Connection, policy: Policy) -> never {
   }
 }
 
-// This is a change to the store, so each of an earlier producer's is saved before it, or refused.
-fn sign_in() -> ProducerSession {
-  claim if succeeds { State.replace_producer(_, result) called }
-
-  session = ProducerSession { id: "{uuid.v4(Random.bytes(16))}" }
-  database.change(rules.no_caller(), (state, tx) => {
-    tx.allow_when_full()
-    state.replace_producer(session)
-  })
-
-  session
-}
-
-fn fail_if_replaced(state: State, session: ProducerSession) {
-  if not state.is_producer(session) { fail Rejection.replaced }
-}
-
-fn save<T: Copy + Owned>(
-  session: ProducerSession,
-  make_edit: fn(edit State) -> T fails Rejection,
-) -> T {
-  database.change(rules.no_caller(), (state, _) => {
-    fail_if_replaced(state, session)
-    make_edit(edit state)
-  })
-}
-
 fn Producer.handle(edit self, edit connection: listener.Connection, line: ProducerLine) {
   // A producer that has been replaced changes nothing.
   claim before intake.open_tray(state, _, _) { state.is_producer((old self).session) }
@@ -149,40 +121,6 @@ fn Producer.handle(edit self, edit connection: listener.Connection, line: Produc
   }
 }
 
-// A wrong size could put one customer's page at the end of another's. Without a checksum, that's
-// only caught if no newline follows.
-fn read_content(
-  edit connection: listener.Connection,
-  session: ProducerSession,
-  bytes: Size,
-  checksum: Checksum?,
-) -> List<u8> {
-  claim if succeeds {
-    result.size == bytes and connection.consumed == old connection.consumed + result + ['\n']
-  }
-
-  wait_for_input(edit connection, session, bytes)
-  content = connection.read_exact(bytes)
-  if checksum is some(expected) and crc.crc32(0, content) != expected { fail Rejection.checksum }
-  wait_for_input(edit connection, session, 1)
-  if connection.read_exact(1) != "\n" { fail Rejection.syntax }
-  content
-}
-
-// Waits until this many bytes can be read. A read alone wouldn't notice that a producer has been
-// replaced partway through a page.
-fn wait_for_input(edit connection: listener.Connection, session: ProducerSession, bytes: Size) {
-  while connection.buffered_size() < bytes {
-    news = database.watch(state => not state.is_producer(session))
-    timeout = connection.idle_timeout
-    match connection.wait_for_more_input_or(news.key, timeout, () => news.is_due()) {
-      :input => {}
-      :condition_met => fail_if_replaced(database.state(), session)
-      :timed_out => fail listener.EndReason.idle
-    }
-  }
-}
-
 fn Producer.submit(
   edit self,
   edit connection: listener.Connection,
@@ -212,57 +150,4 @@ fn save_statement(
   }
 
   save(session, state => intake.submit(edit state, tray, envelope, buffer_bytes))
-}
-
-// No more of the stream is taken meanwhile, so TCP slows even a producer that ignores WAIT.
-// Repeating it tells the producer that the relay is alive, and fails if the producer isn't.
-// Nobody else can hand this statement in without replacing this producer, which ends the wait.
-fn Producer.wait_for_room(
-  edit self,
-  edit connection: listener.Connection,
-  tray: TrayName,
-  envelope: Envelope,
-) {
-  claim before listener.Connection.send(_, reply) {
-    not reply.starts_with("OK STATEMENT") and not reply.starts_with("OK DUPLICATE")
-  }
-
-  var next_reminder = Clock.monotonic()
-  while not store.read_state(database.state(), state => @has_room(state, tray, envelope)) {
-    if Clock.monotonic() >= next_reminder {
-      connection.send("WAIT {envelope.id}\n")
-      next_reminder = Clock.monotonic() + wait_reminder
-    }
-
-    @send_manifests(edit connection)
-    connection.flush()
-    connection.mark_idle()
-    if listener.is_draining() { fail listener.EndReason.draining }
-    news = database.watch(state => @has_room(state, tray, envelope) or @has_news(state))
-    _ = connection.wait_for(news.key, shutdown_check, () => news.is_due())
-    fail_if_replaced(database.state(), @session)
-  }
-}
-
-fn Producer.has_room(self, state: State, tray: TrayName, envelope: Envelope) -> Bool {
-  intake.has_room(state, tray, envelope.bytes, @policy.buffer_bytes)
-}
-
-fn Producer.has_news(self, state: State) -> Bool {
-  not state.is_producer(@session) or manifests.next_finished(state, @last_manifest) is not none
-}
-
-fn Producer.send_manifests(edit self, edit connection: listener.Connection) {
-  claim before listener.Connection.send(_, reply) {
-    not reply.starts_with("OK STATEMENT") and not reply.starts_with("OK DUPLICATE")
-  }
-
-  loop {
-    manifest = store.read_state(
-      database.state(),
-      state => manifests.next_manifest(state, @last_manifest),
-    ) else return
-    connection.send(manifest.text)
-    @last_manifest = manifest.serial
-  }
 }

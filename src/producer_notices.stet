@@ -4,6 +4,12 @@ part of producer_session
 const wait_reminder = 15s
 const shutdown_check = 500ms
 
+// `serve` claims that a receipt is only sent for a statement that was saved. That covers all that's
+// sent from here too, so each function that sends a notice claims that it can't be taken for one.
+spec fn is_receipt(reply: [u8]) -> Bool {
+  reply.starts_with("OK STATEMENT") or reply.starts_with("OK DUPLICATE")
+}
+
 // No more of the stream is taken meanwhile, so TCP slows even a producer that ignores WAIT.
 // Repeating it tells the producer that the relay is alive, and fails if the producer isn't.
 // Nobody else can hand this statement in without replacing this producer, which ends the wait.
@@ -13,9 +19,7 @@ fn Producer.wait_for_room(
   tray: TrayName,
   envelope: Envelope,
 ) {
-  claim before listener.Connection.send(_, reply) {
-    not reply.starts_with("OK STATEMENT") and not reply.starts_with("OK DUPLICATE")
-  }
+  claim before listener.Connection.send(_, reply) { not is_receipt(reply) }
 
   var next_reminder = Clock.monotonic()
   while not store.read_state(database.state(), state => @has_room(state, tray, envelope)) {
@@ -28,9 +32,11 @@ fn Producer.wait_for_room(
     connection.flush()
     connection.mark_idle()
     if listener.is_draining() { fail listener.EndReason.draining }
-    news = database.watch(state => @has_room(state, tray, envelope) or @has_news(state))
-    _ = connection.wait_for(news.key, shutdown_check, () => news.is_due())
-    fail_if_replaced(database.state(), @session)
+    _ = wait_unless_replaced(
+      @session,
+      state => @has_room(state, tray, envelope) or @is_owed_manifest(state),
+      news => connection.wait_for(news.key, shutdown_check, () => news.is_due()),
+    )
   }
 }
 
@@ -38,14 +44,12 @@ fn Producer.has_room(self, state: State, tray: TrayName, envelope: Envelope) -> 
   intake.has_room(state, tray, envelope.bytes, @policy.buffer_bytes)
 }
 
-fn Producer.has_news(self, state: State) -> Bool {
-  not state.is_producer(@session) or manifests.next_finished(state, @last_manifest) is not none
+fn Producer.is_owed_manifest(self, state: State) -> Bool {
+  manifests.next_finished(state, @last_manifest) is not none
 }
 
 fn Producer.send_manifests(edit self, edit connection: listener.Connection) {
-  claim before listener.Connection.send(_, reply) {
-    not reply.starts_with("OK STATEMENT") and not reply.starts_with("OK DUPLICATE")
-  }
+  claim before listener.Connection.send(_, reply) { not is_receipt(reply) }
 
   loop {
     manifest = store.read_state(

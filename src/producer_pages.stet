@@ -25,12 +25,13 @@ fn read_content(
 // replaced partway through a page.
 fn wait_for_input(edit connection: listener.Connection, session: ProducerSession, bytes: Size) {
   while connection.buffered_size() < bytes {
-    news = database.watch(state => not state.is_producer(session))
     timeout = connection.idle_timeout
-    match connection.wait_for_more_input_or(news.key, timeout, () => news.is_due()) {
-      :input => {}
-      :condition_met => fail_if_replaced(database.state(), session)
-      :timed_out => fail listener.EndReason.idle
-    }
+    outcome = wait_unless_replaced(
+      session,
+      _ => false,
+      news => connection.wait_for_more_input_or(news.key, timeout, () => news.is_due()),
+    )
+
+    if outcome is :timed_out { fail listener.EndReason.idle }
   }
 }

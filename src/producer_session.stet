@@ -62,9 +62,12 @@ pub fn serve(edit connection: listener.Connection, policy: Policy) -> never {
   loop {
     producer.send_manifests(edit connection)
     connection.mark_idle()
-    news = database.watch(state => producer.has_news(state))
-    input = connection.read_line_or(max_line_size, news.key, () => news.is_due())
-    fail_if_replaced(database.state(), producer.session)
+    input = wait_unless_replaced(
+      producer.session,
+      state => producer.is_owed_manifest(state),
+      news => connection.read_line_or(max_line_size, news.key, () => news.is_due()),
+    )
+
     if input is some(line) {
       producer.handle(edit connection, protocol.parse_producer_line(line))
     }

@@ -237,10 +237,45 @@ spec fn keeps_scrap(before: State, after: State) -> Bool {
   }
 }
 
-// Without a limit, a statement that jams every printer would be dealt first again for ever.
-fn count_jam(edit state: State, id: StatementId) {
+// The job has to be this printer's, and have that sheet, even if it's from an earlier connection.
+fn statement_of_sheet(state: State, session: PrinterSession, point: LastSheet) -> StatementId {
+  id = statement_of_own_job(state, session, point.job)
+  if point.sheet > state.statement(id).submission.needs.sheets { fail Rejection.bad }
+  id
+}
+
+// A jam only counts against a statement that's printing as that job, and was begun. Without a
+// limit, a statement that jams every printer would be dealt first again for ever.
+fn count_jam(edit state: State, id: StatementId, point: LastSheet) {
+  is_printing = state.statement(id).fate is :printing(job) and job.id == point.job
+  if point.sheet == 0 or not is_printing { return }
+
   statement = state.edit_statement(id, it => it.count_jam())
   if statement.jams >= jams_to_stop { state.add_stop(Target { kind: :statement, name: id }, none) }
+}
+
+// A job from an earlier connection can't say how far the printer got with this one's.
+fn unless_stale(last: LastSheet?, printer: Printer) -> LastSheet? {
+  if last is some(point) and point.job >= printer.first_job { last } else { none }
+}
+
+// Puts all that's printing there back to waiting, and writes off the sheets as far as `last`.
+fn take_back_jobs(edit state: State, printer: PrinterName, last: LastSheet?) -> List<Scrap> {
+  var spoiled = List<Scrap>()
+  for id in printing_at(state, printer) {
+    invariant keeps_trays(old state, state)
+    invariant keeps_stops(old state, state)
+
+    :printing(job) =
+      state.statement(id).fate else panic("the index has only those that are printing")
+    if job.printer != printer { panic("the index has only this printer's under its name") }
+    if state.scrap.has(job.id) { panic("a job that's printing hasn't been written off") }
+    statement = state.edit_statement(id, it => it.take_back())
+    begun = sheets_begun(job.id, statement.submission.needs.sheets, last)
+    if begun > 0 { spoiled.push(write_off(edit state, job, id, begun)) }
+  }
+
+  spoiled
 }
 
 // Takes back every job that the printer hasn't reported on, signs it out, and returns the sheets
@@ -256,32 +291,12 @@ pub fn record_jam(edit state: State, session: PrinterSession, last: LastSheet?) 
 
   printer = dealing.printer_for(state, session)
   if last is some(point) {
-    id = statement_of_own_job(state, session, point.job)
-    statement = state.statement(id)
-    if point.sheet > statement.submission.needs.sheets { fail Rejection.bad }
-    if point.sheet >= 1 and statement.fate is :printing(job) and job.id == point.job {
-      count_jam(edit state, id)
-    }
+    id = statement_of_sheet(state, session, point)
+    count_jam(edit state, id, point)
   }
-
-  // A job from an earlier connection can't say how far the printer got with this one's.
-  reached = if last is some(point) and point.job >= printer.first_job { last } else { none }
 
   state.note_jam(Jam { session, last })
-  var spoiled = List<Scrap>()
-  for id in printing_at(state, session.printer) {
-    invariant keeps_trays(old state, state)
-    invariant keeps_stops(old state, state)
-
-    :printing(job) =
-      state.statement(id).fate else panic("the index has only those that are printing")
-    if job.printer != session.printer { panic("the index has only this printer's under its name") }
-    if state.scrap.has(job.id) { panic("a job that's printing hasn't been written off") }
-    statement = state.edit_statement(id, it => it.take_back())
-    begun = sheets_begun(job.id, statement.submission.needs.sheets, reached)
-    if begun > 0 { spoiled.push(write_off(edit state, job, id, begun)) }
-  }
-
+  spoiled = take_back_jobs(edit state, session.printer, unless_stale(last, printer))
   remove_printer(edit state, session.printer)
   spoiled
 }

@@ -247,6 +247,9 @@ fn statement_of_sheet(state: State, session: PrinterSession, point: LastSheet) -
 // A jam only counts against a statement that's printing as that job, and was begun. Without a
 // limit, a statement that jams every printer would be dealt first again for ever.
 fn count_jam(edit state: State, id: StatementId, point: LastSheet) {
+  claim only_printing_changed(old state, state)
+  claim keeps_trays(old state, state)
+
   is_printing = state.statement(id).fate is :printing(job) and job.id == point.job
   if point.sheet == 0 or not is_printing { return }
 
@@ -261,8 +264,12 @@ fn unless_stale(last: LastSheet?, printer: Printer) -> LastSheet? {
 
 // Puts all that's printing there back to waiting, and writes off the sheets as far as `last`.
 fn take_back_jobs(edit state: State, printer: PrinterName, last: LastSheet?) -> List<Scrap> {
+  claim only_printing_changed(old state, state)
+  claim keeps_trays(old state, state)
+
   var spoiled = List<Scrap>()
   for id in printing_at(state, printer) {
+    invariant only_printing_changed(old state, state)
     invariant keeps_trays(old state, state)
     invariant keeps_stops(old state, state)
 

@@ -6,7 +6,9 @@ Everyone dials the same TCP port, and sends lines of words. The first line signs
     PRINTER token stock sheets      its paper, and the thickest envelope that it can fill
     OPERATOR token
 
-The token says which printer or person it is. `PING` gets `PONG`. A producer or a printer that's silent for 60 seconds is disconnected, and an operator after 30 minutes. When the relay hangs up it says `BYE idle`, `BYE shutdown` or `BYE full`.
+The token says which printer or person it is. **A token can't have a space,** and **each printer needs its own name.** The relay starts in spite of either mistake. A token with a space then gets `ERR syntax`, and two printers with one name end each other's connections.
+
+`PING` gets `PONG`. A producer or a printer that's silent for 60 seconds is disconnected, and an operator after 30 minutes. When the relay hangs up it says `BYE idle`, `BYE shutdown` or `BYE full`.
 
 A rejected line changes nothing, and gets `ERR` and a word that [src/rejection.stet](src/rejection.stet) explains. That ends a producer's or a printer's connection, and its later lines aren't run. An operator's only ends after a line that's too long, or `ERR down`. After `ERR down` (the store failed) or no reply, a line may or may not have taken effect.
 
@@ -44,6 +46,8 @@ The producer needn't wait for replies, but has to keep reading them. These can c
 - `WAIT statement`: the buffer is full. The relay keeps that statement, takes no more lines until it fits, and repeats this every 15 seconds. Hanging up doesn't take the statement back, so it may still be accepted until the producer signs in again.
 - `MANIFEST name count`, listing a tray's statements, once it's ended and they're all sealed or withdrawn. It's sent on each new connection until it's acknowledged.
 
+**An open tray that declared more than any printer can fill** has nothing dealt until it's ended. If it overfills the buffer, the relay never reaches its `END`, and the run waits, even if a printer could fill every statement in it. Connect a printer that can fill what it declared, or restart the relay with a larger `--buffer-bytes`.
+
 After a lost connection, name the tray again and resend from the first statement that wasn't confirmed, or from any earlier one. **Tray and statement names are remembered for good,** so put the run's date in them. A resent statement is checked too, and is a duplicate if its pages are the same, with or without checksums. The same name with other pages or in another tray gets `ERR conflict`.
 
 ## A printer
@@ -66,11 +70,13 @@ A printer that's looking for a tray gets the oldest free one that it can take. T
 
 A `NEXT` that's waiting is answered as soon as there's such a tray. Its statements come in the producer's order. If `REPRINT` or `RESUME` brings back one that's too thick for the tray's printer, that printer passes over it and finishes the rest. The tray is then free for a thicker one, once none of it is printing.
 
+Age only decides among free trays. A printer that's done with one tray, and has work waiting in several others that are still its own, **goes back to them by name,** bytewise, so `t10` comes before `t9`.
+
 A printer has four duties:
 
 1. **Report every envelope that is or may be sealed before `JAM`.** A jam says that none of this connection's other jobs is sealed or ever will be, and they're all sent out again. The relay then hangs up. Dial in again when the jam is cleared.
 2. **Keep reading,** even when jammed, and discard any job that arrives after `JAM`. The jam takes effect as soon as the relay reads it, and its reply comes after those jobs. The relay reads nothing while it's sending a job that the network has no room for, so a `JAM` waits behind that job, and its tray waits too. The network holds about 250 KB of unread jobs, plus the printer's own receive buffer.
-3. **Hold back an envelope until it gets `OK SEALED`.** If the job was written off by a jam or a person, a report gets `OK HELD job`. If a reprint has already gone out, the statement was withdrawn, or `DESTROYED` has got `OK` for the job, it gets `OK VOID job 1` and a `DESTROY` line for all of its sheets.
+3. **Hold back an envelope until it gets `OK SEALED`.** If the job was written off by a jam or a person, a report gets `OK HELD job`. If a reprint is out or sealed, the statement was withdrawn, or `DESTROYED` has got `OK` for the job, it gets `OK VOID job 1` and a `DESTROY` line for all of its sheets. **A void job can become disputed again until it's destroyed.** If its reprint is written off too, so that the statement is waiting, another report on the job gets `OK HELD job`, and takes it off the scrap list.
 4. **Stop when the connection is lost.** The jobs that it hadn't reported on are held. It can dial in again and send `SEALED` for those that it finished.
 
 ## An operator
@@ -104,6 +110,8 @@ A stop only prevents new jobs, so statements are accepted and listed as usual, a
 - **A tray** has nothing dealt, and its printer moves on to other work, even if the tray is open. It stays that printer's until none of it is printing, and is then free. It keeps its age. It can be stopped before it arrives, and the stop ends when it finishes.
 - **A printer** may sign in, report and ask, but gets no job. Each of its trays is free for others once none of that tray is printing. It can be stopped while it's away.
 
-**Three jams stop a statement,** with `-` as the person, unless it has a stop already. A jam counts against it when `JAM job sheet` names its job, `sheet` is at least 1, and that jam takes the job back. Counts add up across printers and restarts, and lifting the statement's stop sets its count to zero. The jam's reply doesn't mention the stop, so watch `STOPS`.
+**A stuck printer that still sends `PING` keeps its tray until its connection ends,** even if it's stopped. Its job is still printing, so `FOUND`, `REPRINT` and `WITHDRAW` get `ERR not_held`. Disconnect it, or sign in with its token on another connection. Its jobs are then held, and the tray is free.
+
+**Three jams stop a statement,** with `-` as the person, unless it has a stop already. A jam counts against it when `JAM job sheet` names its job, `sheet` is at least 1, and that jam takes the job back. Counts add up across printers and restarts, and lifting the statement's stop sets its count to zero. The jam's reply doesn't mention the stop, so watch `STOPS`. Don't name an operator `-`, since that person's stops would be listed in the same way.
 
 Stopped work counts toward the buffer. A full one still lets in a statement that a printer is standing idle for, but never for a stopped printer or a stopped tray. So **a stopped open tray can keep the producer waiting,** with every later tray behind it, until it's resumed. An open tray with only stopped statements waiting counts as having none, so its next one, stopped or not, is let in for an idle printer. It can take any number of them past the buffer's size.

@@ -76,7 +76,7 @@ A printer has four duties:
 
 1. **Report every envelope that is or may be sealed before `JAM`.** A jam says that none of this connection's other jobs is sealed or ever will be, and they're all sent out again. The relay then hangs up. Dial in again when the jam is cleared.
 2. **Keep reading,** even when jammed, and discard any job that arrives after `JAM`. The jam takes effect as soon as the relay reads it, and its reply comes after those jobs. The relay reads nothing while it's sending a job that the network has no room for, so a `JAM` waits behind that job, and its tray waits too. The network holds about 250 KB of unread jobs, plus the printer's own receive buffer.
-3. **Hold back an envelope until it gets `OK SEALED`.** If the job was written off by a jam or a person, a report gets `OK HELD job`. If a reprint is out or sealed, the statement was withdrawn, or `DESTROYED` has got `OK` for the job, it gets `OK VOID job 1` and a `DESTROY` line for all of its sheets. **A void job can become disputed again until it's destroyed.** If its reprint is written off too, so that the statement is waiting, another report on the job gets `OK HELD job`, and takes it off the scrap list.
+3. **Hold back an envelope until it gets `OK SEALED`.** If the job was written off by a jam or a person, a report gets `OK HELD job`. If a reprint has gone out, the statement was withdrawn, or `DESTROYED` has got `OK` for the job, it gets `OK VOID job 1` and a `DESTROY` line for all of its sheets. **A void job can become disputed again until it's destroyed.** If its reprint is written off too, so that the statement is waiting, another report on the job gets `OK HELD job`, and takes it off the scrap list.
 4. **Stop when the connection is lost.** The jobs that it hadn't reported on are held. It can dial in again and send `SEALED` for those that it finished.
 
 ## An operator
